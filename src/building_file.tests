@@ -1,0 +1,50 @@
+const example: Str = embed "../example/building.txt"
+
+fn above(text: Str, name: Str) -> Text {
+  (parse(text).apartment(name) else panic("it's listed")).above.join(" ")
+}
+
+test "the example is read, whatever the case of a name" {
+  building = parse(example)
+  expect building.apartments.size == 11 and building.parts.size == 7
+  expect building.part("Branch-3")
+    == Part { name: "branch-3", kind: :supply, serves: Set.of(["3A", "3B", "3C"]) }
+  expect above(example, "1c") == "2C"
+  expect above(example, "4A") == ""
+}
+
+test "an apartment may be wide, or have two floors" {
+  text = "floor 2: X Y Z\nfloor 1: W W z V"
+  expect above(text, "W") == "X Y"
+  expect above(text, "V") == ""
+  expect parse(text).apartment("Z") == Apartment { name: "Z", lowest_floor: 1, highest_floor: 2 }
+}
+
+test "only the very next floor is above" {
+  expect above("floor 3: C\nfloor 1: A", "A") == ""
+  expect above("floor 2: -\nfloor 1: A", "A") == ""
+  expect above("floor -1: A\nfloor 0: B", "A") == "B"
+  expect above("floor 9223372036854775807: A", "A") == ""
+}
+
+test "a file from another editor is read, with its parts first" {
+  expect parse("\u{feff}Vent v: a\r\n\r\n  # note\r\nFloor 1:\tA #2\r\n").part("v")?.serves
+    == Set.of(["A"])
+}
+
+test "each mistake is reported with its line" {
+  (line, message) = each(
+    ("floor 1: B", "floor 1 is listed twice"),
+    ("floor one: B", "\"one\" isn't a floor number"),
+    ("vent V: A", "there's already a part named V"),
+    ("vent w: B", "no floor has an apartment B"),
+    ("vent w:", "the line lists no apartments"),
+    ("vent w\u{1b}: A", "the line has a control character"),
+    ("wire w: A", "found \"wire\", but expected one of: floor, drain, supply, vent, roof"),
+    ("vent w A", "expected a line such as \"floor 1: 1A 1B\" or \"drain stack-a: 2A 1A\""),
+  )
+
+  expect parse("floor 1: A\nvent v: A\n{line}") fails Mistake { line: 3, message }
+}
+
+expect parse("") fails Mistake { line: 1, .. }
