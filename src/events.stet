@@ -1,0 +1,30 @@
+// The reports and finished jobs in a log, and the order in which they take effect.
+import time { Date }
+import ./building { Apartment, Suspect }
+import ./symptoms { Symptom }
+
+pub data Event { date: Date, action: Action }
+
+pub type Action =
+  | reported(Apartment, Symptom)
+  | fixed(Apartment, Symptom)  // A job on the symptom alone, such as repainting.
+  | ruled_out(Suspect)         // Somebody looked, and the part doesn't have this fault.
+  | repaired(Suspect)
+
+// Sorts events by date and drops repeats. A log has no times, so a day's calls come before its
+// jobs: a call on the day of a job is taken as its reason, and not as a sign that it failed.
+pub fn in_order(take events: List<Event>) -> List<Event> {
+  events.sort_by(event => (event.date, event.action.order_in_day()))
+  events.dedup()
+  events
+}
+
+// No two different actions in a building tie, so the order of the rows can't matter.
+fn Action.order_in_day(self) -> (Int, Str, Int) {
+  match self {
+    :reported(apartment, symptom) => (0, apartment.name, Int(symptom))
+    :fixed(apartment, symptom) => (1, apartment.name, Int(symptom))
+    :ruled_out(suspect) => (2, suspect.part.name, Int(suspect.fault))
+    :repaired(suspect) => (3, suspect.part.name, Int(suspect.fault))
+  }
+}

@@ -1,0 +1,39 @@
+import ./helpers { alder_house, apartment, day }
+
+fn parse_row(row: Str) -> List<Event> { parse("date,event,place,what\n{row}", alder_house()) }
+
+test "a spreadsheet's export is read" {
+  text = "\u{feff}Note;What; Place;Event;Date\r\n\"Sink; again\";Slow drain; 2a ;Reported;2026-01-01\r\n;;;;\r\n"
+  expect parse(text, alder_house())
+    == [Event { date: day(0), action: :reported(apartment("2A"), :slow_drain) }]
+}
+
+test "a quiet day and unrelated work give no events" {
+  expect parse_row(each("", "2026-01-01,fixed,lobby,other")).is_empty()
+}
+
+test "each mistake is reported with its line" {
+  (row, message) = each(
+    ("2026-02-30,reported,2A,stain", `"2026-02-30" isn't a date such as 2026-10-05`),
+    ("2026-01-01,reported,9Z,stain", `the building has no apartment "9Z"`),
+    ("2026-01-01,repaired,2A,stain", `the building has no shared part "2A"`),
+    (
+      "2026-01-01,repaired,riser,blockage",
+      `found "blockage", but expected one of: leak, corrosion`,
+    ),
+    (
+      "2026-01-01,saw,2A,stain",
+      `found "saw", but expected one of: reported, fixed, ruled-out, repaired`,
+    ),
+    (`2026-01-01,fixed,2A,"stain`, "a quote isn't closed"),
+  )
+
+  expect parse_row(row) fails Mistake { line: 2, message }
+}
+
+expect parse_row("2026-01-01,reported,2A,stian") fails Mistake { line: 2, .. }
+
+expect parse("date,event,what\n", alder_house()) fails Mistake {
+  line: 1,
+  message: `the header has no "place" column`,
+}
