@@ -1,0 +1,159 @@
+// Gathers calls and jobs into problems. A problem is one spell of one trouble in one apartment, and
+// is one piece of evidence however often somebody calls about it.
+import time { Date, days_between }
+import ./building { Apartment, Suspect }
+import ./symptoms { Symptom, Trouble }
+
+// A problem with no news for this long is no longer evidence of anything.
+pub const days_to_fade = 365
+
+// A job that nobody called for is more of the same work, if it's this soon after another.
+const days_to_follow_up = 30
+
+// A job didn't last if its problem is back within this time.
+const days_to_last = 180
+
+pub data Job { date: Date, work: Work }
+pub type Work = fix(Symptom) | repair(Suspect)
+
+// Whether the symptom should be gone by this date. Mending a pipe doesn't take away a stain.
+fn Job.has_cleared(self, symptom: Symptom, date: Date) -> Bool {
+  match symptom.days_to_clear {
+    some(days) => days_between(@date, date) > days
+    none => @work is :fix(fixed) and fixed.days_to_clear is none
+  }
+}
+
+pub type ProblemId = index of History.problems
+
+pub data Problem {
+  apartment: Apartment,
+  trouble: Trouble,
+  symptoms: List<Symptom>,
+  first_seen: Date,
+  last_seen: Date,
+  jobs: List<Job> = [],
+  undid: List<Job> = [],  // The jobs on the previous spell that this one shows didn't last.
+}
+
+pub fn Problem.has_faded(self, date: Date) -> Bool {
+  days_between(@last_seen, date) >= days_to_fade
+}
+
+fn Problem.was_cleared(self, symptom: Symptom, date: Date) -> Bool {
+  @jobs.any(job => job.has_cleared(symptom, date))
+}
+
+fn Problem.jobs_within(self, days: Int, date: Date) -> List<Job> {
+  @jobs.filter(job => days_between(job.date, date) <= days)
+}
+
+// Every problem so far, oldest first. It has to be told of events in order of date.
+pub type History { pub readonly problems: List<Problem> }
+
+pub fn History.new() -> History { History { problems: [] } }
+
+pub spec fn Problem.is_about(self, apartment: Apartment, trouble: Trouble) -> Bool {
+  @apartment.name == apartment.name and @trouble == trouble
+}
+
+pub spec fn History.has(self, id: ProblemId, apartment: Apartment, trouble: Trouble) -> Bool {
+  Int(id) < @problems.size and @problems[id].is_about(apartment, trouble)
+}
+
+pub spec fn History.is_latest(self, position: Int, apartment: Apartment, trouble: Trouble) -> Bool {
+  every other, problem in @problems {
+    if other >= position { problem.is_about(apartment, trouble) == (other == position) }
+  }
+}
+
+// No earlier problem has been dropped, or moved to another apartment or trouble.
+pub spec fn History.continues(self, earlier: History) -> Bool {
+  @problems.size >= earlier.problems.size and every position, problem in earlier.problems {
+    @problems[position].apartment == problem.apartment
+      and @problems[position].trouble == problem.trouble
+  }
+}
+
+// Returns the problem that the call is about.
+pub fn History.note_call(
+  edit self,
+  date: Date,
+  apartment: Apartment,
+  symptom: Symptom,
+) -> ProblemId {
+  claim @continues(old self) and @has(result, apartment, symptom.trouble)
+
+  // While nothing has been done about a problem, another call within the year adds no evidence.
+  claim every position, problem in old @problems {
+    if (old self).is_latest(position, apartment, symptom.trouble)
+        and problem.jobs.is_empty()
+        and days_between(problem.last_seen, date) < 365 {
+      Int(result) == position and @problems.size == old @problems.size
+    }
+  }
+
+  id = @latest(apartment, symptom.trouble) else return @begin(date, apartment, symptom)
+  if @problems[id].was_cleared(symptom, date) {
+    return @begin(date, apartment, symptom, undid: @problems[id].jobs_within(days_to_last, date))
+  }
+
+  if @problems[id].has_faded(date) { return @begin(date, apartment, symptom) }
+  @problems[id].last_seen = date
+  _ = @problems[id].symptoms.push_unique(symptom)
+  id
+}
+
+// Returns the problem that the job was on. That's a new one if workers found it without a call.
+pub fn History.note_fix(
+  edit self,
+  date: Date,
+  apartment: Apartment,
+  symptom: Symptom,
+) -> ProblemId {
+  claim @continues(old self) and @has(result, apartment, symptom.trouble)
+
+  var id = @latest(apartment, symptom.trouble) else @begin(date, apartment, symptom)
+  if @problems[id].was_cleared(symptom, date) {
+    // A follow-up isn't recorded, or a job that's redone every three weeks would never count again.
+    if not @problems[id].jobs_within(days_to_follow_up, date).is_empty() { return id }
+    id = @begin(date, apartment, symptom, undid: @problems[id].jobs_within(days_to_last, date))
+  }
+
+  @problems[id].jobs.push(Job { date, work: :fix(symptom) })
+  id
+}
+
+// Records that a shared part's repair should put an end to this problem.
+pub fn History.note_repair(edit self, id: ProblemId, date: Date, suspect: Suspect) {
+  claim @continues(old self)
+
+  @problems[id].jobs.push(Job { date, work: :repair(suspect) })
+}
+
+fn History.latest(self, apartment: Apartment, trouble: Trouble) -> ProblemId? {
+  position = try @problems.find_last_where(problem => {
+    problem.trouble == trouble and problem.apartment.name == apartment.name
+  })
+
+  ProblemId.at(@problems, position)
+}
+
+fn History.begin(
+  edit self,
+  date: Date,
+  apartment: Apartment,
+  symptom: Symptom,
+  take undid: List<Job> = [],
+) -> ProblemId {
+  @problems.push(Problem {
+    apartment,
+    trouble: symptom.trouble,
+    symptoms: [symptom],
+    first_seen: date,
+    last_seen: date,
+    undid,
+  })
+
+  ProblemId.at(@problems, @problems.size - 1)
+}

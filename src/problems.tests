@@ -1,0 +1,64 @@
+import ./helpers { day, story }
+
+// A repair is taken to be for the newest problem.
+fn problems_after(steps: [Str]) -> List<Problem> {
+  var history = History()
+  for event in story(steps) {
+    match event.action {
+      :reported(apartment, symptom) => _ = history.note_call(event.date, apartment, symptom)
+      :fixed(apartment, symptom) => _ = history.note_fix(event.date, apartment, symptom)
+      :repaired(suspect) => {
+        newest = ProblemId.at(history.problems, history.problems.size - 1)
+        history.note_repair(newest, event.date, suspect)
+      }
+      :ruled_out(_) => {}
+    }
+  }
+
+  history.problems
+}
+
+fn count(steps: [Str]) -> Int { problems_after(steps).size }
+
+test "calls about one wet patch are one problem, whatever the caller's words" {
+  found = problems_after(["0 reported 2A stain", "9 reported 2A drip", "300 reported 2A stain"])
+  expect found.size == 1
+  expect found[0].symptoms == [:stain, :drip]
+  expect (found[0].first_seen, found[0].last_seen) == (day(0), day(300))
+}
+
+test "another apartment or another trouble is another problem" {
+  expect count(["0 reported 2A stain", "0 reported 3A stain", "0 reported 2A backup"]) == 3
+}
+
+test "a call after a year's silence starts afresh, but a late job doesn't" {
+  expect count(["0 reported 2A stain", "364 reported 2A stain"]) == 1
+  expect count(["0 reported 2A stain", "365 reported 2A stain"]) == 2
+  expect count(["0 reported 2A stain", "400 fixed 2A stain"]) == 1
+}
+
+test "a problem that's back within 180 days shows that the job didn't last" {
+  event = each("reported", "fixed")
+  expect problems_after(["0 fixed 2A stain", "180 {event} 2A damp"])[1].undid
+    == [Job { date: day(0), work: :fix(:stain) }]
+  expect problems_after(["0 fixed 2A stain", "181 {event} 2A damp"])[1].undid.is_empty()
+}
+
+test "a second visit is the same problem, but endless visits aren't" {
+  expect count(["0 fixed 2A stain", "30 fixed 2A stain"]) == 1
+  expect count(["0 fixed 2A stain", "31 fixed 2A stain"]) == 2
+  expect count(["0 fixed 2A backup", "21 fixed 2A backup", "42 fixed 2A backup"]) == 2
+}
+
+test "after a repair, a drip should stop and damp should dry, but a stain stays" {
+  (call, problems) = each(
+    ("12 reported 2A drip", 1),
+    ("13 reported 2A drip", 2),
+    ("40 reported 2A damp", 1),
+    ("41 reported 2A damp", 2),
+    ("200 reported 2A stain", 1),
+  )
+
+  job = each("10 repaired stack-a leak", "10 fixed 2A drip")
+  expect count(["0 reported 2A drip", job, call]) == problems
+}
