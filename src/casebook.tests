@@ -1,0 +1,55 @@
+import ./helpers { alder_house, day, story }
+
+fn book_after(steps: [Str]) -> Casebook { replay(alder_house(), story(steps), day(2000)) }
+
+// Names the cases that are open years later, as in "stack-a leak, riser leak".
+fn open_cases(steps: [Str]) -> Text {
+  book_after(steps).dossiers
+    .filter(dossier => dossier.open_case is not none)
+    .map(dossier => "{dossier.suspect.part.name} {dossier.suspect.fault.word}")
+    .join(", ")
+}
+
+test "three repainted ceilings point to the pipe above them" {
+  steps = [
+    "0 reported 2A stain",
+    "10 fixed 2A stain",
+    "90 reported 2B stain",
+    "100 fixed 2B stain",
+    "180 reported 2C stain",
+    "190 fixed 2C stain",
+  ]
+
+  expect open_cases(steps[..4]) == ""
+  expect open_cases(steps[..5]) == "branch-3 leak"
+  expect open_cases(steps) == "branch-3 leak"
+}
+
+test "one ceiling that's repainted three times opens a case, but three calls don't" {
+  expect open_cases(["0 fixed 1A stain", "60 fixed 1A stain", "120 fixed 1A stain"])
+    == "stack-a leak, riser leak"
+  expect open_cases(["0 reported 1A stain", "1 reported 1A drip", "2 reported 1A damp"]) == ""
+}
+
+test "problems that are far apart in time don't add up, unless the tenant is still calling" {
+  steps: List<Str> = ["0 reported 2A stain", "170 reported 2B stain", "340 reported 2C stain"]
+  expect open_cases(steps) == ""
+  expect open_cases(steps + ["350 reported 2A stain"]) == "branch-3 leak"
+}
+
+test "mold along a duct counts more against the vent than against a drain" {
+  expect open_cases(["0 reported 2B mold", "5 reported 3B mold", "9 reported 4B mold"])
+    == "bath-duct blockage"
+}
+
+test "problems that no one fault explains open nothing" {
+  expect open_cases(["0 reported 1A backup", "0 reported 2A stain", "0 reported 3A rusty-water"])
+    == ""
+  expect open_cases(["0 reported 1A backup", "0 reported 2A backup", "0 reported 2B backup"]) == ""
+}
+
+test "events after the day in question are left out" {
+  steps: List<Str> = ["1999 reported 1A backup", "1999 reported 2A backup"]
+  expect open_cases(steps + ["2000 reported 3A backup"]) == "stack-a blockage"
+  expect open_cases(steps + ["2001 reported 3A backup"]) == ""
+}

@@ -1,0 +1,37 @@
+// How much problems count against a suspect, and how much is enough for a case.
+import time { Date, days_between }
+import ./building { Suspect }
+import ./problems { Problem, days_to_fade }
+import ./symptoms { Points }
+
+pub const problems_for_case = 3
+pub const points_for_case = 200
+
+pub fn points(suspect: Suspect, problem: Problem, date: Date) -> Points {
+  faded(suspect.weight(problem.apartment, problem.trouble), days_between(problem.last_seen, date))
+}
+
+// Fades evenly, and rounds up.
+fn faded(weight: Points, days: Size) -> Points {
+  claim result <= weight
+  claim if days == 0 { result == weight }
+  claim (result == 0) == (weight == 0 or days >= 365)
+
+  if days >= days_to_fade { 0 } else { (weight * (days_to_fade - days)).ceil_div(days_to_fade) }
+}
+
+pub proof fn evidence_only_fades(weight: Points, sooner: Size, later: Size) {
+  require sooner <= later
+
+  claim faded(weight, later) <= faded(weight, sooner)
+}
+
+// `scores` has the points of each problem.
+pub fn is_enough(scores: [Points]) -> Bool {
+  claim result == (scores.size >= 3 and scores.sum() >= 200)
+
+  scores.size >= problems_for_case and scores.sum() >= points_for_case
+}
+
+expect [0, 73, 364, 365].map(days => faded(100, days)) == [100, 80, 1, 0]
+expect is_enough([100, 99, 1]) and not is_enough([100, 98, 1]) and not is_enough([100, 100])
