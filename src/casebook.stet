@@ -1,6 +1,6 @@
 // Plays a building's events in order, to find what's known against each suspect on a given day.
 import time { Date }
-import ./building { Building }
+import ./building { Building, Suspect }
 import ./dossier { Dossier }
 import ./events { Event }
 import ./problems { History, ProblemId }
@@ -36,7 +36,8 @@ fn Casebook.apply(edit self, event: Event) {
       id = @history.note_fix(event.date, apartment, symptom)
       tell_all(edit @dossiers, @history, id, event.date)
     }
-    :ruled_out(_) | :repaired(_) => {}
+    :ruled_out(suspect) => @dossiers[@position_of(suspect)].settle(event.date, :ruled_out)
+    :repaired(suspect) => @repair(suspect, event.date)
   }
 }
 
@@ -52,4 +53,36 @@ fn tell_all(edit dossiers: List<Dossier>, history: History, id: ProblemId, date:
   claim stay_open(old dossiers, dossiers)
 
   for edit dossier in dossiers { dossier.consider(history, id, date) }
+}
+
+// Closes the suspect's case, and the rival cases that were about the same problems.
+fn Casebook.repair(edit self, suspect: Suspect, date: Date) {
+  own = @position_of(suspect)
+  cured = Set.of(@dossiers[own].cured_by_repair(@history, date))
+  @history.note_repair(cured, date, suspect)
+  for position, edit dossier in @dossiers {
+    if position == own or is_explained(dossier, suspect, cured, @history, date) {
+      dossier.settle(date, :repaired(suspect))
+    }
+  }
+}
+
+// Whether the repaired fault accounts for every problem in this case at least as well.
+fn is_explained(
+  rival: Dossier,
+  repaired: Suspect,
+  cured: Set<ProblemId>,
+  history: History,
+  date: Date,
+) -> Bool {
+  rival.open_case is not none and rival.evidence(history, date).all(id => {
+    cured.has(id)
+      and repaired.weight(id.apartment, id.trouble)
+        >= rival.suspect.weight(id.apartment, id.trouble)
+  })
+}
+
+fn Casebook.position_of(self, suspect: Suspect) -> Size {
+  @dossiers.find_where(dossier => dossier.suspect == suspect)
+    else panic("the log was read for this building")
 }

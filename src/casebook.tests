@@ -53,3 +53,55 @@ test "events after the day in question are left out" {
   expect open_cases(steps + ["2000 reported 3A backup"]) == "stack-a blockage"
   expect open_cases(steps + ["2001 reported 3A backup"]) == ""
 }
+
+// Both stack-a and the riser could be behind these.
+const wet_column: List<Str> = ["0 reported 1A stain", "5 reported 2A drip", "9 reported 3A stain"]
+
+test "ruling out one suspect leaves its rival" {
+  expect open_cases(wet_column) == "stack-a leak, riser leak"
+  expect open_cases(wet_column + ["20 ruled-out stack-a leak"]) == "riser leak"
+}
+
+test "it takes new problems to accuse a suspect that was ruled out" {
+  cleared = wet_column + ["20 ruled-out stack-a leak"]
+  calls: List<Str> = ["30 reported 1A stain", "30 reported 2A drip", "30 reported 3A stain"]
+  fixes: List<Str> = ["21 fixed 1A stain", "21 fixed 2A drip", "21 fixed 3A stain"]
+  expect open_cases(cleared + calls) == "riser leak"
+  expect open_cases(cleared + fixes + calls) == "stack-a leak, riser leak, branch-3 leak"
+}
+
+test "a repair closes its own case and the rival that it explains" {
+  expect open_cases(wet_column + ["20 repaired stack-a leak"]) == ""
+}
+
+test "a repair leaves a case that it explains only in part, or less well" {
+  expect open_cases(wet_column + ["10 reported 1C damp", "20 repaired stack-a leak"])
+    == "riser leak"
+  mold: List<Str> = ["0 reported 2B mold", "5 reported 3B mold", "9 reported 4B mold"]
+  expect open_cases(mold + ["20 repaired stack-c leak"]) == "bath-duct blockage"
+}
+
+test "clearing a drain doesn't close the case about its leak" {
+  expect open_cases(wet_column + ["20 repaired stack-a blockage"]) == "stack-a leak, riser leak"
+}
+
+test "a repair that doesn't last reopens every case that it closed" {
+  repaired = wet_column + ["20 repaired stack-a leak"]
+  expect open_cases(repaired + ["200 reported 2A drip"]) == "stack-a leak, riser leak"
+  expect open_cases(repaired + ["201 reported 2A drip"]) == ""
+  expect open_cases(repaired + ["150 repaired stack-a leak", "300 reported 2A drip"])
+    == "stack-a leak"
+  expect open_cases(repaired + ["21 ruled-out riser leak", "200 reported 2A drip"])
+    == "stack-a leak"
+}
+
+test "the stain that a mended leak left behind reopens nothing" {
+  afterward: List<Str> = ["90 reported 1A stain", "100 fixed 1A stain"]
+  expect open_cases(wet_column + ["20 repaired stack-a leak"] + afterward) == ""
+}
+
+test "a failed repair gives back evidence that hadn't yet made a case" {
+  steps: List<Str> = ["0 reported 1A backup", "1 reported 2A backup", "2 repaired stack-a blockage"]
+  expect open_cases(steps + ["30 reported 1A backup"]) == "stack-a blockage"
+  expect open_cases(steps + ["30 reported 3A backup"]) == ""
+}

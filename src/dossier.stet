@@ -2,15 +2,25 @@
 import time { Date }
 import ./building { Suspect }
 import ./evidence
-import ./problems { History, ProblemId }
+import ./problems { History, Job, ProblemId }
 import ./symptoms { Points }
 
-pub data Case { opened: Date }
+pub data Case { opened: Date, reopened: Date? = none }
+
+// The fault that was repaired may be another suspect, which explained the case.
+pub type Outcome = ruled_out | repaired(Suspect)
+pub data Closure { date: Date, outcome: Outcome }
+
+// What a repair put to rest, which comes back if that repair doesn't last.
+type Settlement { repair: Job, answered_before: Size, case: Case? }
 
 pub type Dossier {
   pub readonly suspect: Suspect,
   pub readonly clues: List<ProblemId> = [],  // Every problem that the suspect could have caused.
+  answered: Size = 0,  // How many of the oldest clues a repair or an inspection has dealt with.
+  settlement: Settlement? = none,
   pub readonly open_case: Case? = none,
+  pub readonly closures: List<Closure> = [],
 }
   // No problem is counted twice.
   claim every i in 1..@clues.size { @clues[i - 1] < @clues[i] }
@@ -30,8 +40,11 @@ pub spec fn Dossier.is_fair(self, history: History) -> Bool {
 pub fn Dossier.evidence(self, history: History, date: Date) -> List<ProblemId> {
   claim every id in result { @clues.has(id) }
 
-  since = @open_case?.opened else date
-  @clues.filter(id => not id.has_faded(since))
+  @clues[@answered..].filter(id => @is_current(history, id, date))
+}
+
+fn Dossier.is_current(self, history: History, id: ProblemId, date: Date) -> Bool {
+  not id.has_faded(@open_case?.opened else date)
 }
 
 pub fn Dossier.scores(self, history: History, date: Date) -> List<Points> {
@@ -43,17 +56,63 @@ pub fn Dossier.consider(edit self, history: History, id: ProblemId, date: Date) 
   claim if (old self).is_fair(history) { @is_fair(history) }
   claim if old @open_case is not none { @open_case == old @open_case }
 
+  // Enough evidence always opens a case, and nothing less opens a new one.
+  spec problem = history.problems[id]
+  claim if @open_case is none and @suspect.weight(problem.apartment, problem.trouble) > 0 {
+    not evidence.is_enough(@scores(history, date))
+  }
+
+  claim if old @open_case is none and @open_case is some(case) and case.reopened is none {
+    if @scores(history, date) returns scores { evidence.is_enough(scores) }
+  }
+
   if @suspect.weight(id.apartment, id.trouble) == 0 { return }
   is_known = @clues.last() is some(newest) and id <= newest
-  if not is_known { @clues.push(id) }
-  @review(history, date)
-}
-
-fn Dossier.review(edit self, history: History, date: Date) {
-  claim (@open_case is not none)
-    == (old @open_case is not none or evidence.is_enough((old self).scores(history, date)))
+  if not is_known {
+    @clues.push(id)
+    @revive_if_undone(id.undid, date)
+  }
 
   if @open_case is none and evidence.is_enough(@scores(history, date)) {
     @open_case = Case { opened: date }
+  }
+}
+
+fn Dossier.revive_if_undone(edit self, undone: [Job], date: Date) {
+  settlement = @settlement else return
+  if not undone.has(settlement.repair) { return }
+  @answered = settlement.answered_before
+  if @open_case is none {
+    @open_case = settlement.case.map(case => Case { ..case, reopened: date })
+  }
+
+  @settlement = none
+}
+
+// The problems that repairing this fault should end. They include those that an earlier job
+// answered, since the fault was there after all.
+pub fn Dossier.cured_by_repair(self, history: History, date: Date) -> List<ProblemId> {
+  @clues.filter(id => @is_current(history, id, date))
+}
+
+// Puts the evidence so far to rest, and closes the case if there is one.
+pub fn Dossier.settle(edit self, date: Date, outcome: Outcome) {
+  claim @open_case is none and @clues == old @clues and identical(@suspect, old @suspect)
+
+  @settlement = match outcome {
+    :ruled_out => none
+    :repaired(repaired) => @settlement_by(Job { date, work: :repair(repaired) })
+  }
+
+  @answered = @clues.size
+  if @open_case.take() is not none { @closures.push(Closure { date, outcome }) }
+}
+
+// A second repair with nothing new to answer takes over what the first one settled.
+fn Dossier.settlement_by(self, repair: Job) -> Settlement {
+  if @answered == @clues.size and @settlement is some(earlier) {
+    Settlement { ..earlier, repair }
+  } else {
+    Settlement { repair, answered_before: @answered, case: @open_case }
   }
 }

@@ -124,11 +124,13 @@ pub fn History.note_fix(
   id
 }
 
-// Records that a shared part's repair should put an end to this problem.
-pub fn History.note_repair(edit self, id: ProblemId, date: Date, suspect: Suspect) {
+// Records that a shared part's repair should put an end to these problems.
+pub fn History.note_repair(edit self, ids: Set<ProblemId>, date: Date, suspect: Suspect) {
   claim @continues(old self)
 
-  @problems[id].jobs.push(Job { date, work: :repair(suspect) })
+  for id in ids {
+    @problems[id].jobs.push(Job { date, work: :repair(suspect) })
+  }
 }
 
 fn History.latest(self, apartment: Apartment, trouble: Trouble) -> ProblemId? {

@@ -9,7 +9,7 @@ fn problems_after(steps: [Str]) -> List<Problem> {
       :fixed(apartment, symptom) => _ = history.note_fix(event.date, apartment, symptom)
       :repaired(suspect) => {
         newest = ProblemId.at(history.problems, history.problems.size - 1)
-        history.note_repair(newest, event.date, suspect)
+        history.note_repair(Set.of([newest]), event.date, suspect)
       }
       :ruled_out(_) => {}
     }
