@@ -1,0 +1,45 @@
+import ./helpers { alder_house, day, story }
+
+// Names each group's parts on day 100, with the likeliest first.
+fn ranking(steps: [Str]) -> List<Text> {
+  book = casebook.replay(alder_house(), story(steps), day(100))
+  groups(book, day(100)).map(group => {
+    ([group.likeliest] + group.rivals).map(lead => lead.suspect.part.name).join(" ")
+  })
+}
+
+fn first_stop(steps: [Str]) -> Text {
+  book = casebook.replay(alder_house(), story(steps), day(100))
+  groups(book, day(100))[0].likeliest.first_visit().apartment
+}
+
+test "rival explanations are one group, and one more sign can change the likeliest" {
+  wet: List<Str> = ["0 reported 1A stain", "5 reported 2A drip", "9 reported 3A stain"]
+  expect ranking(wet) == ["stack-a riser branch-3"]
+  expect ranking(wet + ["9 reported 1C low-pressure"])[0] == "riser stack-a branch-3 riser"
+}
+
+test "separate faults are separate groups, and the fresher evidence leads" {
+  expect ranking(["0 reported 1A backup", "50 reported 2B stale-air"]) == ["bath-duct", "stack-a"]
+  expect ranking([]).is_empty()
+}
+
+test "a leak is sought upstairs of the highest damage, if the pipe goes there" {
+  expect first_stop(["0 reported 1A stain", "0 reported 2A stain"]) == "3A"
+  expect first_stop(["0 reported 1A stain", "0 reported 4A stain"]) == "4A"
+  expect first_stop(["0 reported 2A stain", "0 reported 3B stain"]) == "3B"
+  expect first_stop(["0 reported 1A stain", "0 reported 4A low-pressure"]) == "2A"
+}
+
+test "on one floor, the most evidence wins, and then the first name" {
+  expect first_stop(["0 reported 2A stain", "50 reported 2B stain", "9 reported 2C stain"]) == "3B"
+  expect first_stop(["0 reported 2C stain", "0 reported 2A stain"]) == "3A"
+  expect first_stop(["0 reported 2B backup", "50 reported 2C backup"]) == "2C"
+}
+
+test "drains and supplies are inspected from below, vents from above, and a roof where it's worst" {
+  expect first_stop(["0 reported 2A backup", "50 reported 4A gurgling"]) == "2A"
+  expect first_stop(["0 reported 2A rusty-water", "50 reported 4A low-pressure"]) == "2A"
+  expect first_stop(["50 reported 2B stale-air", "0 reported 3B mold"]) == "3B"
+  expect first_stop(["0 reported 4A stain", "50 reported 4B drip"]) == "4B"
+}
