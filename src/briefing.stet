@@ -1,0 +1,149 @@
+// Writes what a supervisor reads.
+import time { Date, days_between }
+import unicode
+import ./casebook { Casebook }
+import ./dossier { Case, Closure, Dossier }
+import ./inspection { Exhibit }
+import ./leads { Group, Lead }
+import ./problems { Job, Problem }
+
+// How long a failed repair or a closed case stays in the briefing.
+const recent_days = 90
+
+// `shows_all` adds weak suspects and old news.
+pub data Scope { today: Date, shows_all: Bool = false }
+
+pub fn write(book: Casebook, scope: Scope) -> Text {
+  groups = leads.groups(book, scope.today)
+  [
+    "Briefing for {scope.today}\n",
+    section("OPEN CASES", open_cases(groups, scope)),
+    section("REPAIRS THAT DIDN'T LAST", failed_repairs(book.history.problems, scope)),
+    section("WATCHING", watched(groups, scope)),
+    section("CLOSED CASES", closed_cases(book.dossiers, scope)),
+  ].join("\n")
+}
+
+fn Scope.shows_date(self, date: Date) -> Bool {
+  @shows_all or days_between(date, @today) <= recent_days
+}
+
+// A rival is worth naming if it has a case of its own, or explains all that the likeliest does.
+fn Scope.rivals(self, group: Group) -> List<Lead> {
+  group.rivals.filter(rival => {
+    @shows_all or rival.case is not none or rival.ids.size == group.likeliest.ids.size
+  })
+}
+
+fn open_cases(groups: [Group], scope: Scope) -> Text {
+  groups
+    .filter_map(group => group.likeliest.case.map(case => open_case(group, case, scope)))
+    .join("\n")
+}
+
+fn open_case(group: Group, case: Case, scope: Scope) -> Text {
+  lead = group.likeliest
+  visit = lead.first_visit()
+  var details = "Opened {case.opened}"
+  if case.reopened is some(date) { details += ", and reopened {date} when a repair didn't last" }
+  details += "\nInspect {visit.apartment} first: {visit.reason}\n"
+  for rival in scope.rivals(group) {
+    details += "Could also be {rival.suspect} ({strength(rival)}): try {rival.first_visit().apartment}\n"
+  }
+
+  details += indented(unicode.format_table(lead.exhibits.map(exhibit_row), [:right]))
+  "Suspected: {lead.suspect} ({strength(lead)})\n{indented(details)}"
+}
+
+fn strength(lead: Lead) -> Text {
+  "{lead.ids.size.with_noun("problem", "problems")}, {lead.points().with_noun("point", "points")}"
+}
+
+fn exhibit_row(exhibit: Exhibit) -> List<Text> {
+  problem = exhibit.problem
+  var seen = "{problem.first_seen}"
+  if problem.last_seen != problem.first_seen { seen += " to {problem.last_seen}" }
+  symptoms = problem.symptoms.map(symptom => symptom.word).join(", ")
+  var row: List<Text> = ["{exhibit.points}", problem.apartment.name, symptoms, seen]
+  if problem.jobs.last() is some(job) {
+    row.push(match job.work {
+      :fix(symptom) => "{symptom.word} fixed {job.date}"
+      :repair(suspect) => "{suspect.part.name} repaired {job.date}"
+    })
+  }
+
+  row
+}
+
+fn failed_repairs(problems: [Problem], scope: Scope) -> Text {
+  var rows = List<List<Text>>()
+  for problem in reverse problems {
+    if not scope.shows_date(problem.first_seen) { break }
+    for job in problem.undid { rows.push(failure_row(problem, job)) }
+  }
+
+  unicode.format_table(rows, [])
+}
+
+fn failure_row(problem: Problem, job: Job) -> List<Text> {
+  days = days_between(job.date, problem.first_seen).with_noun("day", "days")
+  work = match job.work {
+    :fix(symptom) => "the {symptom.word} was fixed"
+    :repair(suspect) => "{suspect} was repaired"
+  }
+
+  [
+    "{problem.first_seen}",
+    problem.apartment.name,
+    "{problem.symptoms[0].word}, {days} after {work}",
+  ]
+}
+
+// A lone problem points to no part in particular, so it's normally left out.
+fn watched(groups: [Group], scope: Scope) -> Text {
+  var text = ""
+  for group in groups {
+    lead = group.likeliest
+    if lead.case is not none or (lead.ids.size == 1 and not scope.shows_all) { continue }
+    text += watched_line(lead)
+    for rival in scope.rivals(group) { text += "  or {watched_line(rival)}" }
+  }
+
+  text
+}
+
+fn watched_line(lead: Lead) -> Text {
+  apartments = Set.of(lead.exhibits.map(exhibit => exhibit.problem.apartment.name))
+  "{lead.suspect} ({strength(lead)}) in {apartments.keys().sorted().join(", ")}\n"
+}
+
+fn closed_cases(dossiers: [Dossier], scope: Scope) -> Text {
+  var lines = List<(Date, Text)>()
+  for dossier in dossiers {
+    for closure in dossier.closures {
+      if scope.shows_date(closure.date) {
+        lines.push((closure.date, closed_line(dossier, closure)))
+      }
+    }
+  }
+
+  lines.sorted_by(((date, _)) => days_between(date, scope.today)).map(((_, line)) => line).join("")
+}
+
+fn closed_line(dossier: Dossier, closure: Closure) -> Text {
+  outcome = match closure.outcome {
+    :ruled_out => "ruled out"
+    :repaired(suspect) if suspect == dossier.suspect => "repaired"
+    :repaired(other) => "explained by the repair of {other}"
+  }
+
+  "{closure.date}  {dossier.suspect}: {outcome}\n"
+}
+
+fn section(title: Str, body: Str) -> Text {
+  "{title}\n{indented(if body.is_empty() { "None." } else { body })}"
+}
+
+fn indented(text: Str) -> Text {
+  text.lines().map(line => if line.is_empty() { "\n" } else { "  {line}\n" }).join("")
+}

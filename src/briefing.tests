@@ -1,0 +1,63 @@
+import ./helpers { alder_house, day, story }
+
+fn briefing_on(number: Int, steps: [Str], shows_all: Bool = false) -> Text {
+  book = casebook.replay(alder_house(), story(steps), day(number))
+  write(book, Scope { today: day(number), shows_all })
+}
+
+const wet_column: List<Str> = ["0 reported 1A stain", "5 reported 2A drip", "9 reported 3A stain"]
+
+test "a reopened case is shown with its rival, its evidence and the repair that failed" {
+  steps = wet_column + [
+    "12 reported 1A damp",
+    "20 repaired stack-a leak",
+    "25 fixed 1A stain",
+    "50 reported 2A drip",
+  ]
+  expect briefing_on(50, steps) == """
+    Briefing for 2026-02-20
+
+    OPEN CASES
+      Suspected: leaking drain stack-a (4 problems, 367 points)
+        Opened 2026-01-10, and reopened 2026-02-20 when a repair didn't last
+        Inspect 4A first: it's over 3A, which has the highest water damage
+        Could also be leaking supply pipe riser (4 problems, 367 points): try 4A
+        Could also be leaking supply pipe branch-3 (3 problems, 277 points): try 3A
+           90  1A  stain, damp  2026-01-01 to 2026-01-13  stain fixed 2026-01-26
+           88  2A  drip         2026-01-06                stack-a repaired 2026-01-21
+           89  3A  stain        2026-01-10                stack-a repaired 2026-01-21
+          100  2A  drip         2026-02-20
+
+    REPAIRS THAT DIDN'T LAST
+      2026-02-20  2A  drip, 30 days after leaking drain stack-a was repaired
+
+    WATCHING
+      None.
+
+    CLOSED CASES
+      2026-01-21  leaking drain stack-a: repaired
+      2026-01-21  leaking supply pipe riser: explained by the repair of leaking drain stack-a
+
+    """
+}
+
+test "a case whose evidence has all faded is still shown" {
+  expect briefing_on(1000, wet_column)
+    .contains("Suspected: leaking drain stack-a (3 problems, 0 points)")
+}
+
+test "two problems are watched, and one is shown only on request" {
+  steps: List<Str> = ["0 reported 2A backup", "0 reported 1A backup"]
+  expect briefing_on(0, steps)
+    .contains("  blocked drain stack-a (2 problems, 200 points) in 1A, 2A\n")
+  expect not briefing_on(0, steps[..1]).contains("stack-a")
+  expect briefing_on(0, steps[..1], shows_all: true).contains("(1 problem, 100 points) in 2A")
+}
+
+test "failed repairs and closed cases are news for 90 days" {
+  steps = wet_column + ["10 fixed 2A drip", "20 reported 2A drip", "20 ruled-out riser leak"]
+  news = each("riser: ruled out", "drip, 10 days after the drip was fixed")
+  expect briefing_on(110, steps).contains(news)
+  expect not briefing_on(111, steps).contains(news)
+  expect briefing_on(111, steps, shows_all: true).contains(news)
+}
