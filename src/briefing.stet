@@ -48,15 +48,22 @@ fn open_case(group: Group, case: Case, scope: Scope) -> Text {
   if case.reopened is some(date) { details += ", and reopened {date} when a repair didn't last" }
   details += "\nInspect {visit.apartment} first: {visit.reason}\n"
   for rival in scope.rivals(group) {
-    details += "Could also be {rival.suspect} ({strength(rival)}): try {rival.first_visit().apartment}\n"
+    apartment = rival.first_visit().apartment
+    details += "Could also be {rival.suspect} ({strength(rival)}): try {apartment}\n"
   }
 
-  details += indented(unicode.format_table(lead.exhibits.map(exhibit_row), [:right]))
+  details += indented(evidence_table(lead.exhibits))
   "Suspected: {lead.suspect} ({strength(lead)})\n{indented(details)}"
 }
 
 fn strength(lead: Lead) -> Text {
   "{lead.ids.size.with_noun("problem", "problems")}, {lead.points().with_noun("point", "points")}"
+}
+
+fn evidence_table(exhibits: [Exhibit]) -> Text {
+  var rows: List<List<Text>> = [["points", "where", "what", "seen", "last job"]]
+  rows += exhibits.map(exhibit_row)
+  unicode.format_table(rows, [:right])
 }
 
 fn exhibit_row(exhibit: Exhibit) -> List<Text> {
@@ -137,7 +144,8 @@ fn closed_line(dossier: Dossier, closure: Closure) -> Text {
     :repaired(other) => "explained by the repair of {other}"
   }
 
-  "{closure.date}  {dossier.suspect}: {outcome}\n"
+  since = if dossier.open_case is none { "" } else { ", but open again" }
+  "{closure.date}  {dossier.suspect}: {outcome}{since}\n"
 }
 
 fn section(title: Str, body: Str) -> Text {

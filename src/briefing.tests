@@ -23,10 +23,11 @@ test "a reopened case is shown with its rival, its evidence and the repair that 
         Inspect 4A first: it's over 3A, which has the highest water damage
         Could also be leaking supply pipe riser (4 problems, 367 points): try 4A
         Could also be leaking supply pipe branch-3 (3 problems, 277 points): try 3A
-           90  1A  stain, damp  2026-01-01 to 2026-01-13  stain fixed 2026-01-26
-           88  2A  drip         2026-01-06                stack-a repaired 2026-01-21
-           89  3A  stain        2026-01-10                stack-a repaired 2026-01-21
-          100  2A  drip         2026-02-20
+          points  where  what         seen                      last job
+              90  1A     stain, damp  2026-01-01 to 2026-01-13  stain fixed 2026-01-26
+              88  2A     drip         2026-01-06                stack-a repaired 2026-01-21
+              89  3A     stain        2026-01-10                stack-a repaired 2026-01-21
+             100  2A     drip         2026-02-20
 
     REPAIRS THAT DIDN'T LAST
       2026-02-20  2A  drip, 30 days after leaking drain stack-a was repaired
@@ -35,8 +36,8 @@ test "a reopened case is shown with its rival, its evidence and the repair that 
       None.
 
     CLOSED CASES
-      2026-01-21  leaking drain stack-a: repaired
-      2026-01-21  leaking supply pipe riser: explained by the repair of leaking drain stack-a
+      2026-01-21  leaking drain stack-a: repaired, but open again
+      2026-01-21  leaking supply pipe riser: explained by the repair of leaking drain stack-a, but open again
 
     """
 }
