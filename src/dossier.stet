@@ -39,6 +39,7 @@ pub spec fn Dossier.is_fair(self, history: History) -> Bool {
 // faded since it was opened.
 pub fn Dossier.evidence(self, history: History, date: Date) -> List<ProblemId> {
   claim every id in result { @clues.has(id) }
+  claim every i in 1..result.size { result[i - 1] < result[i] }
 
   @clues[@answered..].filter(id => @is_current(history, id, date))
 }
