@@ -3,7 +3,8 @@ import ./helpers { alder_house, apartment, day }
 fn parse_row(row: Str) -> List<Event> { parse("date,event,place,what\n{row}", alder_house()) }
 
 test "a spreadsheet's export is read" {
-  text = "\u{feff}Note;What; Place;Event;Date\r\n\"Sink; again\";Slow drain; 2a ;Reported;2026-01-01\r\n;;;;\r\n"
+  text = "\u{feff}Note;What; Place;Event;Date\r\n"
+    + "\"Sink; again\";Slow drain; 2a ;Reported;2026-01-01\r\n;;;;\r\n"
   expect parse(text, alder_house())
     == [Event { date: day(0), action: :reported(apartment("2A"), :slow_drain) }]
 }
