@@ -17,3 +17,29 @@
 4. Evidence only fades with time, and is gone after a year without news.
 5. A case opens as soon as one fault explains enough problems, and never on fewer than three.
 6. The order of the rows and files, and a log that's given twice, make no difference.
+
+## Other rules
+- After a job, damp has 30 days to dry, and a drip, a smell, rusty water or bad air has 2 days to
+  go. Drainage and pressure should be right the next day. A later call is a new problem, even if
+  the job was on the wrong part.
+- A stain, peeling paint or mold stays until a `fixed` row names such damage. A call about it after
+  the pipe is mended is still the same problem, and doesn't count against the repair.
+- A call after a year without one starts a new problem. The old one is worth nothing by then.
+- A `fixed` row that nobody called for is a problem too, unless it comes within 30 days of another
+  job on the same problem.
+- Within a day, calls come first, then fixes, then faults ruled out, then repairs.
+- Each fault of a part has its own evidence and case, so clearing a drain doesn't settle its leak.
+- Ruling a fault out drops its evidence for good, and only new problems can accuse it again. The
+  evidence that its latest repair answered comes back if that repair doesn't last.
+- An open case keeps its problems, and stays in the briefing, after they've faded to 0 points.
+- Suspects are ranked by points, then by problems, then by fewest apartments served, then by their
+  order in the building's file. One with no case is shown once it explains two problems.
+- For a pipe's leak, the first visit is to the apartment over the highest water damage if the pipe
+  serves it, or else to the damaged one. It's to the lowest affected apartment for a blocked drain
+  or a corroded supply, and to the highest for a vent. The most points, and then the name, decide
+  for a roof, for a leak with no water damage, and in a tie.
+- Names and keywords ignore case, and a name has no spaces. A log may write `slow drain` for
+  `slow-drain`. Floors are adjacent only if their numbers are, so don't skip the 13th.
+- The first mistake in any file stops the run, and so does a folder with no `.csv` files. A folder's
+  hidden files and subfolders aren't read.
+- Rows dated after the briefing's day are left out. Without `--on`, a warning counts them.
