@@ -30,6 +30,9 @@ pub fn Building.suspects(self) -> List<Suspect> {
 
 pub fn Part.suspects(self) -> List<Suspect> {
   claim every suspect in result { suspect.fault.kind == suspect.part.kind }
+  claim every fault in Fault.all {
+    if fault.kind == @kind { result.any(suspect => suspect.fault == fault) }
+  }
 
   part = Frozen.of(self)
   Fault.all.filter(fault => fault.kind == @kind).map(fault => Suspect { part, fault })
@@ -51,6 +54,13 @@ pub fn Suspect.weight(self, apartment: Apartment, trouble: Trouble) -> Points {
     (@fault is :drain_leak | :supply_leak)
       and (trouble is :wet | :mold)
       and any upstairs in apartment.above { @part.serves.has(upstairs) }
+  }
+
+  // And there it's blamed as much as in an apartment that it serves.
+  claim if (@fault is :drain_leak | :supply_leak)
+      and (trouble is :wet | :mold)
+      and any upstairs in apartment.above { @part.serves.has(upstairs) } {
+    result == symptoms.weight(@fault, trouble)
   }
 
   comes_from_above = @fault.runs_down

@@ -62,3 +62,34 @@ test "after a repair, a drip should stop and damp should dry, but a stain stays"
   job = each("10 repaired stack-a leak", "10 fixed 2A drip")
   expect count(["0 reported 2A drip", job, call]) == problems
 }
+
+test "each symptom has just so long to go after a job, and then shows that the job failed" {
+  (symptom, days) = each(
+    ("damp", 30),
+    ("drip", 2),
+    ("sewer-smell", 2),
+    ("rusty-water", 2),
+    ("stale-air", 2),
+    ("condensation", 2),
+    ("slow-drain", 0),
+    ("backup", 0),
+    ("gurgling", 0),
+    ("low-pressure", 0),
+    ("stain", 0),
+    ("peeling-paint", 0),
+    ("mold", 0),
+  )
+
+  call = "0 reported 2A {symptom}"
+  fix = "10 fixed 2A {symptom}"
+  expect count([call, fix, "{10 + days} reported 2A {symptom}"]) == 1
+  expect problems_after([call, fix, "{11 + days} reported 2A {symptom}"])
+      .map(problem => problem.undid.size)
+    == [0, 1]
+}
+
+test "only a stain, peeling paint and mold outlast the repair of their cause" {
+  word = each(Symptom.all).word
+  steps = ["0 reported 2A {word}", "10 repaired stack-a leak", "100 reported 2A {word}"]
+  expect (count(steps.map(step => step[..])) == 1) == (word is "stain" | "peeling-paint" | "mold")
+}

@@ -61,6 +61,13 @@ pub proof fn blame_is_plausible(fault: Fault, trouble: Trouble) {
   claim if trouble is :drainage | :sewer_smell { fault.kind == :drain }
   claim if trouble == :bad_air { fault.kind == :vent }
   claim if trouble == :wet { fault.kind != :vent }
+
+  // Nor to look for a leak when a drain is slow or the water is rusty.
+  claim if trouble == :drainage { fault == :drain_blockage }
+  claim if trouble == :rusty_water { fault == :supply_corrosion }
+
+  // Nor to clear or reline a pipe when water has got out of one.
+  claim if trouble.is_water_damage() { fault is not :drain_blockage | :supply_corrosion }
 }
 
 test "every symptom is a typical sign of some fault" {
