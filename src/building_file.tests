@@ -1,3 +1,7 @@
+import random
+import ./plan { Sign, random_plan }
+import ./symptoms { Symptom }
+
 const example: Str = embed "../example/building.txt"
 
 fn above(text: Str, name: Str) -> Text {
@@ -48,3 +52,23 @@ test "each mistake is reported with its line" {
 }
 
 expect parse("") fails Mistake { line: 1, .. }
+
+test "in any building, each fault reaches just what the model says" (seed: u32) {
+  var rng = random.new(seed)
+  plan = random_plan(edit rng)
+  building = parse(plan.text())
+  suspects = building.suspects()
+  expect suspects.map(suspect => "{suspect.part.name} {suspect.fault.word}")
+    == plan.causes().map(cause => cause.text())
+
+  for flat in plan.flats() {
+    apartment = building.apartment(flat) else panic("it's listed")
+    expect apartment.lowest_floor == plan.floors_of(flat).min()
+    expect apartment.highest_floor == plan.floors_of(flat).max()
+    for sign in Sign.all {
+      symptom = Symptom.from_name(sign.name) else panic("the program has every symptom")
+      expect suspects.map(suspect => Int(suspect.weight(apartment, symptom.trouble)))
+        == plan.causes().map(cause => plan.weight(cause, flat, sign.trouble))
+    }
+  }
+}
