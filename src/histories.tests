@@ -1,0 +1,201 @@
+// Runs generated histories through the program, from its files' text on, and compares what it
+// makes of them with the model.
+import random { Rng }
+import time { Date, days_between }
+import ./briefing
+import ./building { Suspect }
+import ./building_file
+import ./casebook { Casebook }
+import ./helpers { day, log_text }
+import ./leads
+import ./log_file
+import ./model { Deed, Model, Row, model_on }
+import ./plan { Plan, Shared, Sign, pick, random_plan }
+import ./problems { Job, Problem }
+
+data Story { plan: Plan, rows: List<Row>, today: Int }
+
+fn Story.book(self) -> Casebook {
+  building = building_file.parse(@plan.text())
+  steps = @rows.map(row => row.step())
+  log = log_file.parse(log_text(steps.map(step => step[..])), building)
+  casebook.replay(building, log, day(@today))
+}
+
+fn number_of(date: Date) -> Int { days_between(day(0), date) }
+
+fn name_of(suspect: Suspect) -> Text { "{suspect.part.name} {suspect.fault.word}" }
+
+// The row that told of the job.
+fn step_of(job: Job, problem: Problem) -> Text {
+  match job.work {
+    :fix(symptom) => "{number_of(job.date)} fixed {problem.apartment.name} {symptom.word}"
+    :repair(suspect) => "{number_of(job.date)} repaired {name_of(suspect)}"
+  }
+}
+
+fn expect_same_problems(book: Casebook, model: Model) {
+  expect book.history.problems.size == model.spells.size
+  for i, problem in book.history.problems {
+    spell = model.spells[i]
+    expect problem.apartment.name == spell.flat
+    expect problem.symptoms.map(symptom => symptom.name) == spell.signs.map(sign => sign.name)
+    expect (problem.first_seen, problem.last_seen) == (day(spell.first), day(spell.last))
+    expect problem.jobs.map(job => step_of(job, problem)) == spell.jobs.map(job => job.step())
+    expect problem.undid.map(job => step_of(job, problem)) == spell.undid.map(job => job.step())
+  }
+}
+
+fn expect_same_cases(book: Casebook, model: Model, today: Int) {
+  ranked = leads.groups(book, day(today)).flat_map(group => [group.likeliest] + group.rivals)
+  expect ranked.size
+    == model.verdicts.count(verdict => not verdict.held(model.spells, today).is_empty())
+  for i, verdict in model.verdicts {
+    dossier = book.dossiers[i]
+    lead = ranked.first_where(found => found.suspect == dossier.suspect)
+    expect lead?.case?.opened == verdict.opened.map(day)
+    expect lead?.case?.reopened == verdict.reopened.map(day)
+    expect (lead?.points() else 0) == verdict.points(model.spells, today)
+    expect (lead?.ids.keys() else []).map(id => Int(id)) == verdict.held(model.spells, today)
+    expect verdict.closed_by.map(row => row.step()) == dossier.closures.map(closure => {
+      match closure.outcome {
+        :ruled_out => "{number_of(closure.date)} ruled-out {name_of(dossier.suspect)}"
+        :repaired(suspect) => "{number_of(closure.date)} repaired {name_of(suspect)}"
+      }
+    })
+  }
+}
+
+fn Story.expect_match(self) {
+  book = @book()
+  model = model_on(@today, @plan, @rows)
+  expect_same_problems(book, model)
+  expect_same_cases(book, model, @today)
+}
+
+// Few enough apartments that steps often meet.
+table Flat  | text: Str {
+  ground    | "1A"
+  middle    | "2A"
+  next_door | "2B"
+}
+
+fn corner() -> Plan {
+  Plan {
+    floors: [["1A", "-"], ["2A", "2B"], ["3A", "3B"]],
+    parts: [
+      Shared { kind: "drain", name: "stack-a", serves: ["3A", "2A", "1A"] },
+      Shared { kind: "drain", name: "stack-c", serves: ["3B", "2B"] },
+      Shared { kind: "supply", name: "riser", serves: ["3A", "2A", "1A"] },
+      Shared { kind: "supply", name: "branch-3", serves: ["3A", "3B"] },
+      Shared { kind: "vent", name: "bath-duct", serves: ["3B", "2B"] },
+      Shared { kind: "roof", name: "annex", serves: ["2B"] },
+    ],
+  }
+}
+
+type CauseNumber = Int where 0 <= it < 10
+type Move = call(Flat, Sign) | fix(Flat, Sign) | visit(CauseNumber, is_repaired: Bool)
+type Gap = Int where 0 <= it <= 400
+data Step { days_later: Gap, move: Move }
+
+fn corner_story(steps: [Step], wait: Int) -> Story {
+  var story = Story { plan: corner(), rows: [], today: 0 }
+  causes = story.plan.causes()
+  for step in steps {
+    deed: Deed = match step.move {
+      :call(flat, sign) => :call(flat.text, sign)
+      :fix(flat, sign) => :fix(flat.text, sign)
+      :visit(number, false) => :rule_out(causes[number])
+      :visit(number, true) => :repair(causes[number])
+    }
+
+    story.today += step.days_later
+    story.rows.push(Row { on: story.today, deed })
+  }
+
+  story.today += wait
+  story
+}
+
+// The days between rows, which are often on either side of one of the rules' limits.
+const short_gaps = [0, 0, 0, 1, 1, 2, 3, 9, 20]
+const long_gaps = [0, 30, 31, 60, 90, 91, 150, 180, 181, 364, 365]
+
+// Most of its rows are about one fault that keeps coming back, so that cases open, close and
+// reopen.
+fn random_story(edit rng: Rng) -> Story {
+  var story = Story { plan: random_plan(edit rng), rows: [], today: 0 }
+  flats = story.plan.flats()
+  causes = story.plan.causes()
+  culprit = pick(edit rng, causes)
+  its_signs =
+    Sign.all.filter(sign => flats.any(flat => story.plan.weight(culprit, flat, sign.trouble) > 0))
+  lulls = rng.between(3, 20)
+  for _ in 0..rng.between(1, 50) {
+    story.today += pick(
+      edit rng,
+      if rng.below(lulls) == 0 { long_gaps[..] } else { short_gaps[..] },
+    )
+    flat = pick(edit rng, flats)
+    sign = pick(edit rng, if rng.below(6) == 0 { Sign.all[..] } else { its_signs[..] })
+    deed: Deed = match rng.below(20) {
+      0 => :rule_out(pick(edit rng, causes))
+      1 => :repair(pick(edit rng, causes))
+      2..=4 => :repair(culprit)
+      5..=9 => :fix(flat, sign)
+      else => :call(flat, sign)
+    }
+
+    story.rows.push(Row { on: story.today, deed })
+  }
+
+  // The day in question may be before the last rows.
+  story.today += pick(edit rng, [-9, 0, 0, 0, 1, 90, 91, 364, 365, 800])
+  story
+}
+
+const stories_per_seed = 10
+
+fn random_stories(seed: u32) -> List<Story> {
+  var rng = random.new(seed), stories = List<Story>()
+  for _ in 0..stories_per_seed { stories.push(random_story(edit rng)) }
+  stories
+}
+
+// A failure here shrinks to a few steps. The next test goes deeper.
+test "a corner of a building matches the model" (steps: List<Step>, wait: Gap) {
+  corner_story(steps, wait).expect_match()
+}
+
+test "a fault that keeps coming back, in any building, matches the model" (seed: u32) {
+  set_time_limit(120s)
+  for story in random_stories(seed) { story.expect_match() }
+}
+
+test "the random stories do reach a case that's reopened twice, and one closed by a rival" {
+  verdicts = [u32(1), 2, 3, 4, 5]
+    .flat_map(random_stories)
+    .flat_map(story => model_on(story.today, story.plan, story.rows).verdicts)
+  expect verdicts.any(verdict => verdict.reopened is not none and verdict.closed_by.size >= 2)
+  expect verdicts.any(verdict => {
+    verdict.closed_by.any(row => row.deed is :repair(cause) and cause != verdict.cause)
+  })
+}
+
+fn Story.expect_order_is_irrelevant(self, seed: u32) {
+  var jumbled = Story { ..self, rows: @rows + @rows }, rng = random.new(seed)
+  rng.shuffle(edit jumbled.rows)
+  scope = briefing.Scope { today: day(@today), shows_all: true }
+  expect briefing.write(jumbled.book(), scope) == briefing.write(@book(), scope)
+}
+
+test "neither the order of the rows nor their repeats change the briefing" (
+  moves: List<(Move, Bool)>,
+  seed: u32,
+) {
+  steps = moves.map(((move, is_next_week)) => Step { days_later: 7 * Int(is_next_week), move })
+  corner_story(steps, 0).expect_order_is_irrelevant(seed)
+  var rng = random.new(seed)
+  random_story(edit rng).expect_order_is_irrelevant(seed)
+}
