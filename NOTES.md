@@ -27,17 +27,21 @@
 - A call after a year without one starts a new problem. The old one is worth nothing by then.
 - A `fixed` row that nobody called for is a problem too, unless it comes within 30 days of another
   job on the same problem.
-- Within a day, calls come first, then fixes, then faults ruled out, then repairs.
+- Within a day, calls come first, then fixes, then faults ruled out, then repairs. Rows of one kind
+  go by the place's name, and then by the symptom's order in README.md's table, or leak first.
 - Each fault of a part has its own evidence and case, so clearing a drain doesn't settle its leak.
 - Ruling a fault out drops its evidence for good, and only new problems can accuse it again. The
   evidence that its latest repair answered comes back if that repair doesn't last.
 - An open case keeps its problems, and stays in the briefing, after they've faded to 0 points.
-- Suspects are ranked by points, then by problems, then by fewest apartments served, then by their
-  order in the building's file. One with no case is shown once it explains two problems.
+- Suspects with a case come first. Then they're ranked by points, then by problems, then by fewest
+  apartments served, then by their order in the building's file. One with no case is shown once it
+  explains two problems, unless a likelier one explains those and more.
 - For a pipe's leak, the first visit is to the apartment over the highest water damage if the pipe
   serves it, or else to the damaged one. It's to the lowest affected apartment for a blocked drain
   or a corroded supply, and to the highest for a vent. The most points, and then the name, decide
-  for a roof, for a leak with no water damage, and in a tie.
+  for a roof, for a leak with no water damage, and in a tie. An apartment with several floors is as
+  low as its bottom one and as high as its top. Of several that are over a wide one, it's the
+  leftmost that the pipe serves.
 - Names and keywords ignore case, and a name has no spaces. A log may write `slow drain` for
   `slow-drain`. Floors are adjacent only if their numbers are, so don't skip the 13th.
 - The first mistake in any file stops the run, and so does a folder with no `.csv` files. A folder's

@@ -62,3 +62,12 @@ test "failed repairs and closed cases are news for 90 days" {
   expect not briefing_on(111, steps).contains(news)
   expect briefing_on(111, steps, shows_all: true).contains(news)
 }
+
+test "a faded case is shown, though a stronger suspect that's only watched explains all of it" {
+  // The mold makes a case against the vent, but is only worth 150 points against the drain.
+  mold: List<Str> = ["0 reported 2B mold", "0 reported 3B mold", "0 reported 4B mold"]
+  later: List<Str> = ["300 reported 2C stain"]
+  expect briefing_on(300, mold + later).contains("Suspected: blocked vent bath-duct (3 problems")
+  expect briefing_on(300, mold + later)
+    .contains("leaking drain stack-c (4 problems, 127 points) in")
+}

@@ -10,6 +10,7 @@ import ./helpers { day, log_text }
 import ./leads
 import ./log_file
 import ./model { Deed, Model, Row, model_on }
+import ./model_briefing { expected_briefing }
 import ./plan { Plan, Shared, Sign, pick, random_plan }
 import ./problems { Job, Problem }
 
@@ -66,11 +67,22 @@ fn expect_same_cases(book: Casebook, model: Model, today: Int) {
   }
 }
 
+fn Story.briefing(self, book: Casebook, shows_all: Bool) -> Text {
+  briefing.write(book, briefing.Scope { today: day(@today), shows_all })
+}
+
+fn plain_lines(text: Str) -> List<Text> {
+  text.lines().filter(line => not line.is_blank()).map(line => line.words().list().join(" "))
+}
+
 fn Story.expect_match(self) {
   book = @book()
   model = model_on(@today, @plan, @rows)
   expect_same_problems(book, model)
   expect_same_cases(book, model, @today)
+  for shows_all in [false, true] {
+    expect plain_lines(@briefing(book, shows_all)) == expected_briefing(model, @today, shows_all)
+  }
 }
 
 // Few enough apartments that steps often meet.
@@ -186,8 +198,7 @@ test "the random stories do reach a case that's reopened twice, and one closed b
 fn Story.expect_order_is_irrelevant(self, seed: u32) {
   var jumbled = Story { ..self, rows: @rows + @rows }, rng = random.new(seed)
   rng.shuffle(edit jumbled.rows)
-  scope = briefing.Scope { today: day(@today), shows_all: true }
-  expect briefing.write(jumbled.book(), scope) == briefing.write(@book(), scope)
+  expect @briefing(jumbled.book(), shows_all: true) == @briefing(@book(), shows_all: true)
 }
 
 test "neither the order of the rows nor their repeats change the briefing" (

@@ -1,4 +1,6 @@
-import ./helpers { alder_house, day, story }
+import ./building_file
+import ./helpers { alder_house, day, log_text, story }
+import ./log_file
 
 // Names each group's parts on day 100, with the likeliest first.
 fn ranking(steps: [Str]) -> List<Text> {
@@ -42,4 +44,21 @@ test "drains and supplies are inspected from below, vents from above, and a roof
   expect first_stop(["0 reported 2A rusty-water", "50 reported 4A low-pressure"]) == "2A"
   expect first_stop(["50 reported 2B stale-air", "0 reported 3B mold"]) == "3B"
   expect first_stop(["0 reported 4A stain", "50 reported 4B drip"]) == "4B"
+}
+
+test "with equal points, the suspect with more problems leads, though its part is larger" {
+  steps: List<Str> = ["100 reported 2B stale-air", "100 reported 1A mold", "100 reported 2A mold"]
+  expect ranking(steps) == ["stack-a riser branch-3", "bath-duct"]
+}
+
+test "an apartment with several floors is as low as its bottom one, and as high as its top" {
+  building = building_file.parse(
+    "floor 3: T -\nfloor 2: T M\nfloor 1: T -\ndrain d: T M\nsupply s: T M\nvent v: T M"
+  )
+
+  symptom = each("backup", "rusty-water", "stale-air", "drip")
+  steps = ["0 reported T {symptom}", "50 reported M {symptom}"]
+  log = log_file.parse(log_text(steps.map(step => step[..])), building)
+  book = casebook.replay(building, log, day(100))
+  expect groups(book, day(100))[0].likeliest.first_visit().apartment == "T"
 }
