@@ -30,8 +30,10 @@
 - Within a day, calls come first, then fixes, then faults ruled out, then repairs. Rows of one kind
   go by the place's name, and then by the symptom's order in README.md's table, or leak first.
 - Each fault of a part has its own evidence and case, so clearing a drain doesn't settle its leak.
-- Ruling a fault out drops its evidence for good, and only new problems can accuse it again. The
-  evidence that its latest repair answered comes back if that repair doesn't last.
+- Ruling a fault out drops its evidence for good, and only new problems can accuse it again.
+- If any repair doesn't last, the evidence that it answered comes back, with all that later repairs
+  answered, and the oldest case that they closed reopens. That's so for each fault that could cause
+  the returning problem, and hasn't been ruled out since.
 - An open case keeps its problems, and stays in the briefing, after they've faded to 0 points.
 - Suspects with a case come first. Then they're ranked by points, then by problems, then by fewest
   apartments served, then by their order in the building's file. One with no case is shown once it

@@ -96,7 +96,8 @@ job should have cleared it.
   that explain the same problems are shown as one case, with the likeliest first.
 - A case closes when its fault is repaired or ruled out, or when another fault is repaired that
   explains all of its problems at least as well.
-- A job didn't last if its problem is back within 180 days. If it closed a case, that reopens.
+- A job didn't last if its problem is back within 180 days. If it closed a case, that reopens,
+  unless that case's fault has been ruled out or couldn't cause the problem.
 
 NOTES.md has the finer rules.
 

@@ -95,6 +95,23 @@ test "a repair that doesn't last reopens every case that it closed" {
     == "stack-a leak"
 }
 
+test "a later repair doesn't stop a failed one from reopening its case" {
+  steps = wet_column + ["20 repaired stack-a leak", "30 reported 4A mold"]
+  expect open_cases(steps + ["40 repaired stack-a leak", "60 reported 2A drip"])
+    == "stack-a leak, riser leak, branch-3 leak"
+}
+
+test "a faded case whose repair took two days reopens when it fails" {
+  steps = wet_column + ["400 repaired stack-a leak", "401 repaired stack-a leak"]
+  expect open_cases(steps + ["450 reported 2A drip"]) == "stack-a leak, riser leak"
+}
+
+test "a case that reopens twice keeps its opening date, and shows the latest reopening" {
+  once = wet_column + ["20 repaired stack-a leak", "50 reported 2A drip"]
+  book = book_after(once + ["60 repaired stack-a leak", "90 reported 2A drip"])
+  expect book.dossiers[0].open_case == dossier.Case { opened: day(9), reopened: day(90) }
+}
+
 test "the stain that a mended leak left behind reopens nothing" {
   afterward: List<Str> = ["90 reported 1A stain", "100 fixed 1A stain"]
   expect open_cases(wet_column + ["20 repaired stack-a leak"] + afterward) == ""

@@ -11,14 +11,15 @@ pub data Case { opened: Date, reopened: Date? = none }
 pub type Outcome = ruled_out | repaired(Suspect)
 pub data Closure { date: Date, outcome: Outcome }
 
-// What a repair put to rest, which comes back if that repair doesn't last.
-type Settlement { repair: Job, answered_before: Size, case: Case? }
+// What a repair put to rest, which comes back if that repair doesn't last. Later repairs that had
+// nothing new to answer are listed with it.
+type Settlement { repairs: List<Job>, answered_before: Size, case: Case? }
 
 pub type Dossier {
   pub readonly suspect: Suspect,
   pub readonly clues: List<ProblemId> = [],  // Every problem that the suspect could have caused.
   answered: Size = 0,  // How many of the oldest clues a repair or an inspection has dealt with.
-  settlement: Settlement? = none,
+  settlements: List<Settlement> = [],  // Oldest first.
   pub readonly open_case: Case? = none,
   pub readonly closures: List<Closure> = [],
 }
@@ -79,15 +80,19 @@ pub fn Dossier.consider(edit self, history: History, id: ProblemId, date: Date) 
   }
 }
 
+// Takes back the oldest settlement whose repair has failed, and all those since.
 fn Dossier.revive_if_undone(edit self, undone: [Job], date: Date) {
-  settlement = @settlement else return
-  if not undone.has(settlement.repair) { return }
-  @answered = settlement.answered_before
-  if @open_case is none {
-    @open_case = settlement.case.map(case => Case { ..case, reopened: date })
+  if undone.is_empty() { return }
+  oldest = @settlements.find_where(settlement => settlement.repairs.any(job => undone.has(job)))
+    else return
+  @answered = @settlements[oldest].answered_before
+  if @open_case is none
+      and @settlements[oldest..].first_where(settlement => settlement.case is not none)
+        is some(closing) {
+    @open_case = closing.case.map(case => Case { ..case, reopened: date })
   }
 
-  @settlement = none
+  @settlements.truncate(oldest)
 }
 
 // The problems that repairing this fault should end. They include those that an earlier job
@@ -100,20 +105,23 @@ pub fn Dossier.cured_by_repair(self, history: History, date: Date) -> List<Probl
 pub fn Dossier.settle(edit self, date: Date, outcome: Outcome) {
   claim @open_case is none and @clues == old @clues and identical(@suspect, old @suspect)
 
-  @settlement = match outcome {
-    :ruled_out => none
-    :repaired(repaired) => @settlement_by(Job { date, work: :repair(repaired) })
+  match outcome {
+    :ruled_out => @settlements.clear()
+    :repaired(repaired) => @note_repair(Job { date, work: :repair(repaired) })
   }
 
   @answered = @clues.size
   if @open_case.take() is not none { @closures.push(Closure { date, outcome }) }
 }
 
-// A second repair with nothing new to answer takes over what the first one settled.
-fn Dossier.settlement_by(self, repair: Job) -> Settlement {
-  if @answered == @clues.size and @settlement is some(earlier) {
-    Settlement { ..earlier, repair }
+fn Dossier.note_repair(edit self, repair: Job) {
+  if @answered == @clues.size and not @settlements.is_empty() {
+    @settlements[@settlements.size - 1].repairs.push(repair)
   } else {
-    Settlement { repair, answered_before: @answered, case: @open_case }
+    @settlements.push(Settlement {
+      repairs: [repair],
+      answered_before: @answered,
+      case: @open_case,
+    })
   }
 }

@@ -41,8 +41,8 @@ fn Spell.is_over(self, sign: Sign, today: Int) -> Bool {
   @jobs.any(job => today > job.on + days)
 }
 
-// The spells that a repair put to rest, and the day on which the case that it closed was opened.
-pub data Rest { by: Row, spells: List<Int>, opened: Int? }
+// The spells that some repairs put to rest, and the opening day of the case that they closed.
+pub data Rest { by: List<Row>, spells: List<Int>, opened: Int? }
 
 pub data Verdict {
   cause: Cause,
@@ -50,12 +50,12 @@ pub data Verdict {
   opened: Int? = none,
   reopened: Int? = none,
   dismissed: List<Int> = [],  // The spells that never come back.
-  rest: Rest? = none,
+  rests: List<Rest> = [],
   closed_by: List<Row> = [],
 }
 
 fn Verdict.unanswered(self) -> List<Int> {
-  @caused().filter(i => not @dismissed.has(i) and not (@rest is some(rest) and rest.spells.has(i)))
+  @caused().filter(i => not @dismissed.has(i) and not @rests.any(rest => rest.spells.has(i)))
 }
 
 fn Verdict.caused(self) -> List<Int> {
@@ -85,27 +85,22 @@ fn Verdict.close(edit self, row: Row) {
 
 fn Verdict.rule_out(edit self, row: Row) {
   @dismissed = @caused()
-  @rest = none
+  @rests = []
   @close(row)
 }
 
 fn Verdict.put_to_rest(edit self, repair: Row) {
   spells = @unanswered()
-  if spells.is_empty() and @rest is some(earlier) {
-    @rest = Rest { ..earlier, by: repair }
-  } else {
-    if @rest is some(earlier) { @dismissed += earlier.spells }
-    @rest = Rest { by: repair, spells, opened: @opened }
-  }
-
+  if not spells.is_empty() { @rests.push(Rest { by: [], spells, opened: @opened }) }
+  if not @rests.is_empty() { @rests[@rests.size - 1].by.push(repair) }
   @close(repair)
 }
 
 fn Verdict.wake(edit self, failed: [Row], today: Int) {
-  rest = copy @rest else return
-  if not failed.has(rest.by) { return }
-  if @opened is none and rest.opened is not none { (@opened, @reopened) = (rest.opened, today) }
-  @rest = none
+  was_open = @opened is not none
+  while @rests.any(rest => failed.any(job => rest.by.has(job))) {
+    if @rests.pop()?.opened is some(on) and not was_open { (@opened, @reopened) = (on, today) }
+  }
 }
 
 pub data Model { plan: Plan, spells: List<Spell> = [], verdicts: List<Verdict> }
