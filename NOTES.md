@@ -26,7 +26,8 @@
   the pipe is mended is still the same problem, and doesn't count against the repair.
 - A call after a year without one starts a new problem. The old one is worth nothing by then.
 - A `fixed` row that nobody called for is a problem too, unless it comes within 30 days of another
-  job on the same problem.
+  job on the same problem. Repainting after a drip or damp is part of that problem, until it has
+  been dealt with and has had no call or job for a year.
 - Within a day, calls come first, then fixes, then faults ruled out, then repairs. Rows of one kind
   go by the place's name, and then by the symptom's order in README.md's table, or leak first.
 - Each fault of a part has its own evidence and case, so clearing a drain doesn't settle its leak.

@@ -25,6 +25,12 @@ test "three repainted ceilings point to the pipe above them" {
   expect open_cases(steps) == "branch-3 leak"
 }
 
+test "they do so even where a drip was fixed years before" {
+  drips: List<Str> = ["0 fixed 2A drip", "400 fixed 2B drip"]
+  stains: List<Str> = ["1000 fixed 2A stain", "1010 fixed 2B stain", "1020 fixed 2C stain"]
+  expect open_cases(drips + stains) == "branch-3 leak"
+}
+
 test "one ceiling that's repainted three times opens a case, but three calls don't" {
   expect open_cases(["0 fixed 1A stain", "60 fixed 1A stain", "120 fixed 1A stain"])
     == "stack-a leak, riser leak"

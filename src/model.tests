@@ -155,7 +155,10 @@ fn Model.call(edit self, flat: Str, sign: Sign, today: Int) {
 
 fn Model.fix(edit self, flat: Str, sign: Sign, row: Row) {
   if @latest(flat, sign) is some(at) {
-    if not @spells[at].is_over(sign, row.on) { return @spells[at].jobs.push(row) }
+    spell = copy @spells[at]
+    is_forgotten = spell.signs.all(seen => spell.is_over(seen, row.on))
+      and spell.jobs.all(job => row.on >= max(job.on, spell.last) + 365)
+    if not spell.is_over(sign, row.on) and not is_forgotten { return @spells[at].jobs.push(row) }
     if @spells[at].jobs.any(job => row.on <= job.on + 30) { return }
   }
 

@@ -44,6 +44,13 @@ fn Problem.was_cleared(self, symptom: Symptom, date: Date) -> Bool {
   @jobs.any(job => job.has_cleared(symptom, date))
 }
 
+// All that anybody saw has been dealt with, and there's been no call or job for a year.
+fn Problem.is_long_over(self, date: Date) -> Bool {
+  @has_faded(date)
+    and @jobs.all(job => days_between(job.date, date) >= days_to_fade)
+    and @symptoms.all(symptom => @was_cleared(symptom, date))
+}
+
 fn Problem.jobs_within(self, days: Int, date: Date) -> List<Job> {
   @jobs.filter(job => days_between(job.date, date) <= days)
 }
@@ -118,6 +125,8 @@ pub fn History.note_fix(
     // A follow-up isn't recorded, or a job that's redone every three weeks would never count again.
     if not @problems[id].jobs_within(days_to_follow_up, date).is_empty() { return id }
     id = @begin(date, apartment, symptom, undid: @problems[id].jobs_within(days_to_last, date))
+  } else if @problems[id].is_long_over(date) {
+    id = @begin(date, apartment, symptom)
   }
 
   @problems[id].jobs.push(Job { date, work: :fix(symptom) })

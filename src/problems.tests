@@ -37,6 +37,13 @@ test "a call after a year's silence starts afresh, but a late job doesn't" {
   expect count(["0 reported 2A stain", "400 fixed 2A stain"]) == 1
 }
 
+test "a repaint that nobody called for is only put down to an old drip for a year" {
+  expect count(["0 reported 2A drip", "10 fixed 2A drip", "374 fixed 2A stain"]) == 1
+  expect count(["0 reported 2A drip", "10 fixed 2A drip", "375 fixed 2A stain"]) == 2
+  expect count(["0 fixed 2A drip", "100 reported 2A stain", "900 fixed 2A stain"]) == 1
+  expect count(["0 reported 2A drip", "900 fixed 2A stain"]) == 1
+}
+
 test "a problem that's back within 180 days shows that the job didn't last" {
   event = each("reported", "fixed")
   expect problems_after(["0 fixed 2A stain", "180 {event} 2A damp"])[1].undid
