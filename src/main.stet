@@ -50,7 +50,7 @@ fn prepare_briefing(options: Options) -> Text {
     for path in log_files(named.path()) { log.append(read_log(path, building)) }
   }
 
-  later = log.count(event => event.date > today)
+  later = events.in_order(log.filter(event => event.date > today)).size
   if later > 0 and options.on is none {
     io.print_error("leak-upstairs: left out {later.with_noun("row", "rows")} dated after {today}")
   }
@@ -76,9 +76,9 @@ fn log_files(path: Path) -> List<Path> {
   if io.stat(path)?.kind != :folder { return [path] }
   var files = List<Path>()
   for name in io.list_names(path) {
-    if name.lower_ascii().ends_with(".csv") and not name.starts_with(".") {
-      files.push("{path}/{name}")
-    }
+    if not name.lower_ascii().ends_with(".csv") or name.starts_with(".") { continue }
+    file: Path = "{path}/{name}"
+    if io.stat(file)?.kind != :folder { files.push(file) }
   }
 
   if files.is_empty() {

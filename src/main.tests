@@ -20,6 +20,7 @@ test "the example's briefing, however its logs are named" with scenarios {
   with_example(() => {
     write_file("logs/readme.txt", "not a log")
     write_file("logs/.hidden.csv", "not a log")
+    write_file("logs/old.csv/2020.csv", "not read")
     for logs in [
       "logs",
       "logs/ logs/2026-fall.csv",
@@ -45,6 +46,16 @@ test "the briefing is for today, and says that it left out a row from the future
     outcome = run_command("building.txt typo.csv")
     expect outcome.exit_code == 0 and outcome.stdout.starts_with("Briefing for {today}\n")
     expect outcome.stderr == "leak-upstairs: left out 1 row dated after {today}\n"
+    expect run_command("building.txt typo.csv typo.csv") == outcome
+  })
+}
+
+test "today is the day where the user is" with scenarios {
+  with_example(() => {
+    yesterday = time.date(Clock.now() - 24h)
+    expect run_command("TZ=WEST+12 building.txt logs").stdout
+      .starts_with("Briefing for {yesterday}")
+    expect run_command("TZ=Nowhere/Land building.txt logs").exit_code == 2
   })
 }
 

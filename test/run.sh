@@ -21,3 +21,11 @@ code=0
 "$PROGRAM" building.txt missing 2> err || code=$?
 test "$code" = 2
 grep -F 'no such file or folder' err
+
+# A briefing that couldn't be written mustn't pass for a delivered one.
+if [ -w /dev/full ]; then
+  code=0
+  "$PROGRAM" building.txt logs > /dev/full 2> err || code=$?
+  test "$code" = 3
+  grep -F 'the output is incomplete' err
+fi
