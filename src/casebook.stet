@@ -75,7 +75,7 @@ fn is_explained(
   history: History,
   date: Date,
 ) -> Bool {
-  rival.open_case is not none and rival.evidence(history, date).all(id => {
+  rival.open_case is not none and rival.all_evidence(history, date, id => {
     cured.has(id)
       and repaired.weight(id.apartment, id.trouble)
         >= rival.suspect.weight(id.apartment, id.trouble)

@@ -45,6 +45,16 @@ pub fn Dossier.evidence(self, history: History, date: Date) -> List<ProblemId> {
   @clues[@answered..].filter(id => @is_current(history, id, date))
 }
 
+// Stops at the first problem that fails the test, which `evidence` can't.
+pub fn Dossier.all_evidence(
+  self,
+  history: History,
+  date: Date,
+  passes: fn(ProblemId) -> Bool,
+) -> Bool {
+  @clues[@answered..].all(id => not @is_current(history, id, date) or passes(id))
+}
+
 fn Dossier.is_current(self, history: History, id: ProblemId, date: Date) -> Bool {
   not id.has_faded(@open_case?.opened else date)
 }

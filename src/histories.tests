@@ -35,6 +35,13 @@ fn step_of(job: Job, problem: Problem) -> Text {
   }
 }
 
+// The model keeps every job, but the program drops a repair 180 days before the latest one, unless
+// it's from the problem's first day of work.
+fn kept(jobs: [Row]) -> List<Row> {
+  latest = jobs.last_where(job => job.deed is :repair(_))?.on else 0
+  jobs.filter(job => job.deed is :fix(_, _) or job.on == jobs[0].on or job.on + 180 >= latest)
+}
+
 fn expect_same_problems(book: Casebook, model: Model) {
   expect book.history.problems.size == model.spells.size
   for i, problem in book.history.problems {
@@ -42,7 +49,7 @@ fn expect_same_problems(book: Casebook, model: Model) {
     expect problem.apartment.name == spell.flat
     expect problem.symptoms.map(symptom => symptom.name) == spell.signs.map(sign => sign.name)
     expect (problem.first_seen, problem.last_seen) == (day(spell.first), day(spell.last))
-    expect problem.jobs.map(job => step_of(job, problem)) == spell.jobs.map(job => job.step())
+    expect problem.jobs.map(job => step_of(job, problem)) == kept(spell.jobs).map(job => job.step())
     expect problem.undid.map(job => step_of(job, problem)) == spell.undid.map(job => job.step())
   }
 }

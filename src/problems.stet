@@ -138,8 +138,18 @@ pub fn History.note_repair(edit self, ids: Set<ProblemId>, date: Date, suspect: 
   claim @continues(old self)
 
   for id in ids {
+    @problems[id].forget_old_repairs(date)
     @problems[id].jobs.push(Job { date, work: :repair(suspect) })
   }
+}
+
+// A case that keeps reopening has every repair noted on all of its problems. Only the first, which
+// may have cleared the problem, and those that could still fail make any difference.
+fn Problem.forget_old_repairs(edit self, date: Date) {
+  first = @jobs.first()?.date else return
+  @jobs.retain(job => {
+    job.work is :fix(_) or job.date == first or days_between(job.date, date) <= days_to_last
+  })
 }
 
 fn History.latest(self, apartment: Apartment, trouble: Trouble) -> ProblemId? {
