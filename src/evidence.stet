@@ -8,11 +8,20 @@ pub const problems_for_case = 3
 pub const points_for_case = 200
 
 pub fn points(suspect: Suspect, problem: Problem, date: Date) -> Points {
+  spec weight = suspect.weight(problem.apartment, problem.trouble)
+  claim result == weight_after(weight, days_between(problem.last_seen, date))
+
   faded(suspect.weight(problem.apartment, problem.trouble), days_between(problem.last_seen, date))
+}
+
+// README.md's rule, which is an even fade over a year. Part of a point counts as one.
+pub spec fn weight_after(weight: Int, days: Int) -> Int {
+  if days >= 365 { 0 } else { weight - weight * days / 365 }
 }
 
 // Fades evenly, and rounds up.
 fn faded(weight: Points, days: Size) -> Points {
+  claim result == weight_after(weight, days)
   claim result <= weight
   claim if days == 0 { result == weight }
   claim (result == 0) == (weight == 0 or days >= 365)

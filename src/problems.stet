@@ -18,6 +18,8 @@ pub type Work = fix(Symptom) | repair(Suspect)
 
 // Whether the symptom should be gone by this date. Mending a pipe doesn't take away a stain.
 fn Job.has_cleared(self, symptom: Symptom, date: Date) -> Bool {
+  claim result == @should_have_ended(symptom, date)
+
   match symptom.days_to_clear {
     some(days) => days_between(@date, date) > days
     none => @work is :fix(fixed) and fixed.days_to_clear is none
@@ -82,6 +84,22 @@ pub spec fn History.continues(self, earlier: History) -> Bool {
   }
 }
 
+// NOTES.md's rule for when a job should have ended a symptom, written without the program's table.
+pub spec fn Job.should_have_ended(self, symptom: Symptom, date: Date) -> Bool {
+  days = days_between(@date, date)
+  match symptom {
+    :stain | :peeling_paint | :mold => @work is :fix(:stain | :peeling_paint | :mold)
+    :damp => days > 30
+    :drip | :sewer_smell | :rusty_water | :stale_air | :condensation => days > 2
+    :slow_drain | :backup | :gurgling | :low_pressure => days > 0
+  }
+}
+
+pub spec fn Problem.is_unresolved(self, symptom: Symptom, date: Date) -> Bool {
+  days_between(@last_seen, date) < 365
+    and every job in @jobs { not job.should_have_ended(symptom, date) }
+}
+
 // Returns the problem that the call is about.
 pub fn History.note_call(
   edit self,
@@ -97,6 +115,35 @@ pub fn History.note_call(
         and problem.jobs.is_empty()
         and days_between(problem.last_seen, date) < 365 {
       Int(result) == position and @problems.size == old @problems.size
+    }
+  }
+
+  // Nor does it after a job, until that job should have worked. Then it's always a new problem.
+  claim every position, problem in old @problems {
+    if (old self).is_latest(position, apartment, symptom.trouble) {
+      if problem.is_unresolved(symptom, date) {
+        Int(result) == position and @problems.size == old @problems.size
+      } else {
+        Int(result) == old @problems.size
+      }
+    }
+  }
+
+  // A new problem has had no job, so however often the tenant rings back, it stays just one.
+  claim @is_latest(Int(result), apartment, symptom.trouble) and @problems[result].last_seen == date
+  claim if Int(result) >= old @problems.size {
+    @problems.size == old @problems.size + 1 and @problems[result].jobs.is_empty()
+  }
+
+  // If a job should have worked, those of the last 180 days have failed. Otherwise none has.
+  claim every position, problem in old @problems {
+    if (old self).is_latest(position, apartment, symptom.trouble) and Int(result) != position {
+      @problems[result].undid
+        == if any job in problem.jobs { job.should_have_ended(symptom, date) } {
+          problem.jobs.filter(job => days_between(job.date, date) <= 180)
+        } else {
+          []
+        }
     }
   }
 
