@@ -8,6 +8,8 @@ import ./problems { History, ProblemId }
 pub type Casebook { pub readonly history: History, pub readonly dossiers: List<Dossier> }
   // A part is blamed only for symptoms it could cause in apartments it can reach.
   claim every dossier in @dossiers { dossier.is_fair(@history) }
+  // No case is ever open on fewer than three problems, even one that has faded or been reopened.
+  claim every dossier in @dossiers { dossier.has_grounds(@history) }
 
 // The events may be in any order. Those after `today` are left out.
 pub fn replay(building: Building, take log: List<Event>, today: Date) -> Casebook {
@@ -16,7 +18,10 @@ pub fn replay(building: Building, take log: List<Event>, today: Date) -> Caseboo
     dossiers: building.suspects().map(suspect => Dossier(suspect)),
   }
 
-  for event in events.in_order(log) {
+  ordered = events.in_order(log)
+  for at, event in ordered {
+    invariant if at < ordered.size { book.history.is_as_of(ordered[at].date) }
+
     if event.date <= today { book.apply(event) }
   }
 
@@ -24,6 +29,9 @@ pub fn replay(building: Building, take log: List<Event>, today: Date) -> Caseboo
 }
 
 fn Casebook.apply(edit self, event: Event) {
+  proved require @history.is_as_of(event.date)
+  claim @history.is_as_of(event.date)
+
   // Fixing a symptom never closes a case, and nor does a call.
   claim if event.action is :fixed(_, _) | :reported(_, _) { stay_open(old @dossiers, @dossiers) }
 
@@ -49,7 +57,8 @@ spec fn stay_open(before: [Dossier], after: [Dossier]) -> Bool {
 
 fn tell_all(edit dossiers: List<Dossier>, history: History, id: ProblemId, date: Date) {
   proved require every dossier in dossiers { dossier.is_fair(history) }
-  claim every dossier in dossiers { dossier.is_fair(history) }
+  proved require every dossier in dossiers { dossier.has_grounds(history) }
+  claim every dossier in dossiers { dossier.is_fair(history) and dossier.has_grounds(history) }
   claim stay_open(old dossiers, dossiers)
 
   for edit dossier in dossiers { dossier.consider(history, id, date) }

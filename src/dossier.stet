@@ -24,7 +24,14 @@ pub type Dossier {
   pub readonly closures: List<Closure> = [],
 }
   // No problem is counted twice.
-  claim every i in 1..@clues.size { @clues[i - 1] < @clues[i] }
+  claim every j in 0..@clues.size {
+    every i in 0..j { @clues[i] < @clues[j] }
+  }
+  claim @answered <= @clues.size
+  claim every j, later in @settlements {
+    later.answered_before <= @answered
+      and every i in 0..j { @settlements[i].answered_before <= later.answered_before }
+  }
 
 pub fn Dossier.new(suspect: Suspect) -> Dossier { Dossier { suspect } }
 
@@ -36,11 +43,64 @@ pub spec fn Dossier.is_fair(self, history: History) -> Bool {
   }
 }
 
+// How many of the clues from `start` on were fresh on that date.
+spec fn fresh_count(clues: [ProblemId], start: Int, history: History, date: Date) -> Int {
+  range_list(0, clues.size).count(i => i >= start and history.is_fresh(clues[i], date))
+}
+
+spec fn is_backed(case: Case?, clues: [ProblemId], start: Int, history: History) -> Bool {
+  if case is some(found) { fresh_count(clues, start, history, found.opened) >= 3 }
+}
+
+// An open case has three problems, and so has any case that a failed repair could reopen.
+pub spec fn Dossier.has_grounds(self, history: History) -> Bool {
+  is_backed(@open_case, @clues, @answered, history) and every settlement in @settlements {
+    is_backed(settlement.case, @clues, settlement.answered_before, history)
+  }
+}
+
+// Older clues, more clues and fresher news can only add to a case.
+proof fn fresh_count_grows(
+  clues: [ProblemId],
+  start: Int,
+  history: History,
+  more: [ProblemId],
+  sooner: Int,
+  later: History,
+  date: Date,
+) {
+  require clues.is_prefix_of(more), sooner <= start
+  require every id in clues {
+    if history.is_fresh(id, date) { later.is_fresh(id, date) }
+  }
+
+  decreases more.size
+
+  about fresh_count(clues, start, history, date), fresh_count(more, sooner, later, date)
+
+  claim fresh_count(clues, start, history, date) <= fresh_count(more, sooner, later, date)
+
+  if more.size > clues.size {
+    fresh_count_grows(clues, start, history, more[..more.size - 1], sooner, later, date)
+  } else if clues.size > 0 {
+    rest = clues[..clues.size - 1]
+    fresh_count_grows(rest, start, history, rest, sooner, later, date)
+  }
+}
+
+pub proof fn Dossier.keeps_grounds(self, earlier: History, history: History) {
+  require @has_grounds(earlier), history.continues(earlier)
+
+  claim @has_grounds(history)
+}
+
 // The problems that are held against the suspect, oldest first. An open case keeps those that have
 // faded since it was opened.
 pub fn Dossier.evidence(self, history: History, date: Date) -> List<ProblemId> {
   claim every id in result { @clues.has(id) }
   claim every i in 1..result.size { result[i - 1] < result[i] }
+  claim result.size == fresh_count(@clues, @answered, history, @open_case?.opened else date)
+  claim if @open_case is not none and @has_grounds(history) { result.size >= 3 }
 
   @clues[@answered..].filter(id => @is_current(history, id, date))
 }
@@ -66,6 +126,7 @@ pub fn Dossier.scores(self, history: History, date: Date) -> List<Points> {
 // Takes in news of a problem, which may be a new one or one that it already has.
 pub fn Dossier.consider(edit self, history: History, id: ProblemId, date: Date) {
   claim if (old self).is_fair(history) { @is_fair(history) }
+  claim if (old self).has_grounds(history) { @has_grounds(history) }
   claim if old @open_case is not none { @open_case == old @open_case }
 
   // Enough evidence always opens a case, and nothing less opens a new one.
@@ -114,6 +175,9 @@ pub fn Dossier.cured_by_repair(self, history: History, date: Date) -> List<Probl
 // Puts the evidence so far to rest, and closes the case if there is one.
 pub fn Dossier.settle(edit self, date: Date, outcome: Outcome) {
   claim @open_case is none and @clues == old @clues and identical(@suspect, old @suspect)
+  claim every history: History {
+    if (old self).has_grounds(history) { @has_grounds(history) }
+  }
 
   match outcome {
     :ruled_out => @settlements.clear()

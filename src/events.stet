@@ -1,5 +1,5 @@
 // The reports and finished jobs in a log, and the order in which they take effect.
-import time { Date }
+import time { Date, days_between }
 import ./building { Apartment, Suspect }
 import ./symptoms { Symptom }
 
@@ -14,6 +14,8 @@ pub type Action =
 // Sorts events by date and drops repeats. A log has no times, so a day's calls come before its
 // jobs: a call on the day of a job is taken as its reason, and not as a sign that it failed.
 pub fn in_order(take events: List<Event>) -> List<Event> {
+  claim every i in 1..result.size { days_between(result[i - 1].date, result[i].date) >= 0 }
+
   events.sort_by(event => (event.date, event.action.order_in_day()))
   events.dedup()
   events

@@ -76,11 +76,22 @@ pub spec fn History.is_latest(self, position: Int, apartment: Apartment, trouble
   }
 }
 
-// No earlier problem has been dropped, or moved to another apartment or trouble.
+// It has been told of nothing after this date.
+pub spec fn History.is_as_of(self, date: Date) -> Bool {
+  every problem in @problems { days_between(problem.last_seen, date) >= 0 }
+}
+
+// Whether the problem had been seen in the year before this date, or has been since.
+pub spec fn History.is_fresh(self, id: ProblemId, date: Date) -> Bool {
+  Int(id) < @problems.size and days_between(@problems[id].last_seen, date) < 365
+}
+
+// No earlier problem has been dropped, made older, or moved to another apartment or trouble.
 pub spec fn History.continues(self, earlier: History) -> Bool {
   @problems.size >= earlier.problems.size and every position, problem in earlier.problems {
     @problems[position].apartment == problem.apartment
       and @problems[position].trouble == problem.trouble
+      and days_between(problem.last_seen, @problems[position].last_seen) >= 0
   }
 }
 
@@ -107,6 +118,8 @@ pub fn History.note_call(
   apartment: Apartment,
   symptom: Symptom,
 ) -> ProblemId {
+  proved require @is_as_of(date)
+  claim @is_as_of(date)
   claim @continues(old self) and @has(result, apartment, symptom.trouble)
 
   // While nothing has been done about a problem, another call within the year adds no evidence.
@@ -165,6 +178,8 @@ pub fn History.note_fix(
   apartment: Apartment,
   symptom: Symptom,
 ) -> ProblemId {
+  proved require @is_as_of(date)
+  claim @is_as_of(date)
   claim @continues(old self) and @has(result, apartment, symptom.trouble)
 
   var id = @latest(apartment, symptom.trouble) else @begin(date, apartment, symptom)
@@ -182,7 +197,10 @@ pub fn History.note_fix(
 
 // Records that a shared part's repair should put an end to these problems.
 pub fn History.note_repair(edit self, ids: Set<ProblemId>, date: Date, suspect: Suspect) {
-  claim @continues(old self)
+  claim @continues(old self) and @problems.size == old @problems.size
+  claim every position, problem in old @problems {
+    @problems[position].last_seen == problem.last_seen
+  }
 
   for id in ids {
     @problems[id].forget_old_repairs(date)
