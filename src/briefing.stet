@@ -14,10 +14,10 @@ const recent_days = 90
 pub data Scope { today: Date, shows_all: Bool = false }
 
 pub fn write(book: Casebook, scope: Scope) -> Text {
-  groups = leads.groups(book, scope.today)
+  groups = scope.groups(book)
   [
     "Briefing for {scope.today}\n",
-    section("OPEN CASES", open_cases(groups, scope)),
+    section("OPEN CASES", open_cases(groups)),
     section("REPAIRS THAT DIDN'T LAST", failed_repairs(book.history.problems, scope)),
     section("WATCHING", watched(groups, scope)),
     section("CLOSED CASES", closed_cases(book.dossiers, scope)),
@@ -28,26 +28,36 @@ fn Scope.shows_date(self, date: Date) -> Bool {
   @shows_all or days_between(date, @today) <= recent_days
 }
 
-// A rival is worth naming if it has a case of its own, or explains all that the likeliest does.
-fn Scope.rivals(self, group: Group) -> List<Lead> {
-  group.rivals.filter(rival => {
-    @shows_all or rival.case is not none or rival.ids.size == group.likeliest.ids.size
-  })
-}
+// The groups, with just the rivals that are worth naming: those that have a case of their own, or
+// explain all that the likeliest does.
+fn Scope.groups(self, book: Casebook) -> List<Group> {
+  // No open case is left out, or put among the suspects that are only watched.
+  claim every dossier in book.dossiers {
+    if dossier.open_case is not none { leads.is_among_cases(result, dossier, book.history, @today) }
+  }
 
-fn open_cases(groups: [Group], scope: Scope) -> Text {
+  claim every group in result { group.is_fair() }
+
+  var groups = leads.groups(book, @today)
+  for edit group in groups {
+    problems = group.likeliest.ids.size
+    group.rivals.retain(rival => @shows_all or rival.case is not none or rival.ids.size == problems)
+  }
+
   groups
-    .filter_map(group => group.likeliest.case.map(case => open_case(group, case, scope)))
-    .join("\n")
 }
 
-fn open_case(group: Group, case: Case, scope: Scope) -> Text {
+fn open_cases(groups: [Group]) -> Text {
+  groups.filter_map(group => group.likeliest.case.map(case => open_case(group, case))).join("\n")
+}
+
+fn open_case(group: Group, case: Case) -> Text {
   lead = group.likeliest
   visit = lead.first_visit()
   var details = "Opened {case.opened}"
   if case.reopened is some(date) { details += ", and reopened {date} when a repair didn't last" }
   details += "\nInspect {visit.apartment} first: {visit.reason}\n"
-  for rival in scope.rivals(group) {
+  for rival in group.rivals {
     apartment = rival.first_visit().apartment
     details += "Could also be {rival.suspect} ({strength(rival)}): try {apartment}\n"
   }
@@ -113,7 +123,7 @@ fn watched(groups: [Group], scope: Scope) -> Text {
     lead = group.likeliest
     if lead.case is not none or (lead.ids.size == 1 and not scope.shows_all) { continue }
     text += watched_line(lead)
-    for rival in scope.rivals(group) { text += "  or {watched_line(rival)}" }
+    for rival in group.rivals { text += "  or {watched_line(rival)}" }
   }
 
   text

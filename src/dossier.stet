@@ -94,12 +94,16 @@ pub proof fn Dossier.keeps_grounds(self, earlier: History, history: History) {
   claim @has_grounds(history)
 }
 
+pub spec fn Dossier.evidence_count(self, history: History, date: Date) -> Int {
+  fresh_count(@clues, @answered, history, @open_case?.opened else date)
+}
+
 // The problems that are held against the suspect, oldest first. An open case keeps those that have
 // faded since it was opened.
 pub fn Dossier.evidence(self, history: History, date: Date) -> List<ProblemId> {
   claim every id in result { @clues.has(id) }
   claim every i in 1..result.size { result[i - 1] < result[i] }
-  claim result.size == fresh_count(@clues, @answered, history, @open_case?.opened else date)
+  claim result.size == @evidence_count(history, date)
   claim if @open_case is not none and @has_grounds(history) { result.size >= 3 }
 
   @clues[@answered..].filter(id => @is_current(history, id, date))

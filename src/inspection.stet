@@ -11,8 +11,17 @@ pub data Visit { apartment: Text, reason: Text }
 // An apartment, with the points of all its problems.
 type Site { apartment: Apartment, points: Int }
 
+pub spec fn could_cause_all(suspect: Suspect, exhibits: [Exhibit]) -> Bool {
+  every exhibit in exhibits {
+    suspect.weight(exhibit.problem.apartment, exhibit.problem.trouble) > 0
+  }
+}
+
 pub fn first_visit(suspect: Suspect, exhibits: [Exhibit]) -> Visit {
   require not exhibits.is_empty()
+
+  // Nobody is sent to look for a part in an apartment that it doesn't serve.
+  claim if could_cause_all(suspect, exhibits) { suspect.part.serves.has(result.apartment) }
 
   match suspect.fault {
     :drain_leak | :supply_leak => leak_source(suspect, exhibits)
@@ -49,6 +58,10 @@ fn chosen(site: read Site?) -> Apartment { (site else panic("there's some eviden
 
 // Sorted with the most evidence first and then by name, which is how ties are broken.
 fn sites(exhibits: [Exhibit]) -> List<Site> {
+  claim every site in result {
+    any exhibit in exhibits { exhibit.problem.apartment == site.apartment }
+  }
+
   var by_name = Map<Text, Site>()
   for exhibit in exhibits {
     apartment = exhibit.problem.apartment

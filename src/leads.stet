@@ -17,11 +17,62 @@ pub fn Lead.points(self) -> Int { @exhibits.sum(exhibit => exhibit.points) }
 
 pub fn Lead.first_visit(self) -> Visit { inspection.first_visit(@suspect, @exhibits) }
 
+// It has the dossier's case, and lists each of its problems once.
+spec fn Lead.presents(self, dossier: Dossier, history: History, today: Date) -> Bool {
+  identical(@suspect, dossier.suspect)
+    and @case == dossier.open_case
+    and @exhibits.size == dossier.evidence_count(history, today)
+    and @ids.size == @exhibits.size
+}
+
+// The suspect could have caused each problem that's shown against it.
+spec fn Lead.is_fair(self) -> Bool { inspection.could_cause_all(@suspect, @exhibits) }
+
+pub spec fn Group.is_fair(self) -> Bool {
+  @likeliest.is_fair() and every rival in @rivals { rival.is_fair() }
+}
+
+// Whether it's the likeliest suspect of a group that has a case, or one of that group's rivals.
+pub spec fn is_among_cases(
+  groups: [Group],
+  dossier: Dossier,
+  history: History,
+  today: Date,
+) -> Bool {
+  any group in groups {
+    group.likeliest.case is not none
+      and (group.likeliest.presents(dossier, history, today)
+        or any rival in group.rivals { rival.presents(dossier, history, today) })
+  }
+}
+
+spec fn Group.has(self, lead: Lead) -> Bool {
+  identical(@likeliest, lead) or any rival in @rivals { identical(rival, lead) }
+}
+
 // The strongest come first. A suspect with an open case is only ever grouped under another that has
 // one, so that no case is hidden among the suspects that are just being watched.
 pub fn groups(book: Casebook, today: Date) -> List<Group> {
+  claim every dossier in book.dossiers {
+    if dossier.open_case is not none { is_among_cases(result, dossier, book.history, today) }
+  }
+
+  claim every group in result { group.is_fair() }
+
   var grouped = List<Group>()
-  for lead in take ranked(book, today) {
+  leads = ranked(book, today)
+  spec all = leads
+  for at, lead in take leads {
+    invariant if at < all.size and all[at].case is not none {
+      every group in grouped { group.likeliest.case is not none }
+    }
+
+    invariant every done in all[..at] {
+      if done.case is not none {
+        any group in grouped { group.likeliest.case is not none and group.has(done) }
+      }
+    }
+
     match grouped.find_where(group => group.likeliest.ids.has_all(lead.ids)) {
       some(position) => grouped[position].rivals.push(lead)
       none => grouped.push(Group { likeliest: lead })
@@ -33,6 +84,15 @@ pub fn groups(book: Casebook, today: Date) -> List<Group> {
 
 // Of two parts with equal evidence, the smaller is likelier, since fewer of its tenants are silent.
 fn ranked(book: Casebook, today: Date) -> List<Lead> {
+  claim every dossier in book.dossiers {
+    if dossier.open_case is not none {
+      any lead in result { lead.presents(dossier, book.history, today) }
+    }
+  }
+
+  claim every i in 1..result.size { result[i].case is none or result[i - 1].case is not none }
+  claim every lead in result { lead.is_fair() }
+
   book.dossiers
     .map(dossier => lead_from(dossier, book.history, today))
     .filter(lead => not lead.ids.is_empty())
@@ -42,6 +102,9 @@ fn ranked(book: Casebook, today: Date) -> List<Lead> {
 }
 
 fn lead_from(dossier: Dossier, history: History, today: Date) -> Lead {
+  claim result.presents(dossier, history, today)
+  claim if dossier.is_fair(history) { result.is_fair() }
+
   ids = dossier.evidence(history, today)
   exhibits = ids.map(id => {
     problem = history.problems[id]
