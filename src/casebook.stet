@@ -8,6 +8,8 @@ import ./problems { History, ProblemId }
 pub type Casebook { pub readonly history: History, pub readonly dossiers: List<Dossier> }
   // A part is blamed only for symptoms it could cause in apartments it can reach.
   claim every dossier in @dossiers { dossier.is_fair(@history) }
+  // And none of those is overlooked.
+  claim every dossier in @dossiers { dossier.knows(@history, @history.problems.size) }
   // No case is ever open on fewer than three problems, even one that has faded or been reopened.
   claim every dossier in @dossiers { dossier.has_grounds(@history) }
 
@@ -20,7 +22,7 @@ pub fn replay(building: Building, take log: List<Event>, today: Date) -> Caseboo
 
   ordered = events.in_order(log)
   for at, event in ordered {
-    invariant if at < ordered.size { book.history.is_as_of(ordered[at].date) }
+    invariant if at < ordered.size { book.is_as_of(ordered[at].date) }
 
     if event.date <= today { book.apply(event) }
   }
@@ -28,9 +30,22 @@ pub fn replay(building: Building, take log: List<Event>, today: Date) -> Caseboo
   book
 }
 
+spec fn Casebook.is_as_of(self, date: Date) -> Bool {
+  @history.is_as_of(date) and every dossier in @dossiers { dossier.is_as_of(date) }
+}
+
 fn Casebook.apply(edit self, event: Event) {
-  proved require @history.is_as_of(event.date)
-  claim @history.is_as_of(event.date)
+  proved require @is_as_of(event.date)
+  claim @is_as_of(event.date)
+
+  // Another call about an unresolved problem changes no suspect's number of problems.
+  claim if event.action is :reported(apartment, symptom)
+      and (old @history).is_repeat_call(apartment, symptom, event.date) {
+    every i, dossier in old @dossiers {
+      @dossiers[i].evidence_count(@history, event.date)
+        == dossier.evidence_count(old @history, event.date)
+    }
+  }
 
   // Fixing a symptom never closes a case, and nor does a call.
   claim if event.action is :fixed(_, _) | :reported(_, _) { stay_open(old @dossiers, @dossiers) }
@@ -56,10 +71,27 @@ spec fn stay_open(before: [Dossier], after: [Dossier]) -> Bool {
 }
 
 fn tell_all(edit dossiers: List<Dossier>, history: History, id: ProblemId, date: Date) {
-  proved require every dossier in dossiers { dossier.is_fair(history) }
-  proved require every dossier in dossiers { dossier.has_grounds(history) }
-  claim every dossier in dossiers { dossier.is_fair(history) and dossier.has_grounds(history) }
+  spec count = history.problems.size
+  proved require every dossier in dossiers {
+    dossier.is_fair(history)
+      and dossier.has_grounds(history)
+      and dossier.is_as_of(date)
+      and dossier.knows(history, if Int(id) == count - 1 { count - 1 } else { count })
+  }
+
+  claim every dossier in dossiers {
+    dossier.is_fair(history)
+      and dossier.has_grounds(history)
+      and dossier.is_as_of(date)
+      and dossier.knows(history, count)
+  }
+
   claim stay_open(old dossiers, dossiers)
+  claim every i, dossier in old dossiers {
+    if dossier.knows(history, count) {
+      dossiers[i].evidence_count(history, date) == dossier.evidence_count(history, date)
+    }
+  }
 
   for edit dossier in dossiers { dossier.consider(history, id, date) }
 }

@@ -1,5 +1,5 @@
 // The evidence against one suspect, and the cases that it has led to.
-import time { Date }
+import time { Date, days_between }
 import ./building { Suspect }
 import ./evidence
 import ./problems { History, Job, ProblemId }
@@ -41,6 +41,25 @@ pub spec fn Dossier.is_fair(self, history: History) -> Bool {
     Int(id) < history.problems.size
       and @suspect.weight(history.problems[id].apartment, history.problems[id].trouble) > 0
   }
+}
+
+// Of the first `count` problems, none that the suspect could have caused has been overlooked.
+pub spec fn Dossier.knows(self, history: History, count: Int) -> Bool {
+  every position, problem in history.problems {
+    if position < count and @suspect.weight(problem.apartment, problem.trouble) > 0 {
+      any id in @clues { Int(id) == position }
+    }
+  }
+}
+
+// No case of its was opened after this date.
+pub spec fn Dossier.is_as_of(self, date: Date) -> Bool {
+  is_opened_by(@open_case, date)
+    and every settlement in @settlements { is_opened_by(settlement.case, date) }
+}
+
+spec fn is_opened_by(case: Case?, date: Date) -> Bool {
+  if case is some(found) { days_between(found.opened, date) >= 0 }
 }
 
 // How many of the clues from `start` on were fresh on that date.
@@ -132,6 +151,19 @@ pub fn Dossier.consider(edit self, history: History, id: ProblemId, date: Date) 
   claim if (old self).is_fair(history) { @is_fair(history) }
   claim if (old self).has_grounds(history) { @has_grounds(history) }
   claim if old @open_case is not none { @open_case == old @open_case }
+  claim if (old self).is_as_of(date) { @is_as_of(date) }
+  claim identical(@suspect, old @suspect) and identical(@closures, old @closures)
+
+  // A new problem is never overlooked, and one that it knows of adds nothing.
+  spec count = history.problems.size
+  claim if (old self).is_fair(history)
+      and (old self).knows(history, if Int(id) == count - 1 { count - 1 } else { count }) {
+    @knows(history, count)
+  }
+
+  claim if (old self).knows(history, count) and (old self).is_as_of(date) {
+    @evidence_count(history, date) == (old self).evidence_count(history, date)
+  }
 
   // Enough evidence always opens a case, and nothing less opens a new one.
   spec problem = history.problems[id]
@@ -179,6 +211,10 @@ pub fn Dossier.cured_by_repair(self, history: History, date: Date) -> List<Probl
 // Puts the evidence so far to rest, and closes the case if there is one.
 pub fn Dossier.settle(edit self, date: Date, outcome: Outcome) {
   claim @open_case is none and @clues == old @clues and identical(@suspect, old @suspect)
+  claim every day: Date {
+    if (old self).is_as_of(day) { @is_as_of(day) }
+  }
+
   claim every history: History {
     if (old self).has_grounds(history) { @has_grounds(history) }
   }

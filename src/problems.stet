@@ -95,6 +95,15 @@ pub spec fn History.continues(self, earlier: History) -> Bool {
   }
 }
 
+// No other problem has been added, or seen again.
+pub spec fn History.has_news_only_of(self, id: ProblemId, earlier: History) -> Bool {
+  every position, problem in @problems {
+    position == Int(id)
+      or (position < earlier.problems.size
+        and problem.last_seen == earlier.problems[position].last_seen)
+  }
+}
+
 // NOTES.md's rule for when a job should have ended a symptom, written without the program's table.
 pub spec fn Job.should_have_ended(self, symptom: Symptom, date: Date) -> Bool {
   days = days_between(@date, date)
@@ -111,6 +120,17 @@ pub spec fn Problem.is_unresolved(self, symptom: Symptom, date: Date) -> Bool {
     and every job in @jobs { not job.should_have_ended(symptom, date) }
 }
 
+pub spec fn History.is_repeat_call(
+  self,
+  apartment: Apartment,
+  symptom: Symptom,
+  date: Date,
+) -> Bool {
+  any position, problem in @problems {
+    @is_latest(position, apartment, symptom.trouble) and problem.is_unresolved(symptom, date)
+  }
+}
+
 // Returns the problem that the call is about.
 pub fn History.note_call(
   edit self,
@@ -121,6 +141,7 @@ pub fn History.note_call(
   proved require @is_as_of(date)
   claim @is_as_of(date)
   claim @continues(old self) and @has(result, apartment, symptom.trouble)
+  claim @has_news_only_of(result, old self)
 
   // While nothing has been done about a problem, another call within the year adds no evidence.
   claim every position, problem in old @problems {
@@ -181,6 +202,7 @@ pub fn History.note_fix(
   proved require @is_as_of(date)
   claim @is_as_of(date)
   claim @continues(old self) and @has(result, apartment, symptom.trouble)
+  claim @has_news_only_of(result, old self)
 
   var id = @latest(apartment, symptom.trouble) else @begin(date, apartment, symptom)
   if @problems[id].was_cleared(symptom, date) {
