@@ -15,6 +15,9 @@ pub type Casebook { pub readonly history: History, pub readonly dossiers: List<D
 
 // The events may be in any order. Those after `today` are left out.
 pub fn replay(building: Building, take log: List<Event>, today: Date) -> Casebook {
+  // Whatever the log, every suspect with three problems and 200 points has an open case.
+  claim not result.misses_a_case(today)
+
   var book = Casebook {
     history: History(),
     dossiers: building.suspects().map(suspect => Dossier(suspect)),
@@ -24,10 +27,17 @@ pub fn replay(building: Building, take log: List<Event>, today: Date) -> Caseboo
   for at, event in ordered {
     invariant if at < ordered.size { book.is_as_of(ordered[at].date) }
 
+    invariant if at < ordered.size { not book.misses_a_case(ordered[at].date) }
+    invariant not book.misses_a_case(today)
+
     if event.date <= today { book.apply(event) }
   }
 
   book
+}
+
+spec fn Casebook.misses_a_case(self, date: Date) -> Bool {
+  any dossier in @dossiers { dossier.misses_a_case(@history, date) }
 }
 
 spec fn Casebook.is_as_of(self, date: Date) -> Bool {
@@ -37,6 +47,7 @@ spec fn Casebook.is_as_of(self, date: Date) -> Bool {
 fn Casebook.apply(edit self, event: Event) {
   proved require @is_as_of(event.date)
   claim @is_as_of(event.date)
+  claim if not (old self).misses_a_case(event.date) { not @misses_a_case(event.date) }
 
   // Another call about an unresolved problem changes no suspect's number of problems.
   claim if event.action is :reported(apartment, symptom)
@@ -87,6 +98,15 @@ fn tell_all(edit dossiers: List<Dossier>, history: History, id: ProblemId, date:
   }
 
   claim stay_open(old dossiers, dossiers)
+  spec problem = history.problems[id]
+  claim every i, dossier in old dossiers {
+    if dossier.suspect.weight(problem.apartment, problem.trouble) > 0 {
+      not dossiers[i].misses_a_case(history, date)
+    } else {
+      identical(dossiers[i], dossier)
+    }
+  }
+
   claim every i, dossier in old dossiers {
     if dossier.knows(history, count) {
       dossiers[i].evidence_count(history, date) == dossier.evidence_count(history, date)

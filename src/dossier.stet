@@ -117,12 +117,74 @@ pub spec fn Dossier.evidence_count(self, history: History, date: Date) -> Int {
   fresh_count(@clues, @answered, history, @open_case?.opened else date)
 }
 
+spec fn worth(suspect: Suspect, id: ProblemId, history: History, date: Date) -> Int {
+  if history.is_fresh(id, date) { evidence.worth(suspect, history.problems[id], date) } else { 0 }
+}
+
+spec fn total(suspect: Suspect, ids: [ProblemId], history: History, date: Date) -> Int {
+  ids.sum(id => worth(suspect, id, history, date))
+}
+
+proof fn adds_up(
+  scores: [Points],
+  suspect: Suspect,
+  ids: [ProblemId],
+  history: History,
+  date: Date,
+) {
+  require scores.size == ids.size
+  require every i, id in ids { scores[i] == worth(suspect, id, history, date) }
+
+  claim scores.sum() == total(suspect, ids, history, date)
+
+  if ids.size > 0 {
+    adds_up(scores[..ids.size - 1], suspect, ids[..ids.size - 1], history, date)
+  }
+}
+
+pub spec fn Dossier.has_enough(self, history: History, date: Date) -> Bool {
+  fresh_count(@clues, @answered, history, date) >= 3
+    and total(@suspect, @clues[@answered..], history, date) >= 200
+}
+
+pub spec fn Dossier.misses_a_case(self, history: History, date: Date) -> Bool {
+  @open_case is none and @has_enough(history, date)
+}
+
+// Neither waiting nor news of other problems makes a case.
+pub proof fn Dossier.gains_nothing(
+  self,
+  earlier: History,
+  sooner: Date,
+  history: History,
+  date: Date,
+) {
+  require days_between(sooner, date) >= 0, history.continues(earlier)
+  require every id in @clues {
+    Int(id) < earlier.problems.size
+      and history.problems[id].last_seen == earlier.problems[id].last_seen
+  }
+
+  about @has_enough(earlier, sooner), @has_enough(history, date)
+
+  claim if @has_enough(history, date) { @has_enough(earlier, sooner) }
+
+  prove every id in @clues[@answered..] {
+    worth(@suspect, id, history, date) <= worth(@suspect, id, earlier, sooner)
+  }
+
+  prove total(@suspect, @clues[@answered..], history, date)
+    <= total(@suspect, @clues[@answered..], earlier, sooner)
+}
+
 // The problems that are held against the suspect, oldest first. An open case keeps those that have
 // faded since it was opened.
 pub fn Dossier.evidence(self, history: History, date: Date) -> List<ProblemId> {
   claim every id in result { @clues.has(id) }
   claim every i in 1..result.size { result[i - 1] < result[i] }
   claim result.size == @evidence_count(history, date)
+  claim result
+    == @clues[@answered..].filter(id => history.is_fresh(id, @open_case?.opened else date))
   claim if @open_case is not none and @has_grounds(history) { result.size >= 3 }
 
   @clues[@answered..].filter(id => @is_current(history, id, date))
@@ -143,7 +205,25 @@ fn Dossier.is_current(self, history: History, id: ProblemId, date: Date) -> Bool
 }
 
 pub fn Dossier.scores(self, history: History, date: Date) -> List<Points> {
-  @evidence(history, date).map(id => evidence.points(@suspect, history.problems[id], date))
+  claim if @open_case is none {
+    result.sum() == total(@suspect, @clues[@answered..], history, date)
+  }
+
+  held = @evidence(history, date)
+  prove if @open_case is none {
+    total(@suspect, held, history, date) == total(@suspect, @clues[@answered..], history, date)
+  }
+
+  scores = held.map(id => evidence.points(@suspect, history.problems[id], date))
+  prove if @open_case is none {
+    every i, id in held { scores[i] == worth(@suspect, id, history, date) }
+  }
+
+  prove if @open_case is none { scores.sum() == total(@suspect, held, history, date) } by {
+    adds_up(scores, @suspect, held, history, date)
+  }
+
+  scores
 }
 
 // Takes in news of a problem, which may be a new one or one that it already has.
@@ -167,12 +247,14 @@ pub fn Dossier.consider(edit self, history: History, id: ProblemId, date: Date) 
 
   // Enough evidence always opens a case, and nothing less opens a new one.
   spec problem = history.problems[id]
-  claim if @open_case is none and @suspect.weight(problem.apartment, problem.trouble) > 0 {
-    not evidence.is_enough(@scores(history, date))
+  claim if @suspect.weight(problem.apartment, problem.trouble) > 0 {
+    not @misses_a_case(history, date)
+  } else {
+    identical(self, old self)
   }
 
   claim if old @open_case is none and @open_case is some(case) and case.reopened is none {
-    if @scores(history, date) returns scores { evidence.is_enough(scores) }
+    @has_enough(history, date) and case.opened == date
   }
 
   if @suspect.weight(id.apartment, id.trouble) == 0 { return }
@@ -211,6 +293,7 @@ pub fn Dossier.cured_by_repair(self, history: History, date: Date) -> List<Probl
 // Puts the evidence so far to rest, and closes the case if there is one.
 pub fn Dossier.settle(edit self, date: Date, outcome: Outcome) {
   claim @open_case is none and @clues == old @clues and identical(@suspect, old @suspect)
+  claim @answered == @clues.size
   claim every day: Date {
     if (old self).is_as_of(day) { @is_as_of(day) }
   }

@@ -8,10 +8,23 @@ pub const problems_for_case = 3
 pub const points_for_case = 200
 
 pub fn points(suspect: Suspect, problem: Problem, date: Date) -> Points {
-  spec weight = suspect.weight(problem.apartment, problem.trouble)
-  claim result == weight_after(weight, days_between(problem.last_seen, date))
+  claim result == worth(suspect, problem, date)
 
   faded(suspect.weight(problem.apartment, problem.trouble), days_between(problem.last_seen, date))
+}
+
+pub spec fn worth(suspect: Suspect, problem: Problem, date: Date) -> Int {
+  opaque
+  weight = suspect.weight(problem.apartment, problem.trouble)
+  weight_after(weight, days_between(problem.last_seen, date))
+}
+
+pub proof fn waiting_adds_nothing(suspect: Suspect, problem: Problem, sooner: Date, later: Date) {
+  require days_between(sooner, later) >= 0
+
+  about worth(suspect, problem, sooner), worth(suspect, problem, later)
+
+  claim 0 <= worth(suspect, problem, later) <= worth(suspect, problem, sooner)
 }
 
 // README.md's rule, which is an even fade over a year. Part of a point counts as one.
