@@ -61,6 +61,18 @@ fn Casebook.apply(edit self, event: Event) {
   // Fixing a symptom never closes a case, and nor does a call.
   claim if event.action is :fixed(_, _) | :reported(_, _) { stay_open(old @dossiers, @dossiers) }
 
+  // Any other row leaves a case as it was, unless it's about that case's cause.
+  claim @dossiers.size == old @dossiers.size and every i, dossier in old @dossiers {
+    dossier.open_case is none
+      or @dossiers[i].open_case == dossier.open_case
+      or may_close(event, dossier, old @history)
+  }
+
+  // The repair of a fault, or ruling it out, always closes its case.
+  claim if event.action is :repaired(suspect) | :ruled_out(suspect) {
+    any dossier in @dossiers { dossier.suspect == suspect and dossier.open_case is none }
+  }
+
   match event.action {
     :reported(apartment, symptom) => {
       id = @history.note_call(event.date, apartment, symptom)
@@ -72,6 +84,15 @@ fn Casebook.apply(edit self, event: Event) {
     }
     :ruled_out(suspect) => @dossiers[@position_of(suspect)].settle(event.date, :ruled_out)
     :repaired(suspect) => @repair(suspect, event.date)
+  }
+}
+
+spec fn may_close(event: Event, dossier: Dossier, history: History) -> Bool {
+  match event.action {
+    :reported(_, _) | :fixed(_, _) => false
+    :ruled_out(suspect) => suspect == dossier.suspect
+    :repaired(suspect) =>
+      suspect == dossier.suspect or dossier.is_explained_by(suspect, history, event.date)
   }
 }
 
@@ -118,10 +139,32 @@ fn tell_all(edit dossiers: List<Dossier>, history: History, id: ProblemId, date:
 
 // Closes the suspect's case, and the rival cases that were about the same problems.
 fn Casebook.repair(edit self, suspect: Suspect, date: Date) {
+  claim any dossier in @dossiers { dossier.suspect == suspect and dossier.open_case is none }
+  claim @dossiers.size == old @dossiers.size and every i, dossier in old @dossiers {
+    @dossiers[i].open_case == dossier.open_case
+      or dossier.suspect == suspect
+      or dossier.is_explained_by(suspect, old @history, date)
+  }
+
+  spec was = @dossiers
+  spec earlier = @history
   own = @position_of(suspect)
   cured = Set.of(@dossiers[own].cured_by_repair(@history, date))
   @history.note_repair(cured, date, suspect)
   for position, edit dossier in @dossiers {
+    invariant own >= position or @dossiers[own].open_case is none
+    invariant every i in 0..position {
+      identical(@dossiers[i].suspect, was[i].suspect)
+        and (i == own
+          or @dossiers[i].open_case == was[i].open_case
+          or was[i].is_explained_by(suspect, earlier, date))
+    }
+
+    prove identical(dossier, was[position])
+    prove if dossier.is_explained_by(suspect, @history, date) {
+      dossier.is_explained_by(suspect, earlier, date)
+    }
+
     if position == own or is_explained(dossier, suspect, cured, @history, date) {
       dossier.settle(date, :repaired(suspect))
     }
@@ -136,6 +179,8 @@ fn is_explained(
   history: History,
   date: Date,
 ) -> Bool {
+  claim if result { rival.is_explained_by(repaired, history, date) }
+
   rival.open_case is not none and rival.all_evidence(history, date, id => {
     cured.has(id)
       and repaired.weight(id.apartment, id.trouble)

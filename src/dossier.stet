@@ -113,6 +113,20 @@ pub proof fn Dossier.keeps_grounds(self, earlier: History, history: History) {
   claim @has_grounds(history)
 }
 
+pub spec fn Dossier.held(self, history: History, date: Date) -> [ProblemId] {
+  @clues[@answered..].filter(id => history.is_fresh(id, @open_case?.opened else date))
+}
+
+// The other fault could have caused each problem that's held against this one, at least as well.
+pub spec fn Dossier.is_explained_by(self, other: Suspect, history: History, date: Date) -> Bool {
+  every id in @clues[@answered..] {
+    if history.is_fresh(id, @open_case?.opened else date) {
+      other.weight(history.problems[id].apartment, history.problems[id].trouble)
+        >= @suspect.weight(history.problems[id].apartment, history.problems[id].trouble)
+    }
+  }
+}
+
 pub spec fn Dossier.evidence_count(self, history: History, date: Date) -> Int {
   fresh_count(@clues, @answered, history, @open_case?.opened else date)
 }
@@ -183,8 +197,7 @@ pub fn Dossier.evidence(self, history: History, date: Date) -> List<ProblemId> {
   claim every id in result { @clues.has(id) }
   claim every i in 1..result.size { result[i - 1] < result[i] }
   claim result.size == @evidence_count(history, date)
-  claim result
-    == @clues[@answered..].filter(id => history.is_fresh(id, @open_case?.opened else date))
+  claim result == @held(history, date)
   claim if @open_case is not none and @has_grounds(history) { result.size >= 3 }
 
   @clues[@answered..].filter(id => @is_current(history, id, date))
