@@ -1,4 +1,6 @@
 // The evidence against one suspect, and the cases that it has led to.
+part dossier_terms, dossier_lemmas
+
 import time { Date, days_between }
 import ./building { Suspect }
 import ./evidence
@@ -27,6 +29,7 @@ pub type Dossier {
   claim every j in 0..@clues.size {
     every i in 0..j { @clues[i] < @clues[j] }
   }
+  // Taking back a settlement only ever returns evidence.
   claim @answered <= @clues.size
   claim every j, later in @settlements {
     later.answered_before <= @answered
@@ -34,162 +37,6 @@ pub type Dossier {
   }
 
 pub fn Dossier.new(suspect: Suspect) -> Dossier { Dossier { suspect } }
-
-// Every clue is a problem that the suspect could cause, in an apartment that it can reach.
-pub spec fn Dossier.is_fair(self, history: History) -> Bool {
-  every id in @clues {
-    Int(id) < history.problems.size
-      and @suspect.weight(history.problems[id].apartment, history.problems[id].trouble) > 0
-  }
-}
-
-// Of the first `count` problems, none that the suspect could have caused has been overlooked.
-pub spec fn Dossier.knows(self, history: History, count: Int) -> Bool {
-  every position, problem in history.problems {
-    if position < count and @suspect.weight(problem.apartment, problem.trouble) > 0 {
-      any id in @clues { Int(id) == position }
-    }
-  }
-}
-
-// No case of its was opened after this date.
-pub spec fn Dossier.is_as_of(self, date: Date) -> Bool {
-  is_opened_by(@open_case, date)
-    and every settlement in @settlements { is_opened_by(settlement.case, date) }
-}
-
-spec fn is_opened_by(case: Case?, date: Date) -> Bool {
-  if case is some(found) { days_between(found.opened, date) >= 0 }
-}
-
-// How many of the clues from `start` on were fresh on that date.
-spec fn fresh_count(clues: [ProblemId], start: Int, history: History, date: Date) -> Int {
-  range_list(0, clues.size).count(i => i >= start and history.is_fresh(clues[i], date))
-}
-
-spec fn is_backed(case: Case?, clues: [ProblemId], start: Int, history: History) -> Bool {
-  if case is some(found) { fresh_count(clues, start, history, found.opened) >= 3 }
-}
-
-// An open case has three problems, and so has any case that a failed repair could reopen.
-pub spec fn Dossier.has_grounds(self, history: History) -> Bool {
-  is_backed(@open_case, @clues, @answered, history) and every settlement in @settlements {
-    is_backed(settlement.case, @clues, settlement.answered_before, history)
-  }
-}
-
-// Older clues, more clues and fresher news can only add to a case.
-proof fn fresh_count_grows(
-  clues: [ProblemId],
-  start: Int,
-  history: History,
-  more: [ProblemId],
-  sooner: Int,
-  later: History,
-  date: Date,
-) {
-  require clues.is_prefix_of(more), sooner <= start
-  require every id in clues {
-    if history.is_fresh(id, date) { later.is_fresh(id, date) }
-  }
-
-  decreases more.size
-
-  about fresh_count(clues, start, history, date), fresh_count(more, sooner, later, date)
-
-  claim fresh_count(clues, start, history, date) <= fresh_count(more, sooner, later, date)
-
-  if more.size > clues.size {
-    fresh_count_grows(clues, start, history, more[..more.size - 1], sooner, later, date)
-  } else if clues.size > 0 {
-    rest = clues[..clues.size - 1]
-    fresh_count_grows(rest, start, history, rest, sooner, later, date)
-  }
-}
-
-pub proof fn Dossier.keeps_grounds(self, earlier: History, history: History) {
-  require @has_grounds(earlier), history.continues(earlier)
-
-  claim @has_grounds(history)
-}
-
-pub spec fn Dossier.held(self, history: History, date: Date) -> [ProblemId] {
-  @clues[@answered..].filter(id => history.is_fresh(id, @open_case?.opened else date))
-}
-
-// The other fault could have caused each problem that's held against this one, at least as well.
-pub spec fn Dossier.is_explained_by(self, other: Suspect, history: History, date: Date) -> Bool {
-  every id in @clues[@answered..] {
-    if history.is_fresh(id, @open_case?.opened else date) {
-      other.weight(history.problems[id].apartment, history.problems[id].trouble)
-        >= @suspect.weight(history.problems[id].apartment, history.problems[id].trouble)
-    }
-  }
-}
-
-pub spec fn Dossier.evidence_count(self, history: History, date: Date) -> Int {
-  fresh_count(@clues, @answered, history, @open_case?.opened else date)
-}
-
-spec fn worth(suspect: Suspect, id: ProblemId, history: History, date: Date) -> Int {
-  if history.is_fresh(id, date) { evidence.worth(suspect, history.problems[id], date) } else { 0 }
-}
-
-spec fn total(suspect: Suspect, ids: [ProblemId], history: History, date: Date) -> Int {
-  ids.sum(id => worth(suspect, id, history, date))
-}
-
-proof fn adds_up(
-  scores: [Points],
-  suspect: Suspect,
-  ids: [ProblemId],
-  history: History,
-  date: Date,
-) {
-  require scores.size == ids.size
-  require every i, id in ids { scores[i] == worth(suspect, id, history, date) }
-
-  claim scores.sum() == total(suspect, ids, history, date)
-
-  if ids.size > 0 {
-    adds_up(scores[..ids.size - 1], suspect, ids[..ids.size - 1], history, date)
-  }
-}
-
-pub spec fn Dossier.has_enough(self, history: History, date: Date) -> Bool {
-  fresh_count(@clues, @answered, history, date) >= 3
-    and total(@suspect, @clues[@answered..], history, date) >= 200
-}
-
-pub spec fn Dossier.misses_a_case(self, history: History, date: Date) -> Bool {
-  @open_case is none and @has_enough(history, date)
-}
-
-// Neither waiting nor news of other problems makes a case.
-pub proof fn Dossier.gains_nothing(
-  self,
-  earlier: History,
-  sooner: Date,
-  history: History,
-  date: Date,
-) {
-  require days_between(sooner, date) >= 0, history.continues(earlier)
-  require every id in @clues {
-    Int(id) < earlier.problems.size
-      and history.problems[id].last_seen == earlier.problems[id].last_seen
-  }
-
-  about @has_enough(earlier, sooner), @has_enough(history, date)
-
-  claim if @has_enough(history, date) { @has_enough(earlier, sooner) }
-
-  prove every id in @clues[@answered..] {
-    worth(@suspect, id, history, date) <= worth(@suspect, id, earlier, sooner)
-  }
-
-  prove total(@suspect, @clues[@answered..], history, date)
-    <= total(@suspect, @clues[@answered..], earlier, sooner)
-}
 
 // The problems that are held against the suspect, oldest first. An open case keeps those that have
 // faded since it was opened.
@@ -230,10 +77,6 @@ pub fn Dossier.scores(self, history: History, date: Date) -> List<Points> {
   scores = held.map(id => evidence.points(@suspect, history.problems[id], date))
   prove if @open_case is none {
     every i, id in held { scores[i] == worth(@suspect, id, history, date) }
-  }
-
-  prove if @open_case is none { scores.sum() == total(@suspect, held, history, date) } by {
-    adds_up(scores, @suspect, held, history, date)
   }
 
   scores

@@ -1,0 +1,82 @@
+// The terms that claims use to describe a dossier. None of them runs.
+part of dossier
+
+// Every clue is a problem that the suspect could cause, in an apartment that it can reach.
+pub spec fn Dossier.is_fair(self, history: History) -> Bool {
+  every id in @clues {
+    Int(id) < history.problems.size
+      and @suspect.weight(history.problems[id].apartment, history.problems[id].trouble) > 0
+  }
+}
+
+// Of the first `count` problems, none that the suspect could have caused has been overlooked.
+pub spec fn Dossier.knows(self, history: History, count: Int) -> Bool {
+  every position, problem in history.problems {
+    if position < count and @suspect.weight(problem.apartment, problem.trouble) > 0 {
+      any id in @clues { Int(id) == position }
+    }
+  }
+}
+
+// None of its cases was opened after this date.
+pub spec fn Dossier.is_as_of(self, date: Date) -> Bool {
+  is_opened_by(@open_case, date)
+    and every settlement in @settlements { is_opened_by(settlement.case, date) }
+}
+
+spec fn is_opened_by(case: Case?, date: Date) -> Bool {
+  if case is some(found) { days_between(found.opened, date) >= 0 }
+}
+
+// How many of the clues from `start` on were fresh on that date.
+spec fn fresh_count(clues: [ProblemId], start: Int, history: History, date: Date) -> Int {
+  range_list(0, clues.size).count(i => i >= start and history.is_fresh(clues[i], date))
+}
+
+spec fn is_backed(case: Case?, clues: [ProblemId], start: Int, history: History) -> Bool {
+  if case is some(found) { fresh_count(clues, start, history, found.opened) >= 3 }
+}
+
+// An open case has three problems, and so has any case that a failed repair could reopen.
+pub spec fn Dossier.has_grounds(self, history: History) -> Bool {
+  is_backed(@open_case, @clues, @answered, history) and every settlement in @settlements {
+    is_backed(settlement.case, @clues, settlement.answered_before, history)
+  }
+}
+
+// The problems that are held against the suspect.
+pub spec fn Dossier.held(self, history: History, date: Date) -> [ProblemId] {
+  @clues[@answered..].filter(id => history.is_fresh(id, @open_case?.opened else date))
+}
+
+// The other fault could have caused each problem that's held against this one, at least as well.
+pub spec fn Dossier.is_explained_by(self, other: Suspect, history: History, date: Date) -> Bool {
+  every id in @clues[@answered..] {
+    if history.is_fresh(id, @open_case?.opened else date) {
+      other.weight(history.problems[id].apartment, history.problems[id].trouble)
+        >= @suspect.weight(history.problems[id].apartment, history.problems[id].trouble)
+    }
+  }
+}
+
+pub spec fn Dossier.evidence_count(self, history: History, date: Date) -> Int {
+  fresh_count(@clues, @answered, history, @open_case?.opened else date)
+}
+
+spec fn worth(suspect: Suspect, id: ProblemId, history: History, date: Date) -> Int {
+  if history.is_fresh(id, date) { evidence.worth(suspect, history.problems[id], date) } else { 0 }
+}
+
+spec fn total(suspect: Suspect, ids: [ProblemId], history: History, date: Date) -> Int {
+  ids.sum(id => worth(suspect, id, history, date))
+}
+
+// README.md's threshold for a case.
+pub spec fn Dossier.has_enough(self, history: History, date: Date) -> Bool {
+  fresh_count(@clues, @answered, history, date) >= 3
+    and total(@suspect, @clues[@answered..], history, date) >= 200
+}
+
+pub spec fn Dossier.misses_a_case(self, history: History, date: Date) -> Bool {
+  @open_case is none and @has_enough(history, date)
+}
