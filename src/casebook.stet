@@ -1,5 +1,5 @@
 // Plays a building's events in order, to find what's known against each suspect on a given day.
-import time { Date }
+import time { Date, days_between }
 import ./building { Building, Suspect }
 import ./dossier { Dossier }
 import ./events { Event }
@@ -18,6 +18,11 @@ pub fn replay(building: Building, take log: List<Event>, today: Date) -> Caseboo
   // Whatever the log, every suspect with three problems and 200 points has an open case.
   claim not result.misses_a_case(today)
 
+  // No call up to today is lost.
+  claim every event in old log {
+    if event.date <= today { has_heard(result.history, event) }
+  }
+
   var book = Casebook {
     history: History(),
     dossiers: building.suspects().map(suspect => Dossier(suspect)),
@@ -29,11 +34,23 @@ pub fn replay(building: Building, take log: List<Event>, today: Date) -> Caseboo
 
     invariant if at < ordered.size { not book.misses_a_case(ordered[at].date) }
     invariant not book.misses_a_case(today)
+    invariant every done in ordered[..at] {
+      if done.date <= today { has_heard(book.history, done) }
+    }
 
     if event.date <= today { book.apply(event) }
   }
 
   book
+}
+
+spec fn has_heard(history: History, event: Event) -> Bool {
+  if event.action is :reported(apartment, symptom) {
+    any problem in history.problems {
+      problem.is_about(apartment, symptom.trouble)
+        and days_between(event.date, problem.last_seen) >= 0
+    }
+  }
 }
 
 spec fn Casebook.misses_a_case(self, date: Date) -> Bool {
@@ -47,6 +64,7 @@ spec fn Casebook.is_as_of(self, date: Date) -> Bool {
 fn Casebook.apply(edit self, event: Event) {
   proved require @is_as_of(event.date)
   claim @is_as_of(event.date)
+  claim @history.continues(old @history) and has_heard(@history, event)
   claim if not (old self).misses_a_case(event.date) { not @misses_a_case(event.date) }
 
   // Another call about an unresolved problem changes no suspect's number of problems.

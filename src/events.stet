@@ -15,6 +15,7 @@ pub type Action =
 // jobs: a call on the day of a job is taken as its reason, and not as a sign that it failed.
 pub fn in_order(take events: List<Event>) -> List<Event> {
   claim every i in 1..result.size { days_between(result[i - 1].date, result[i].date) >= 0 }
+  claim every event in old events { result.has(event) }
 
   events.sort_by(event => (event.date, event.action.order_in_day()))
   events.dedup()
