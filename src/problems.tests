@@ -40,6 +40,8 @@ test "a call after a year's silence starts afresh, but a late job doesn't" {
 test "a repaint that nobody called for is only put down to an old drip for a year" {
   expect count(["0 reported 2A drip", "10 fixed 2A drip", "374 fixed 2A stain"]) == 1
   expect count(["0 reported 2A drip", "10 fixed 2A drip", "375 fixed 2A stain"]) == 2
+  expect count(["0 fixed 2A damp", "30 reported 2A damp", "394 fixed 2A stain"]) == 1
+  expect count(["0 fixed 2A damp", "30 reported 2A damp", "395 fixed 2A stain"]) == 2
   expect count(["0 fixed 2A drip", "100 reported 2A stain", "900 fixed 2A stain"]) == 1
   expect count(["0 reported 2A drip", "900 fixed 2A stain"]) == 1
 }
