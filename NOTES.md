@@ -7,6 +7,8 @@
   causes which symptom, are a programmer's judgment. A building surveyor should look them over.
 - **What does close a case?** The spec only says what doesn't. Here it's a job on a shared part:
   the fault is repaired or ruled out, or the repair of another fault explains all of the case.
+- **Is a problem still "unresolved" after a year's silence?** Here the next call starts a new one.
+  That can't help to open a case, since the old one has faded, but a case that's open lists both.
 - **Should the command keep its own records?** Here it saves nothing. The daily logs are the
   record, and each run reads them all, so a late or corrected row needs no special handling.
 

@@ -104,20 +104,32 @@ NOTES.md has the finer rules.
 ## What's proved, and what's only tested
 
 Proved, for every run that finishes:
-- Each problem that's held against a part is one that its fault could cause, in an apartment that
-  the part serves, or for a pipe's water damage, directly below one. Reading who's above whom from
-  the file is only tested.
-- No problem is listed twice in a suspect's evidence. While no job has been done on a problem,
-  another call within a year of the last adds no new one. What a call means after a job is only
-  tested.
-- No `fixed` or `reported` row closes a case.
-- A problem's points never grow as it ages, and reach zero at exactly a year.
-- When a suspect is told of a problem that it could cause, it has an open case afterward if it has
-  three problems and 200 points, and no new case is opened on less. Which problems are still held
-  against it is only tested.
+- **Blame.** Each problem that's held against a part is one that its fault could cause, in an
+  apartment that the part serves, or for a pipe's water damage, directly below one. The apartment to
+  inspect is one that the part serves. "Could cause" is by the program's table, and a test compares
+  every entry of that with the table above. Reading who's above whom from the file is only tested.
+- **Calls.** No call up to the briefing's day is lost, and each suspect takes note of every problem
+  that it could cause, once. Another call within a year of the last changes no suspect's number of
+  problems, unless a job should have ended the symptom by then. If one should have, the call is a
+  new problem, and the old one's jobs of the last 180 days have failed. Which jobs are put down to a
+  problem, and when a `fixed` row is a new one, are only tested.
+- **Fading.** A problem's points fade evenly, never grow as it ages, and reach zero at exactly a
+  year.
+- **Opening.** A suspect that has three problems and 200 points held against it has an open case.
+  No new case opens on less, and no case is ever open on fewer than three problems. Which problems
+  are held against it again after a failed repair, and whether its case reopens, are only tested.
+- **Closing.** No `fixed` or `reported` row closes a case. Its own fault's repair or ruling out
+  always does. The only other row that can is the repair of a fault that explains each of its
+  problems at least as well. When that one does is only tested.
+- **The briefing.** Every open case, however old, is among the cases that the briefing is written
+  from, as a likeliest suspect or as a rival, with its number of problems.
 
-Tested against an independent model, on generated histories: when cases open, close and reopen,
-their points, and the number of failed jobs. Other generated histories test that the order of rows
-and their repeats change nothing. Examples test the file formats, the ranking, the choice of
-apartment and the briefing's text. A script runs 100,000 rows for 1,000 apartments, which takes
-about 6 seconds and 130 MB. Indexes and arithmetic are checked at run time.
+The proofs start from the rows as they were read, and stop before the briefing is turned into text.
+
+Tested against an independent model, on generated buildings and histories that have every symptom
+and fault, and rows that share a day: each fault's reach, each problem and its jobs, the days on
+which cases open, close and reopen, and every line of the briefing apart from its spacing. That
+includes the ranking and the choice of apartment. Other generated histories test that the order of
+rows and their repeats change nothing. Examples test the file formats, the layout, the time zone and
+the exit codes. A script runs 100,000 rows for 1,000 apartments, which takes about 5 seconds and
+110 MB. Indexes and arithmetic are checked at run time.
