@@ -124,7 +124,8 @@ Proved, for every run that finishes:
 - **The briefing.** Every open case, however old, is among the cases that the briefing is written
   from, as a likeliest suspect or as a rival, with its number of problems.
 
-The proofs start from the rows as they were read, and stop before the briefing is turned into text.
+The proofs start from the rows as they were read and the list of suspects, and stop before the
+briefing is turned into text.
 
 Tested against an independent model, on generated buildings and histories that have every symptom
 and fault, and rows that share a day: each fault's reach, each problem and its jobs, the days on
