@@ -128,3 +128,9 @@ test "a failed repair gives back evidence that hadn't yet made a case" {
   expect open_cases(steps + ["30 reported 1A backup"]) == "stack-a blockage"
   expect open_cases(steps + ["30 reported 3A backup"]) == ""
 }
+
+test "a call about an old problem doesn't hide that its repair then failed" {
+  call = each("370 reported 2A stain", "370 reported 2A damp")
+  steps = wet_column + ["360 repaired stack-a leak", call, "400 reported 2A drip"]
+  expect open_cases(steps) == "stack-a leak, riser leak"
+}
