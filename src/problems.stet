@@ -181,6 +181,17 @@ pub fn History.note_call(
     }
   }
 
+  // No call loses sight of a repair that could still fail.
+  claim every position, problem in old @problems {
+    if (old self).is_latest(position, apartment, symptom.trouble) {
+      every job in problem.jobs {
+        if job.work is :repair(_) and days_between(job.date, date) <= 180 {
+          @problems[result].jobs.has(job) or @problems[result].undid.has(job)
+        }
+      }
+    }
+  }
+
   id = @latest(apartment, symptom.trouble) else return @begin(date, apartment, symptom)
   if @problems[id].was_cleared(symptom, date) {
     return @begin(date, apartment, symptom, undid: @problems[id].jobs_within(days_to_last, date))
