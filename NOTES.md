@@ -26,7 +26,8 @@
   the job was on the wrong part.
 - A stain, peeling paint or mold stays until a `fixed` row names such damage. A call about it after
   the pipe is mended is still the same problem, and doesn't count against the repair.
-- A call after a year without one starts a new problem. The old one is worth nothing by then.
+- A call after a year with no call or job starts a new problem. The old one is worth nothing by
+  then.
 - A `fixed` row that nobody called for is a problem too, unless it comes within 30 days of another
   job on the same problem. Repainting after a drip or damp is part of that problem, until it has
   been dealt with and has had no call or job for a year.

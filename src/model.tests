@@ -41,6 +41,8 @@ fn Spell.is_over(self, sign: Sign, today: Int) -> Bool {
   @jobs.any(job => today > job.on + days)
 }
 
+fn Spell.latest_news(self) -> Int { max(@last, @jobs.last()?.on else @last) }
+
 // The spells that some repairs put to rest, and the opening day of the case that they closed.
 pub data Rest { by: List<Row>, spells: List<Int>, opened: Int? }
 
@@ -145,7 +147,7 @@ fn Model.latest(self, flat: Str, sign: Sign) -> Size? {
 fn Model.call(edit self, flat: Str, sign: Sign, today: Int) {
   if @latest(flat, sign) is some(at)
       and not @spells[at].is_over(sign, today)
-      and today < @spells[at].last + 365 {
+      and today < @spells[at].latest_news() + 365 {
     @spells[at].last = today
     _ = @spells[at].signs.push_unique(sign)
   } else {

@@ -46,11 +46,14 @@ fn Problem.was_cleared(self, symptom: Symptom, date: Date) -> Bool {
   @jobs.any(job => job.has_cleared(symptom, date))
 }
 
-// All that anybody saw has been dealt with, and there's been no call or job for a year.
+// There's been no call or job for a year.
+fn Problem.is_quiet(self, date: Date) -> Bool {
+  @has_faded(date) and @jobs.all(job => days_between(job.date, date) >= days_to_fade)
+}
+
+// It's quiet, and all that anybody saw has been dealt with.
 fn Problem.is_long_over(self, date: Date) -> Bool {
-  @has_faded(date)
-    and @jobs.all(job => days_between(job.date, date) >= days_to_fade)
-    and @symptoms.all(symptom => @was_cleared(symptom, date))
+  @is_quiet(date) and @symptoms.all(symptom => @was_cleared(symptom, date))
 }
 
 fn Problem.jobs_within(self, days: Int, date: Date) -> List<Job> {
@@ -116,10 +119,11 @@ pub spec fn Job.should_have_ended(self, symptom: Symptom, date: Date) -> Bool {
 }
 
 pub spec fn Problem.is_unresolved(self, symptom: Symptom, date: Date) -> Bool {
-  days_between(@last_seen, date) < 365
+  (days_between(@last_seen, date) < 365 or any job in @jobs { days_between(job.date, date) < 365 })
     and every job in @jobs { not job.should_have_ended(symptom, date) }
 }
 
+// The call is about an unresolved problem that still counts as evidence.
 pub spec fn History.is_repeat_call(
   self,
   apartment: Apartment,
@@ -127,7 +131,9 @@ pub spec fn History.is_repeat_call(
   date: Date,
 ) -> Bool {
   any position, problem in @problems {
-    @is_latest(position, apartment, symptom.trouble) and problem.is_unresolved(symptom, date)
+    @is_latest(position, apartment, symptom.trouble)
+      and problem.is_unresolved(symptom, date)
+      and days_between(problem.last_seen, date) < 365
   }
 }
 
@@ -197,7 +203,7 @@ pub fn History.note_call(
     return @begin(date, apartment, symptom, undid: @problems[id].jobs_within(days_to_last, date))
   }
 
-  if @problems[id].has_faded(date) { return @begin(date, apartment, symptom) }
+  if @problems[id].is_quiet(date) { return @begin(date, apartment, symptom) }
   @problems[id].last_seen = date
   _ = @problems[id].symptoms.push_unique(symptom)
   id

@@ -37,6 +37,11 @@ test "a call after a year's silence starts afresh, but a late job doesn't" {
   expect count(["0 reported 2A stain", "400 fixed 2A stain"]) == 1
 }
 
+test "a job breaks the silence" {
+  expect count(["0 reported 2A drip", "10 fixed 2A drip", "374 reported 2A stain"]) == 1
+  expect count(["0 reported 2A drip", "10 fixed 2A drip", "375 reported 2A stain"]) == 2
+}
+
 test "a repaint that nobody called for is only put down to an old drip for a year" {
   expect count(["0 reported 2A drip", "10 fixed 2A drip", "374 fixed 2A stain"]) == 1
   expect count(["0 reported 2A drip", "10 fixed 2A drip", "375 fixed 2A stain"]) == 2
