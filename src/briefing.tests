@@ -71,3 +71,8 @@ test "a faded case is shown, though a stronger suspect that's only watched expla
   expect briefing_on(300, mold + later)
     .contains("leaking drain stack-c (4 problems, 127 points) in")
 }
+
+test "a yearly call about one stain is one line of evidence" {
+  expect briefing_on(800, wet_column + ["400 reported 1A stain", "800 reported 1A stain"])
+    .contains("Suspected: leaking drain stack-a (3 problems, 100 points)")
+}

@@ -134,3 +134,9 @@ test "a call about an old problem doesn't hide that its repair then failed" {
   steps = wet_column + ["360 repaired stack-a leak", call, "400 reported 2A drip"]
   expect open_cases(steps) == "stack-a leak, riser leak"
 }
+
+test "stains that nobody repainted don't accuse the mended pipe again, a year later" {
+  stains: List<Str> = ["0 reported 2A stain", "1 reported 2B stain", "2 reported 2C stain"]
+  calls: List<Str> = ["400 reported 2A stain", "400 reported 2B stain", "400 reported 2C stain"]
+  expect open_cases(stains + ["10 repaired branch-3 leak"] + calls) == ""
+}
