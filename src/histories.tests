@@ -217,3 +217,28 @@ test "neither the order of the rows nor their repeats change the briefing" (
   var rng = random.new(seed)
   random_story(edit rng).expect_order_is_irrelevant(seed)
 }
+
+// The calls about a stain, peeling paint or mold that no `fixed` row has answered.
+fn Story.unanswered_damage(self) -> List<Deed> {
+  rows = @rows.filter(row => row.on <= @today)
+  rows
+    .filter(called => {
+      called.deed is :call(flat, sign) and sign.clears_after is none and not rows.any(row => {
+        row.on >= called.on
+          and row.deed is :fix(fixed_flat, fixed)
+          and (fixed_flat, fixed.trouble) == (flat, sign.trouble)
+          and fixed.clears_after is none
+      })
+    })
+    .map(row => row.deed)
+}
+
+test "ringing again about damage that nobody has fixed adds no problem, however late" (seed: u32) {
+  var rng = random.new(seed)
+  story = random_story(edit rng)
+  rows = story.rows.filter(row => row.on <= story.today)
+  today = story.today + pick(edit rng, [1, 31, 364, 365, 3000])
+  calls = story.unanswered_damage().map(deed => Row { on: today, deed })
+  expect Story { ..story, rows: rows + calls, today }.book().history.problems.size
+    == story.book().history.problems.size
+}
