@@ -7,8 +7,10 @@
   causes which symptom, are a programmer's judgment. A building surveyor should look them over.
 - **What does close a case?** The spec only says what doesn't. Here it's a job on a shared part:
   the fault is repaired or ruled out, or the repair of another fault explains all of the case.
-- **Is a problem still "unresolved" after a year's silence?** Here the next call starts a new one.
-  That can't help to open a case, since the old one has faded, but a case that's open lists both.
+- **Is a problem still "unresolved" after a year's silence?** Here a stain, peeling paint or mold
+  is, until it's fixed. So if a repaint is never logged, a new stain years later is taken for the
+  old one, and doesn't accuse a pipe that was mended or ruled out since. Other symptoms are taken to
+  have stopped, so the next call is a new problem, and a case that's still open lists both.
 - **Should the command keep its own records?** Here it saves nothing. The daily logs are the
   record, and each run reads them all, so a late or corrected row needs no special handling.
 
@@ -24,10 +26,10 @@
 - After a job, damp has 30 days to dry, and a drip, a smell, rusty water or bad air has 2 days to
   go. Drainage and pressure should be right the next day. A later call is a new problem, even if
   the job was on the wrong part.
-- A stain, peeling paint or mold stays until a `fixed` row names such damage. A call about it after
-  the pipe is mended is still the same problem, and doesn't count against the repair.
-- A call after a year with no call or job starts a new problem. The old one is worth nothing by
-  then.
+- A stain, peeling paint or mold stays until a `fixed` row names such damage. A call about it,
+  however late, is still the same problem, and doesn't count against the repair of the pipe.
+- Any other call after a year with no call or job starts a new problem. The old one is worth
+  nothing by then.
 - A `fixed` row that nobody called for is a problem too, unless it comes within 30 days of another
   job on the same problem. Repainting after a drip or damp is part of that problem, until it has
   been dealt with and has had no call or job for a year.

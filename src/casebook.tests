@@ -140,3 +140,11 @@ test "stains that nobody repainted don't accuse the mended pipe again, a year la
   calls: List<Str> = ["400 reported 2A stain", "400 reported 2B stain", "400 reported 2C stain"]
   expect open_cases(stains + ["10 repaired branch-3 leak"] + calls) == ""
 }
+
+test "old stains don't hide the drips that follow a late repair" {
+  stains: List<Str> = ["0 reported 2A stain", "1 reported 2B stain"]
+  calls: List<Str> = ["410 reported 2A stain", "410 reported 2B stain"]
+  steps = stains + ["400 repaired branch-3 leak"] + calls
+  expect open_cases(steps) == ""
+  expect open_cases(steps + ["420 reported 2A drip"]).contains("branch-3 leak")
+}

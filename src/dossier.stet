@@ -141,9 +141,9 @@ fn Dossier.revive_if_undone(edit self, undone: [Job], date: Date) {
 }
 
 // The problems that repairing this fault should end. They include those that an earlier job
-// answered, since the fault was there after all.
+// answered, since the fault was there after all, and old damage, which a call could bring back.
 pub fn Dossier.cured_by_repair(self, history: History, date: Date) -> List<ProblemId> {
-  @clues.filter(id => @is_current(history, id, date))
+  @clues.filter(id => @is_current(history, id, date) or id.has_damage)
 }
 
 // Puts the evidence so far to rest, and closes the case if there is one.

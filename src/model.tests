@@ -105,7 +105,12 @@ fn Verdict.wake(edit self, failed: [Row], today: Int) {
   }
 }
 
-pub data Model { plan: Plan, spells: List<Spell> = [], verdicts: List<Verdict> }
+pub data Model {
+  plan: Plan,
+  spells: List<Spell> = [],
+  verdicts: List<Verdict>,
+  marked: List<(Text, Text)> = [],  // The flats and troubles with damage that nobody has fixed.
+}
 
 // What's known at the end of a day. The rows may be in any order, with repeats.
 pub fn model_on(today: Int, plan: Plan, rows: [Row]) -> Model {
@@ -127,6 +132,13 @@ fn Model.apply(edit self, row: Row) {
     :repair(cause) => @repair(cause, row)
   }
 
+  match row.deed {
+    :call(flat, sign) if sign.clears_after is none => _ = @marked.push_unique((flat, sign.trouble))
+    :fix(flat, sign) if sign.clears_after is none =>
+      @marked.retain(mark => mark != (flat, sign.trouble))
+    else => {}
+  }
+
   for edit verdict in @verdicts {
     if verdict.opened is none
         and verdict.held(@spells, row.on).size >= 3
@@ -144,10 +156,16 @@ fn Model.latest(self, flat: Str, sign: Sign) -> Size? {
   @spells.find_last_where(spell => spell.flat == flat and spell.trouble() == sign.trouble)
 }
 
+fn Model.is_marked(self, at: Int) -> Bool {
+  spell = @spells[at]
+  @marked.has((spell.flat, spell.trouble())) and @latest(spell.flat, spell.signs[0]) == at
+}
+
 fn Model.call(edit self, flat: Str, sign: Sign, today: Int) {
   if @latest(flat, sign) is some(at)
       and not @spells[at].is_over(sign, today)
-      and today < @spells[at].latest_news() + 365 {
+      and (today < @spells[at].latest_news() + 365
+        or (@is_marked(at) and sign.clears_after is none)) {
     @spells[at].last = today
     _ = @spells[at].signs.push_unique(sign)
   } else {
@@ -159,6 +177,7 @@ fn Model.fix(edit self, flat: Str, sign: Sign, row: Row) {
   if @latest(flat, sign) is some(at) {
     spell = copy @spells[at]
     is_forgotten = spell.signs.all(seen => spell.is_over(seen, row.on))
+      and not @is_marked(at)
       and spell.jobs.all(job => row.on >= max(job.on, spell.last) + 365)
     if not spell.is_over(sign, row.on) and not is_forgotten { return @spells[at].jobs.push(row) }
     if @spells[at].jobs.any(job => row.on <= job.on + 30) { return }
@@ -185,7 +204,7 @@ fn Model.begin(edit self, flat: Str, sign: Sign, today: Int) {
 
 fn Model.repair(edit self, cause: Cause, row: Row) {
   own = copy @verdict(cause)
-  cured = own.caused().filter(i => own.is_live(@spells[i], row.on))
+  cured = own.caused().filter(i => own.is_live(@spells[i], row.on) or @is_marked(i))
   for i in cured { @spells[i].jobs.push(row) }
   for edit verdict in @verdicts {
     is_explained = verdict.opened is not none

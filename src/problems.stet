@@ -22,7 +22,7 @@ fn Job.has_cleared(self, symptom: Symptom, date: Date) -> Bool {
 
   match symptom.days_to_clear {
     some(days) => days_between(@date, date) > days
-    none => @work is :fix(fixed) and fixed.days_to_clear is none
+    none => @work is :fix(fixed) and fixed.is_damage()
   }
 }
 
@@ -36,6 +36,7 @@ pub data Problem {
   last_seen: Date,
   jobs: List<Job> = [],
   undid: List<Job> = [],  // The jobs on the previous spell that this one shows didn't last.
+  has_damage: Bool,       // Damage is waiting for a fix. It passes from each spell to the next.
 }
 
 pub fn Problem.has_faded(self, date: Date) -> Bool {
@@ -53,7 +54,7 @@ fn Problem.is_quiet(self, date: Date) -> Bool {
 
 // It's quiet, and all that anybody saw has been dealt with.
 fn Problem.is_long_over(self, date: Date) -> Bool {
-  @is_quiet(date) and @symptoms.all(symptom => @was_cleared(symptom, date))
+  @is_quiet(date) and not @has_damage and @symptoms.all(symptom => @was_cleared(symptom, date))
 }
 
 fn Problem.jobs_within(self, days: Int, date: Date) -> List<Job> {
@@ -119,8 +120,10 @@ pub spec fn Job.should_have_ended(self, symptom: Symptom, date: Date) -> Bool {
 }
 
 pub spec fn Problem.is_unresolved(self, symptom: Symptom, date: Date) -> Bool {
-  (days_between(@last_seen, date) < 365 or any job in @jobs { days_between(job.date, date) < 365 })
-    and every job in @jobs { not job.should_have_ended(symptom, date) }
+  is_remembered = days_between(@last_seen, date) < 365
+    or (@has_damage and (symptom is :stain | :peeling_paint | :mold))
+    or any job in @jobs { days_between(job.date, date) < 365 }
+  is_remembered and every job in @jobs { not job.should_have_ended(symptom, date) }
 }
 
 // The call is about an unresolved problem that still counts as evidence.
@@ -199,11 +202,14 @@ pub fn History.note_call(
   }
 
   id = @latest(apartment, symptom.trouble) else return @begin(date, apartment, symptom)
-  if @problems[id].was_cleared(symptom, date) {
-    return @begin(date, apartment, symptom, undid: @problems[id].jobs_within(days_to_last, date))
+  if @problems[id].was_cleared(symptom, date) { return @begin(date, apartment, symptom, after: id) }
+
+  is_same_damage = @problems[id].has_damage and symptom.is_damage()
+  if @problems[id].is_quiet(date) and not is_same_damage {
+    return @begin(date, apartment, symptom, after: id)
   }
 
-  if @problems[id].is_quiet(date) { return @begin(date, apartment, symptom) }
+  if symptom.is_damage() { @problems[id].has_damage = true }
   @problems[id].last_seen = date
   _ = @problems[id].symptoms.push_unique(symptom)
   id
@@ -225,11 +231,12 @@ pub fn History.note_fix(
   if @problems[id].was_cleared(symptom, date) {
     // A follow-up isn't recorded, or a job that's redone every three weeks would never count again.
     if not @problems[id].jobs_within(days_to_follow_up, date).is_empty() { return id }
-    id = @begin(date, apartment, symptom, undid: @problems[id].jobs_within(days_to_last, date))
+    id = @begin(date, apartment, symptom, after: id)
   } else if @problems[id].is_long_over(date) {
-    id = @begin(date, apartment, symptom)
+    id = @begin(date, apartment, symptom, after: id)
   }
 
+  if symptom.is_damage() { @problems[id].has_damage = false }
   @problems[id].jobs.push(Job { date, work: :fix(symptom) })
   id
 }
@@ -264,21 +271,30 @@ fn History.latest(self, apartment: Apartment, trouble: Trouble) -> ProblemId? {
   ProblemId.at(@problems, position)
 }
 
+// `after` is the apartment's previous spell of this trouble.
 fn History.begin(
   edit self,
   date: Date,
   apartment: Apartment,
   symptom: Symptom,
-  take undid: List<Job> = [],
+  after: ProblemId? = none,
 ) -> ProblemId {
-  @problems.push(Problem {
+  var problem = Problem {
     apartment,
     trouble: symptom.trouble,
     symptoms: [symptom],
     first_seen: date,
     last_seen: date,
-    undid,
-  })
+    has_damage: symptom.is_damage(),
+  }
 
+  if after is some(id) {
+    edit previous = @problems[id]
+    problem.undid = previous.jobs_within(days_to_last, date)
+    if previous.has_damage { problem.has_damage = true }
+    previous.has_damage = false
+  }
+
+  @problems.push(problem)
   ProblemId.at(@problems, @problems.size - 1)
 }

@@ -32,9 +32,21 @@ test "another apartment or another trouble is another problem" {
 }
 
 test "a call after a year's silence starts afresh, but a late job doesn't" {
-  expect count(["0 reported 2A stain", "364 reported 2A stain"]) == 1
-  expect count(["0 reported 2A stain", "365 reported 2A stain"]) == 2
-  expect count(["0 reported 2A stain", "400 fixed 2A stain"]) == 1
+  first = each("0 reported 2A drip", "0 reported 2A stain")
+  expect count([first, "364 reported 2A drip"]) == 1
+  expect count([first, "365 reported 2A drip"]) == 2
+  expect count([first, "400 fixed 2A stain"]) == 1
+}
+
+test "a stain is the same problem until it's fixed, though a drip has come and gone" {
+  expect count(["0 reported 2A stain", "365 reported 2A stain"]) == 1
+  event = each("reported", "fixed")
+  expect count([
+    "0 reported 2A stain",
+    "1 fixed 2A drip",
+    "40 fixed 2A drip",
+    "900 {event} 2A stain",
+  ]) == 2
 }
 
 test "a job breaks the silence" {

@@ -21,6 +21,9 @@ pub table Symptom | word: Str       | trouble: Trouble | days_to_clear: Int? {
   condensation    | "condensation"  | :bad_air         | 2
 }
 
+// Whether it stays until somebody fixes it, so that neither time nor mending its cause ends it.
+pub fn Symptom.is_damage(self) -> Bool { @days_to_clear is none }
+
 pub type PartKind = drain | supply | vent | roof
 
 // `runs_down` says whether the fault also wets the apartments directly below those that its part
