@@ -148,3 +148,10 @@ test "old stains don't hide the drips that follow a late repair" {
   expect open_cases(steps) == ""
   expect open_cases(steps + ["420 reported 2A drip"]).contains("branch-3 leak")
 }
+
+test "a repair gets its time to work, though the ceiling was repainted before it" {
+  steps = wet_column + ["12 fixed 1A stain", "100 repaired stack-a leak"]
+  expect open_cases(steps + [each("102 reported 1A drip", "130 reported 1A damp")]) == ""
+  expect open_cases(steps + ["130 reported 1A damp", "131 reported 1A damp"])
+    == "stack-a leak, riser leak"
+}
