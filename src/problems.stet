@@ -119,6 +119,11 @@ pub spec fn Job.should_have_ended(self, symptom: Symptom, date: Date) -> Bool {
   }
 }
 
+// The job will end the symptom if it works, but it's too soon to tell.
+pub spec fn Job.needs_more_time(self, symptom: Symptom, date: Date) -> Bool {
+  (symptom is not :stain | :peeling_paint | :mold) and not @should_have_ended(symptom, date)
+}
+
 pub spec fn Problem.is_unresolved(self, symptom: Symptom, date: Date) -> Bool {
   is_remembered = days_between(@last_seen, date) < 365
     or (@has_damage and (symptom is :stain | :peeling_paint | :mold))
@@ -190,6 +195,11 @@ pub fn History.note_call(
     }
   }
 
+  // No job is said to have failed before it could have worked.
+  claim if Int(result) >= old @problems.size {
+    every job in @problems[result].undid { not job.needs_more_time(symptom, date) }
+  }
+
   // No call loses sight of a repair that could still fail.
   claim every position, problem in old @problems {
     if (old self).is_latest(position, apartment, symptom.trouble) {
@@ -226,6 +236,10 @@ pub fn History.note_fix(
   claim @is_as_of(date)
   claim @continues(old self) and @has(result, apartment, symptom.trouble)
   claim @has_news_only_of(result, old self)
+
+  claim if Int(result) >= old @problems.size {
+    every job in @problems[result].undid { not job.needs_more_time(symptom, date) }
+  }
 
   var id = @latest(apartment, symptom.trouble) else @begin(date, apartment, symptom)
   if @problems[id].was_cleared(symptom, date) {
