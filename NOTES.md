@@ -25,7 +25,8 @@
 ## Other rules
 - After a job, damp has 30 days to dry, and a drip, a smell, rusty water or bad air has 2 days to
   go. Drainage and pressure should be right the next day. A later call is a new problem, even if
-  the job was on the wrong part.
+  the job was on the wrong part. No job fails before it has had that time, and while a repair is
+  having it, such a call is the same problem, whatever was tried before.
 - A stain, peeling paint or mold stays until a `fixed` row names such damage. A call about it,
   however late, is still the same problem, and doesn't count against the repair of the pipe.
 - Any other call after a year with no call or job starts a new problem. The old one is worth

@@ -38,7 +38,8 @@ pub fn Spell.trouble(self) -> Str { @signs[0].trouble }
 fn Spell.is_over(self, sign: Sign, today: Int) -> Bool {
   days = sign.clears_after
     else return @jobs.any(job => job.deed is :fix(_, fixed) and fixed.clears_after is none)
-  @jobs.any(job => today > job.on + days)
+  awaited = @jobs.last_where(job => job.deed is :repair(_)) else @jobs.first()
+  awaited is some(job) and today > job.on + days
 }
 
 fn Spell.latest_news(self) -> Int { max(@last, @jobs.last()?.on else @last) }
@@ -190,7 +191,8 @@ fn Model.fix(edit self, flat: Str, sign: Sign, row: Row) {
 fn Model.begin(edit self, flat: Str, sign: Sign, today: Int) {
   var spell = Spell { flat, signs: [sign], first: today, last: today }
   if @latest(flat, sign) is some(at) and @spells[at].is_over(sign, today) {
-    spell.undid = @spells[at].jobs.filter(job => today <= job.on + 180)
+    spell.undid =
+      @spells[at].jobs.filter(job => (sign.clears_after else -1) < today - job.on <= 180)
   }
 
   for edit verdict in @verdicts {

@@ -26,6 +26,13 @@ fn Job.has_cleared(self, symptom: Symptom, date: Date) -> Bool {
   }
 }
 
+// Whether it's too soon to tell from this symptom if the job has worked.
+fn Job.is_pending(self, symptom: Symptom, date: Date) -> Bool {
+  claim result == @needs_more_time(symptom, date)
+
+  not symptom.is_damage() and not @has_cleared(symptom, date)
+}
+
 pub type ProblemId = index of History.problems
 
 pub data Problem {
@@ -43,8 +50,10 @@ pub fn Problem.has_faded(self, date: Date) -> Bool {
   days_between(@last_seen, date) >= days_to_fade
 }
 
+// A repair gets its time to work, whatever was tried before it.
 fn Problem.was_cleared(self, symptom: Symptom, date: Date) -> Bool {
   @jobs.any(job => job.has_cleared(symptom, date))
+    and not @jobs.any(job => job.work is :repair(_) and job.is_pending(symptom, date))
 }
 
 // There's been no call or job for a year.
@@ -57,8 +66,15 @@ fn Problem.is_long_over(self, date: Date) -> Bool {
   @is_quiet(date) and not @has_damage and @symptoms.all(symptom => @was_cleared(symptom, date))
 }
 
-fn Problem.jobs_within(self, days: Int, date: Date) -> List<Job> {
-  @jobs.filter(job => days_between(job.date, date) <= days)
+// The jobs that didn't last, if this symptom is back.
+fn Problem.jobs_undone_by(self, symptom: Symptom, date: Date) -> List<Job> {
+  @jobs.filter(job => {
+    days_between(job.date, date) <= days_to_last and not job.is_pending(symptom, date)
+  })
+}
+
+fn Problem.is_being_worked_on(self, date: Date) -> Bool {
+  @jobs.any(job => days_between(job.date, date) <= days_to_follow_up)
 }
 
 // Every problem so far, oldest first. It has to be told of events in order of date.
@@ -124,11 +140,17 @@ pub spec fn Job.needs_more_time(self, symptom: Symptom, date: Date) -> Bool {
   (symptom is not :stain | :peeling_paint | :mold) and not @should_have_ended(symptom, date)
 }
 
+pub spec fn Problem.should_have_ended(self, symptom: Symptom, date: Date) -> Bool {
+  (any job in @jobs { job.should_have_ended(symptom, date) }) and every job in @jobs {
+    job.work is :fix(_) or not job.needs_more_time(symptom, date)
+  }
+}
+
 pub spec fn Problem.is_unresolved(self, symptom: Symptom, date: Date) -> Bool {
   is_remembered = days_between(@last_seen, date) < 365
     or (@has_damage and (symptom is :stain | :peeling_paint | :mold))
     or any job in @jobs { days_between(job.date, date) < 365 }
-  is_remembered and every job in @jobs { not job.should_have_ended(symptom, date) }
+  is_remembered and not @should_have_ended(symptom, date)
 }
 
 // The call is about an unresolved problem that still counts as evidence.
@@ -183,12 +205,15 @@ pub fn History.note_call(
     @problems.size == old @problems.size + 1 and @problems[result].jobs.is_empty()
   }
 
-  // If a job should have worked, those of the last 180 days have failed. Otherwise none has.
+  // If a job should have worked, those of the last 180 days have failed, if they've had their time.
+  // Otherwise none has.
   claim every position, problem in old @problems {
     if (old self).is_latest(position, apartment, symptom.trouble) and Int(result) != position {
       @problems[result].undid
-        == if any job in problem.jobs { job.should_have_ended(symptom, date) } {
-          problem.jobs.filter(job => days_between(job.date, date) <= 180)
+        == if problem.should_have_ended(symptom, date) {
+          problem.jobs.filter(job => {
+            days_between(job.date, date) <= 180 and not job.needs_more_time(symptom, date)
+          })
         } else {
           []
         }
@@ -244,7 +269,7 @@ pub fn History.note_fix(
   var id = @latest(apartment, symptom.trouble) else @begin(date, apartment, symptom)
   if @problems[id].was_cleared(symptom, date) {
     // A follow-up isn't recorded, or a job that's redone every three weeks would never count again.
-    if not @problems[id].jobs_within(days_to_follow_up, date).is_empty() { return id }
+    if @problems[id].is_being_worked_on(date) { return id }
     id = @begin(date, apartment, symptom, after: id)
   } else if @problems[id].is_long_over(date) {
     id = @begin(date, apartment, symptom, after: id)
@@ -304,7 +329,7 @@ fn History.begin(
 
   if after is some(id) {
     edit previous = @problems[id]
-    problem.undid = previous.jobs_within(days_to_last, date)
+    problem.undid = previous.jobs_undone_by(symptom, date)
     if previous.has_damage { problem.has_damage = true }
     previous.has_damage = false
   }

@@ -119,3 +119,8 @@ test "only a stain, peeling paint and mold outlast the repair of their cause" {
   steps = ["0 reported 2A {word}", "10 repaired stack-a leak", "100 reported 2A {word}"]
   expect (count(steps.map(step => step[..])) == 1) == (word is "stain" | "peeling-paint" | "mold")
 }
+
+test "a second fix that hasn't had its time isn't blamed with the first" {
+  expect problems_after(["0 fixed 2A damp", "25 fixed 2A damp", "35 reported 2A damp"])[1].undid
+    == [Job { date: day(0), work: :fix(:damp) }]
+}
