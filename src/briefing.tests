@@ -76,3 +76,8 @@ test "a yearly call about one stain is one line of evidence" {
   expect briefing_on(800, wet_column + ["400 reported 1A stain", "800 reported 1A stain"])
     .contains("Suspected: leaking drain stack-a (3 problems, 100 points)")
 }
+
+test "a second coat of paint that doesn't last is listed" {
+  steps: List<Str> = ["0 fixed 2A stain", "25 fixed 2A stain", "200 reported 2A stain"]
+  expect briefing_on(200, steps).contains("2A  stain, 175 days after the stain was fixed")
+}
