@@ -266,6 +266,11 @@ pub fn History.note_fix(
     every job in @problems[result].undid { not job.needs_more_time(symptom, date) }
   }
 
+  // No job is lost.
+  claim @problems[result].jobs.last() is some(job)
+    and job.date == date
+    and job.work == :fix(symptom)
+
   var id = @latest(apartment, symptom.trouble) else @begin(date, apartment, symptom)
   if @problems[id].was_cleared(symptom, date) {
     // A follow-up isn't recorded, or a job that's redone every three weeks would never count again.
