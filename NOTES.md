@@ -32,8 +32,9 @@
 - Any other call after a year with no call or job starts a new problem. The old one is worth
   nothing by then.
 - A `fixed` row that nobody called for is a problem too, unless it comes within 30 days of another
-  job on the same problem. Repainting after a drip or damp is part of that problem, until it has
-  been dealt with and has had no call or job for a year.
+  job on the same problem. Such a follow-up can fail like any job, but doesn't start another 30
+  days. Repainting after a drip or damp is part of that problem, until it has been dealt with and
+  has had no call or job for a year.
 - Within a day, calls come first, then fixes, then faults ruled out, then repairs. Rows of one kind
   go by the place's name, and then by the symptom's order in README.md's table, or leak first.
 - Each fault of a part has its own evidence and case, so clearing a drain doesn't settle its leak.

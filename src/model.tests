@@ -31,6 +31,7 @@ pub data Spell {
   last: Int,
   jobs: List<Row> = [],
   undid: List<Row> = [],
+  follow_ups: List<Row> = [],  // They're among the jobs too.
 }
 
 pub fn Spell.trouble(self) -> Str { @signs[0].trouble }
@@ -181,7 +182,10 @@ fn Model.fix(edit self, flat: Str, sign: Sign, row: Row) {
       and not @is_marked(at)
       and spell.jobs.all(job => row.on >= max(job.on, spell.last) + 365)
     if not spell.is_over(sign, row.on) and not is_forgotten { return @spells[at].jobs.push(row) }
-    if @spells[at].jobs.any(job => row.on <= job.on + 30) { return }
+    if spell.jobs.any(job => row.on <= job.on + 30 and not spell.follow_ups.has(job)) {
+      @spells[at].follow_ups.push(row)
+      return @spells[at].jobs.push(row)
+    }
   }
 
   @begin(flat, sign, row.on)

@@ -13,7 +13,7 @@ const days_to_follow_up = 30
 // A job didn't last if its problem is back within this time.
 const days_to_last = 180
 
-pub data Job { date: Date, work: Work }
+pub data Job { date: Date, work: Work, is_follow_up: Bool = false }
 pub type Work = fix(Symptom) | repair(Suspect)
 
 // Whether the symptom should be gone by this date. Mending a pipe doesn't take away a stain.
@@ -73,8 +73,9 @@ fn Problem.jobs_undone_by(self, symptom: Symptom, date: Date) -> List<Job> {
   })
 }
 
+// Follow-ups don't count, or a job that's redone every three weeks would never be a new problem.
 fn Problem.is_being_worked_on(self, date: Date) -> Bool {
-  @jobs.any(job => days_between(job.date, date) <= days_to_follow_up)
+  @jobs.any(job => not job.is_follow_up and days_between(job.date, date) <= days_to_follow_up)
 }
 
 // Every problem so far, oldest first. It has to be told of events in order of date.
@@ -262,6 +263,7 @@ pub fn History.note_fix(
   claim @continues(old self) and @has(result, apartment, symptom.trouble)
   claim @has_news_only_of(result, old self)
 
+  // No job is said to have failed before it could have worked.
   claim if Int(result) >= old @problems.size {
     every job in @problems[result].undid { not job.needs_more_time(symptom, date) }
   }
@@ -272,16 +274,14 @@ pub fn History.note_fix(
     and job.work == :fix(symptom)
 
   var id = @latest(apartment, symptom.trouble) else @begin(date, apartment, symptom)
-  if @problems[id].was_cleared(symptom, date) {
-    // A follow-up isn't recorded, or a job that's redone every three weeks would never count again.
-    if @problems[id].is_being_worked_on(date) { return id }
-    id = @begin(date, apartment, symptom, after: id)
-  } else if @problems[id].is_long_over(date) {
+  is_redone = @problems[id].was_cleared(symptom, date)
+  is_follow_up = is_redone and @problems[id].is_being_worked_on(date)
+  if (is_redone and not is_follow_up) or @problems[id].is_long_over(date) {
     id = @begin(date, apartment, symptom, after: id)
   }
 
   if symptom.is_damage() { @problems[id].has_damage = false }
-  @problems[id].jobs.push(Job { date, work: :fix(symptom) })
+  @problems[id].jobs.push(Job { date, work: :fix(symptom), is_follow_up })
   id
 }
 
