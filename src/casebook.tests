@@ -80,6 +80,13 @@ test "a repair closes its own case and the rival that it explains" {
   expect open_cases(wet_column + ["20 repaired stack-a leak"]) == ""
 }
 
+test "it does so even if it had been ruled out, and the rival's first problem has faded" {
+  steps =
+    wet_column + ["12 fixed 1A stain", "20 ruled-out stack-a leak", "366 repaired stack-a leak"]
+  expect open_cases(steps) == ""
+  expect open_cases(steps + ["400 reported 1A drip"]) == "riser leak"
+}
+
 test "a repair leaves a case that it explains only in part, or less well" {
   expect open_cases(wet_column + ["10 reported 1C damp", "20 repaired stack-a leak"])
     == "riser leak"
