@@ -91,6 +91,15 @@ fn Casebook.apply(edit self, event: Event) {
     any dossier in @dossiers { dossier.suspect == suspect and dossier.open_case is none }
   }
 
+  // So does the repair of another fault that explains all of it.
+  claim if event.action is :repaired(suspect) {
+    every i, dossier in old @dossiers {
+      if dossier.is_explained_by(suspect, old @history, event.date) {
+        @dossiers[i].open_case is none
+      }
+    }
+  }
+
   match event.action {
     :reported(apartment, symptom) => {
       id = @history.note_call(event.date, apartment, symptom)
@@ -162,6 +171,10 @@ fn Casebook.repair(edit self, suspect: Suspect, date: Date) {
     @dossiers[i].open_case == dossier.open_case
       or dossier.suspect == suspect
       or dossier.is_explained_by(suspect, old @history, date)
+  }
+
+  claim every i, dossier in old @dossiers {
+    if dossier.is_explained_by(suspect, old @history, date) { @dossiers[i].open_case is none }
   }
 
   spec was = @dossiers
