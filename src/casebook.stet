@@ -177,46 +177,33 @@ fn Casebook.repair(edit self, suspect: Suspect, date: Date) {
     if dossier.is_explained_by(suspect, old @history, date) { @dossiers[i].open_case is none }
   }
 
+  claim if not (old self).misses_a_case(date) { not @misses_a_case(date) }
+
   spec was = @dossiers
-  spec earlier = @history
   own = @position_of(suspect)
-  cured = Set.of(@dossiers[own].cured_by_repair(@history, date))
-  @history.note_repair(cured, date, suspect)
+  var cured = Set.of(@dossiers[own].cured_by_repair(@history, date))
   for position, edit dossier in @dossiers {
     invariant own >= position or @dossiers[own].open_case is none
     invariant every i in 0..position {
       identical(@dossiers[i].suspect, was[i].suspect)
-        and (i == own
-          or @dossiers[i].open_case == was[i].open_case
-          or was[i].is_explained_by(suspect, earlier, date))
+        and if i == own or was[i].is_explained_by(suspect, @history, date) {
+          @dossiers[i].open_case is none
+        } else {
+          @dossiers[i].open_case == was[i].open_case
+        }
     }
 
     prove identical(dossier, was[position])
-    prove if dossier.is_explained_by(suspect, @history, date) {
-      dossier.is_explained_by(suspect, earlier, date)
-    }
-
-    if position == own or is_explained(dossier, suspect, cured, @history, date) {
+    if position == own {
+      dossier.settle(date, :repaired(suspect))
+    } else if dossier.is_closed_by(suspect, @history, date) {
+      // It may hold problems that have faded for the repaired fault.
+      cured.extend(dossier.evidence(@history, date))
       dossier.settle(date, :repaired(suspect))
     }
   }
-}
 
-// Whether the repaired fault accounts for every problem in this case at least as well.
-fn is_explained(
-  rival: Dossier,
-  repaired: Suspect,
-  cured: Set<ProblemId>,
-  history: History,
-  date: Date,
-) -> Bool {
-  claim if result { rival.is_explained_by(repaired, history, date) }
-
-  rival.open_case is not none and rival.all_evidence(history, date, id => {
-    cured.has(id)
-      and repaired.weight(id.apartment, id.trouble)
-        >= rival.suspect.weight(id.apartment, id.trouble)
-  })
+  @history.note_repair(cured, date, suspect)
 }
 
 fn Casebook.position_of(self, suspect: Suspect) -> Size {

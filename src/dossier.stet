@@ -50,14 +50,15 @@ pub fn Dossier.evidence(self, history: History, date: Date) -> List<ProblemId> {
   @clues[@answered..].filter(id => @is_current(history, id, date))
 }
 
-// Stops at the first problem that fails the test, which `evidence` can't.
-pub fn Dossier.all_evidence(
-  self,
-  history: History,
-  date: Date,
-  passes: fn(ProblemId) -> Bool,
-) -> Bool {
-  @clues[@answered..].all(id => not @is_current(history, id, date) or passes(id))
+// Whether it has an open case, in which the repaired fault accounts for every problem at least as
+// well. It stops at the first problem that doesn't fit, which `evidence` can't.
+pub fn Dossier.is_closed_by(self, repaired: Suspect, history: History, date: Date) -> Bool {
+  claim result == (@open_case is not none and @is_explained_by(repaired, history, date))
+
+  @open_case is not none and @clues[@answered..].all(id => {
+    not @is_current(history, id, date)
+      or repaired.weight(id.apartment, id.trouble) >= @suspect.weight(id.apartment, id.trouble)
+  })
 }
 
 fn Dossier.is_current(self, history: History, id: ProblemId, date: Date) -> Bool {

@@ -210,12 +210,14 @@ fn Model.begin(edit self, flat: Str, sign: Sign, today: Int) {
 
 fn Model.repair(edit self, cause: Cause, row: Row) {
   own = copy @verdict(cause)
-  cured = own.caused().filter(i => own.is_live(@spells[i], row.on) or @is_marked(i))
-  for i in cured { @spells[i].jobs.push(row) }
+  var cured = own.caused().filter(i => own.is_live(@spells[i], row.on) or @is_marked(i))
   for edit verdict in @verdicts {
-    is_explained = verdict.opened is not none
-      and verdict.held(@spells, row.on)
-        .all(i => cured.has(i) and own.weights[i] >= verdict.weights[i])
+    held = verdict.held(@spells, row.on)
+    is_explained =
+      verdict.opened is not none and held.all(i => own.weights[i] >= verdict.weights[i])
+    if is_explained { cured += held }
     if verdict.cause == cause or is_explained { verdict.put_to_rest(row) }
   }
+
+  for i in Set.of(cured) { @spells[i].jobs.push(row) }
 }
