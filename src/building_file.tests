@@ -24,6 +24,12 @@ test "an apartment may be wide, or have two floors" {
   expect parse(text).apartment("Z") == Apartment { name: "Z", lowest_floor: 1, highest_floor: 2 }
 }
 
+test "those over an L-shaped apartment are listed from the left, whichever floor is written first" {
+  text =
+    each("floor 3: X -\nfloor 2: T Y\nfloor 1: T T", "floor 1: T T\nfloor 2: T Y\nfloor 3: X -")
+  expect above(text, "T") == "X Y"
+}
+
 test "only the very next floor is above" {
   expect above("floor 3: C\nfloor 1: A", "A") == ""
   expect above("floor 2: -\nfloor 1: A", "A") == ""
