@@ -78,3 +78,16 @@ test "in any building, each fault reaches just what the model says" (seed: u32) 
     }
   }
 }
+
+test "in any building, who's above whom is as the model says, in any order of lines" (seed: u32) {
+  var rng = random.new(seed)
+  for _ in 0..20 {
+    plan = random_plan(edit rng)
+    text = plan.text()
+    var lines = text.lines()
+    rng.shuffle(edit lines)
+    for flat in plan.flats() {
+      expect above(lines.join("\n"), flat) == Set.of(plan.over(flat)).keys().join(" ")
+    }
+  }
+}

@@ -48,11 +48,12 @@ pub fn Plan.floors_of(self, flat: Str) -> List<Int> {
   List.filled_by(@floors.size, i => Int(i)).filter(floor => @floors[floor].has(flat))
 }
 
-// From the lowest floor up, and then from the left.
+// From the left, and then from the lowest floor up.
 pub fn Plan.over(self, flat: Str) -> List<Text> {
   var found = List<Text>()
-  for floor in 1..@floors.size {
-    for column, name in @floors[floor] {
+  for column in 0..@floors[0].size {
+    for floor in 1..@floors.size {
+      name = @floors[floor][column]
       if @floors[floor - 1][column] == flat and name != flat and name != "-" { found.push(name) }
     }
   }
