@@ -6,7 +6,7 @@ pub data Apartment {
   name: Text,
   lowest_floor: Int,
   highest_floor: Int,
-  above: List<Text> = [],  // The apartments directly over this one.
+  above: List<Text> = [],  // The apartments directly over this one, from the left.
 }
 
 pub data Part { name: Text, kind: PartKind, serves: Set<Text> }

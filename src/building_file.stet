@@ -85,12 +85,15 @@ fn add_floor(edit building: Building, edit floors: Floors, line: Line) {
   }
 }
 
+// It goes from the left and then from the ground, whatever the order of the file's lines.
 fn link_floors(edit building: Building, floors: Floors) {
-  for floor, names in floors {
-    next_floor = floor.checked_add(1) else continue
-    names_above = floors.get(next_floor) else continue
-    for column, name in names {
-      name_above = names_above.get(column) else break
+  numbers = floors.keys().sorted()
+  columns = floors.map((_, names) => names.size).max() else 0
+  for column in 0..columns {
+    for floor in numbers {
+      next_floor = floor.checked_add(1) else continue
+      name = floors.get(floor)?.get(column) else continue
+      name_above = floors.get(next_floor)?.get(column) else continue
       if name != gap and name_above != gap { link(edit building, name, name_above) }
     }
   }
