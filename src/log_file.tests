@@ -9,6 +9,11 @@ test "a spreadsheet's export is read" {
     == [Event { date: day(0), action: :reported(apartment("2A"), :slow_drain) }]
 }
 
+test "two ignored columns may have the same name" {
+  text = "date,event,place,what,note,{each("note", "Note")}\n2026-01-01,reported,2A,drip,a,b"
+  expect parse(text, alder_house()) == parse_row("2026-01-01,reported,2A,drip")
+}
+
 test "a quiet day and unrelated work give no events" {
   expect parse_row(each("", "2026-01-01,fixed,lobby,other")).is_empty()
 }
