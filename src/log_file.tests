@@ -1,3 +1,4 @@
+import random
 import ./helpers { alder_house, apartment, day }
 
 fn parse_row(row: Str) -> List<Event> { parse("date,event,place,what\n{row}", alder_house()) }
@@ -12,6 +13,25 @@ test "a spreadsheet's export is read" {
 test "two ignored columns may have the same name" {
   text = "date,event,place,what,note,{each("note", "Note")}\n2026-01-01,reported,2A,drip,a,b"
   expect parse(text, alder_house()) == parse_row("2026-01-01,reported,2A,drip")
+}
+
+test "other columns change nothing, whatever their names, cells and places" (
+  others: List<(Text, Text)>,
+  seed: u32,
+) {
+  var header: List<(Text, Text)> = [
+    ("date", "2026-01-01"),
+    ("event", "reported"),
+    ("place", "2A"),
+    ("what", "drip"),
+  ]
+  ignored = others.filter(((name, _)) => not columns.has(name.trim().lower_ascii()))
+  header += ignored + ignored.first_items(1)
+  var rng = random.new(seed), out = csv.Writer.for_programs(',')
+  rng.shuffle(edit header)
+  out.write_row(header.map(((name, _)) => name))
+  out.write_row(header.map(((_, content)) => content))
+  expect parse(out.take_text(), alder_house()) == parse_row("2026-01-01,reported,2A,drip")
 }
 
 test "a quiet day and unrelated work give no events" {
