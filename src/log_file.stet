@@ -11,6 +11,7 @@ import ./mistake { Mistake, expected_one_of }
 import ./symptoms { Symptom }
 
 const columns: [Str] = ["date", "event", "place", "what"]
+const separators: [csv.Separator] = [',', ';', '\t', '|']
 
 // Stands for work that no shared part could cause, such as a broken lock. It has to be said,
 // because skipping every unknown word would lose a misspelled symptom.
@@ -26,30 +27,54 @@ pub fn parse(text: Str, building: Building) -> List<Event> {
   rows.filter_map(row => row.to_event(building))
 }
 
+// csv.named_reader won't do, since it refuses a repeated name even if that column is ignored.
 fn read_rows(text: Str) -> List<Row> {
-  var reader = csv.named_reader(text, csv.guess_separator(text))
-  reader.rename_columns(name => name.trim().lower_ascii())
-  if columns.first_where(column => not reader.names.has(column)) is some(missing) {
-    fail Mistake { line: 1, message: "the header has no \"{missing}\" column" }
+  var reader = csv.reader(text, separator_of(text))
+  names = read_header(edit reader)
+  for column in columns {
+    if not names.has(column) {
+      fail Mistake { line: reader.line, message: "the header has no \"{column}\" column" }
+    }
+
+    if names.count(name => name == column) > 1 {
+      fail Mistake { line: reader.line, message: "the header repeats the \"{column}\" column" }
+    }
   }
 
   var rows = List<Row>()
   while reader.next() {
     if reader.row.all(content => content.is_blank()) { continue }
+    if reader.row.size != names.size {
+      fail csv.ParseError { line: reader.line, kind: :wrong_cell_count }
+    }
+
     rows.push(Row {
       line: reader.line,
-      date: cell(reader, "date"),
-      event: keyword(cell(reader, "event")),
-      place: cell(reader, "place"),
-      what: keyword(cell(reader, "what")),
+      date: cell(reader.row, names, "date"),
+      event: keyword(cell(reader.row, names, "event")),
+      place: cell(reader.row, names, "place"),
+      what: keyword(cell(reader.row, names, "what")),
     })
   }
 
   rows
 }
 
-fn cell(reader: csv.Reader, column: Str) -> Text {
-  (reader.get(column) else panic("the header has every column")).trim()
+// The one that finds the most columns in the header, so that what's in the others can't mislead.
+fn separator_of(text: Str) -> csv.Separator {
+  separators.max_by(separator => {
+    var reader = csv.reader(text, separator)
+    names = read_header(edit reader) catch _ { [] }
+    columns.count(column => names.has(column))
+  }) else panic("there are several")
+}
+
+fn read_header(edit reader: csv.Reader) -> List<Text> {
+  if reader.next() { reader.row.map(name => name.trim().lower_ascii()) } else { [] }
+}
+
+fn cell(row: [Text], names: [Text], column: Str) -> Text {
+  row[names.find(column) else panic("the header has every column")].trim()
 }
 
 // Lets a person write "Slow drain" for slow-drain.

@@ -15,6 +15,11 @@ test "two ignored columns may have the same name" {
   expect parse(text, alder_house()) == parse_row("2026-01-01,reported,2A,drip")
 }
 
+test "a separator in an ignored column isn't taken for the file's" {
+  text = "a;b;c;d;e;f,date,event,place,what\ng;h,2026-01-01,reported,2A,drip\n"
+  expect parse(text, alder_house()) == parse_row("2026-01-01,reported,2A,drip")
+}
+
 test "other columns change nothing, whatever their names, cells and places" (
   others: List<(Text, Text)>,
   seed: u32,
@@ -27,7 +32,7 @@ test "other columns change nothing, whatever their names, cells and places" (
   ]
   ignored = others.filter(((name, _)) => not columns.has(name.trim().lower_ascii()))
   header += ignored + ignored.first_items(1)
-  var rng = random.new(seed), out = csv.Writer.for_programs(',')
+  var rng = random.new(seed), out = csv.Writer.for_programs(each(',', ';', '\t', '|'))
   rng.shuffle(edit header)
   out.write_row(header.map(((name, _)) => name))
   out.write_row(header.map(((_, content)) => content))
@@ -35,7 +40,7 @@ test "other columns change nothing, whatever their names, cells and places" (
 }
 
 test "a quiet day and unrelated work give no events" {
-  expect parse_row(each("", "2026-01-01,fixed,lobby,other")).is_empty()
+  expect parse_row(each("", "  ", "2026-01-01,fixed,lobby,other")).is_empty()
 }
 
 test "each mistake is reported with its line" {
@@ -52,6 +57,8 @@ test "each mistake is reported with its line" {
       `found "saw", but expected one of: reported, fixed, ruled-out, repaired`,
     ),
     (`2026-01-01,fixed,2A,"stain`, "a quote isn't closed"),
+    ("2026-01-01,fixed,2A", "a row has a different number of cells than the header"),
+    ("2026-01-01,fixed,2A,stain,x", "a row has a different number of cells than the header"),
   )
 
   expect parse_row(row) fails Mistake { line: 2, message }
@@ -62,4 +69,14 @@ expect parse_row("2026-01-01,reported,2A,stian") fails Mistake { line: 2, .. }
 expect parse("date,event,what\n", alder_house()) fails Mistake {
   line: 1,
   message: `the header has no "place" column`,
+}
+
+expect parse("", alder_house()) fails Mistake {
+  line: 1,
+  message: `the header has no "date" column`,
+}
+
+expect parse("date,event,place,what,Date\n", alder_house()) fails Mistake {
+  line: 1,
+  message: `the header repeats the "date" column`,
 }
