@@ -192,6 +192,23 @@ test "a fault that keeps coming back, in any building, matches the model" (seed:
   for story in random_stories(seed) { story.expect_match() }
 }
 
+test "a failed repair that answered nothing still brings back what a later one answered" {
+  leak = corner().causes()[0]
+  rows: List<Row> = [
+    Row { on: 1, deed: :fix("1A", :stain) },
+    Row { on: 191, deed: :rule_out(leak) },
+    Row { on: 303, deed: :repair(leak) },
+    Row { on: 323, deed: :call("2A", :damp) },
+    Row { on: 422, deed: :repair(leak) },
+    Row { on: 446, deed: :call("1A", :stain) },
+  ]
+
+  story = Story { plan: corner(), rows, today: 446 }
+  book = story.book()
+  expect book.dossiers[0].evidence(book.history, day(446)).size == 2
+  story.expect_match()
+}
+
 test "the random stories do reach a case that's reopened twice, and one closed by a rival" {
   verdicts = [u32(1), 2, 3, 4, 5]
     .flat_map(random_stories)

@@ -95,8 +95,11 @@ fn Verdict.rule_out(edit self, row: Row) {
 
 fn Verdict.put_to_rest(edit self, repair: Row) {
   spells = @unanswered()
-  if not spells.is_empty() { @rests.push(Rest { by: [], spells, opened: @opened }) }
-  if not @rests.is_empty() { @rests[@rests.size - 1].by.push(repair) }
+  if not spells.is_empty() or @rests.is_empty() {
+    @rests.push(Rest { by: [], spells, opened: @opened })
+  }
+
+  @rests[@rests.size - 1].by.push(repair)
   @close(repair)
 }
 
