@@ -11,7 +11,9 @@ import ./mistake { Mistake, expected_one_of }
 import ./symptoms { Symptom }
 
 const columns: [Str] = ["date", "event", "place", "what"]
-const separators: [csv.Separator] = [',', ';', '\t', '|']
+
+// A tab wins a tie, since the others could only match by trimming the tabs off its cells.
+const separators: [csv.Separator] = ['\t', ',', ';', '|']
 
 // Stands for work that no shared part could cause, such as a broken lock. It has to be said,
 // because skipping every unknown word would lose a misspelled symptom.
@@ -65,7 +67,7 @@ fn separator_of(text: Str) -> csv.Separator {
   separators.max_by(separator => {
     var reader = csv.reader(text, separator)
     names = read_header(edit reader) catch _ { [] }
-    columns.count(column => names.has(column))
+    (columns.count(column => names.has(column)), not names.is_empty())
   }) else panic("there are several")
 }
 

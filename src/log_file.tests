@@ -16,7 +16,11 @@ test "two ignored columns may have the same name" {
 }
 
 test "a separator in an ignored column isn't taken for the file's" {
-  text = "a;b;c;d;e;f,date,event,place,what\ng;h,2026-01-01,reported,2A,drip\n"
+  text = each(
+    "a;b;c;d;e;f,date,event,place,what\ng;h,2026-01-01,reported,2A,drip\n",
+    "date\t,\tevent\t,\tplace\t,\twhat\n2026-01-01\t\treported\t\t2A\t\tdrip\n",
+  )
+
   expect parse(text, alder_house()) == parse_row("2026-01-01,reported,2A,drip")
 }
 
@@ -71,7 +75,7 @@ expect parse("date,event,what\n", alder_house()) fails Mistake {
   message: `the header has no "place" column`,
 }
 
-expect parse("", alder_house()) fails Mistake {
+expect parse(each("", `"day","job"`), alder_house()) fails Mistake {
   line: 1,
   message: `the header has no "date" column`,
 }
