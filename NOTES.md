@@ -11,6 +11,21 @@
   is, until it's fixed. So if a repaint is never logged, a new stain years later is taken for the
   old one, and doesn't accuse a pipe that was mended or ruled out since. Other symptoms are taken to
   have stopped, so the next call is a new problem, and a case that's still open lists both.
+- **Is a drip that outlasts a job on the wrong part a new problem?** Here it is, since a log can't
+  tell that from a job that didn't last. So one drip that never stops opens a case by itself after
+  two such jobs, and both are listed as failed. The alternative is to count it once, and to open no
+  case from one apartment's failed jobs.
+- **Does a stain reported just after a repair show that it failed?** Here it does if that ceiling
+  was repainted earlier, even the next day, though the stain may have come through before the
+  repair. The alternative is to give it damp's 30 days.
+- **Should a repair fail when the trouble turns up in another apartment?** Here it doesn't. A backup
+  in a fourth apartment days after the stack was cleared is a lone problem, shown only by `--all`.
+- **Can a fault that was ruled out be accused by problems that get worse?** Here it can't. If three
+  gurgling drains get no job and back up six months later, the briefing shows nothing.
+- **Is a repaint fresh evidence, where a call years ago never got a job?** Here it's taken as that
+  call's late job, and is worth nothing, so three such repaints open no case.
+- **Should a skipped floor number or a subfolder of logs be refused?** Here both pass in silence. A
+  leak on floor 14 can't reach floor 12, and logs that are moved to logs/2026/ stop counting.
 - **Should the command keep its own records?** Here it saves nothing. The daily logs are the
   record, and each run reads them all, so a late or corrected row needs no special handling.
 
@@ -37,6 +52,8 @@
   has had no call or job for a year.
 - Within a day, calls come first, then fixes, then faults ruled out, then repairs. Rows of one kind
   go by the place's name, and then by the symptom's order in README.md's table, or leak first.
+- A repair is put down to each problem that its fault could cause, if that was seen in the last
+  year, has unfixed damage, or is held in a case that the repair closes.
 - Each fault of a part has its own evidence and case, so clearing a drain doesn't settle its leak.
 - Ruling a fault out drops its evidence for good, and only new problems can accuse it again.
 - If any repair doesn't last, the evidence that it answered comes back, with all that later repairs
@@ -54,6 +71,7 @@
   leftmost that the pipe serves.
 - Names and keywords ignore case, and a name has no spaces. A log may write `slow drain` for
   `slow-drain`. Floors are adjacent only if their numbers are, so don't skip the 13th.
+- A log's cells may be separated by commas, semicolons, tabs or bars.
 - The first mistake in any file stops the run, and so does a folder with no `.csv` files. A folder's
   hidden files and subfolders aren't read.
 - Rows dated after the briefing's day are left out. Without `--on`, a warning counts them.

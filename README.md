@@ -96,8 +96,8 @@ job should have cleared it.
   that explain the same problems are shown as one case, with the likeliest first.
 - A case closes when its fault is repaired or ruled out, or when another fault is repaired that
   explains all of its problems at least as well.
-- A job didn't last if its problem is back within 180 days. If it closed a case, that reopens,
-  unless that case's fault has been ruled out or couldn't cause the problem.
+- A job didn't last if it has had time to work and its problem is back within 180 days. If it closed
+  a case, that reopens, unless that case's fault has been ruled out or couldn't cause the problem.
 
 NOTES.md has the finer rules.
 
@@ -111,16 +111,19 @@ Proved, for every run that finishes:
 - **Calls.** No call up to the briefing's day is lost, and each suspect takes note of every problem
   that it could cause, once. Another call within a year of the last changes no suspect's number of
   problems, unless a job should have ended the symptom by then. If one should have, the call is a
-  new problem, and the old one's jobs of the last 180 days have failed. Which jobs are put down to a
-  problem, and when a `fixed` row is a new one, are only tested.
+  new problem. That a later call about unfixed damage adds no problem is only tested.
+- **Failed jobs.** When a call is a new problem, the old one's jobs of the last 180 days have
+  failed, if they've had time to work. No job fails sooner, and no call makes the program forget a
+  repair that could still fail. Each `fixed` row is put down to a problem. When that's a new one,
+  and which problems a repair is put down to, are only tested.
 - **Fading.** A problem's points fade evenly, never grow as it ages, and reach zero at exactly a
   year.
 - **Opening.** A suspect that has three problems and 200 points held against it has an open case.
   No new case opens on less, and no case is ever open on fewer than three problems. Which problems
   are held against it again after a failed repair, and whether its case reopens, are only tested.
 - **Closing.** No `fixed` or `reported` row closes a case. Its own fault's repair or ruling out
-  always does. The only other row that can is the repair of a fault that explains each of its
-  problems at least as well. When that one does is only tested.
+  always does, and so does the repair of a fault that explains each of its problems at least as
+  well. No other row can.
 - **The briefing.** Every open case, however old, is among the cases that the briefing is written
   from, as a likeliest suspect or as a rival, with its number of problems.
 
