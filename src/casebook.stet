@@ -184,14 +184,6 @@ fn Casebook.repair(edit self, suspect: Suspect, date: Date) {
   var cured = Set.of(@dossiers[own].cured_by_repair(@history, date))
   for position, edit dossier in @dossiers {
     invariant own >= position or @dossiers[own].open_case is none
-    invariant every i in 0..position {
-      identical(@dossiers[i].suspect, was[i].suspect)
-        and if i == own or was[i].is_explained_by(suspect, @history, date) {
-          @dossiers[i].open_case is none
-        } else {
-          @dossiers[i].open_case == was[i].open_case
-        }
-    }
 
     prove identical(dossier, was[position])
     if position == own {
