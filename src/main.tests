@@ -78,3 +78,126 @@ test "a wrong command line or a missing file exits with 2" with scenarios {
     expect run_command("building.txt logs --on soon").exit_code == 2
   })
 }
+
+const one_stack = "floor 4: 4A\nfloor 3: 3A\nfloor 2: 2A\nfloor 1: 1A\ndrain stack: 4A 3A 2A 1A\n"
+
+fn log_of(rows: [Str]) -> Text { "date,event,place,what\n{rows.join("\n")}\n" }
+
+fn expect_briefing(rows: [Str], options: Str, expected: Str, building: Str = one_stack) {
+  scenarios.run(main, autostart: false, files: [("building.txt", building)], () => {
+    write_file("log.csv", log_of(rows))
+    expect run_command("building.txt log.csv {options}") == CommandResult { stdout: expected }
+  })
+}
+
+const mended_stack: List<Str> = [
+  "2026-01-05,reported,1A,stain",
+  "2026-01-10,fixed,1A,stain",
+  "2026-02-02,reported,2A,stain",
+  "2026-02-06,fixed,2A,stain",
+  "2026-03-02,reported,3A,stain",
+  "2026-04-01,repaired,stack,leak",
+]
+
+test "stains that show just after a repair wait for paint, and don't fail it" with scenarios {
+  rows = mended_stack + [
+    "2026-04-02,reported,1A,stain",
+    "2026-05-01,reported,2A,peeling-paint",
+    "2026-06-15,reported,1A,stain",
+  ]
+
+  expect_briefing(
+    rows,
+    "--on 2026-06-15",
+    """
+      Briefing for 2026-06-15
+
+      OPEN CASES
+        None.
+
+      REPAIRS THAT DIDN'T LAST
+        None.
+
+      WATCHING
+        None.
+
+      CLOSED CASES
+        2026-04-01  leaking drain stack: repaired
+
+      """,
+  )
+}
+
+test "a stain is excused on day 30 after a repair, and not on day 31" with scenarios {
+  rows = mended_stack + [
+    "2026-05-01,reported,1A,stain",
+    "2026-05-02,reported,2A,stain",
+  ]
+
+  expect_briefing(
+    rows,
+    "--on 2026-05-02",
+    """
+      Briefing for 2026-05-02
+
+      OPEN CASES
+        Suspected: leaking drain stack (4 problems, 360 points)
+          Opened 2026-03-02, and reopened 2026-05-02 when a repair didn't last
+          Inspect 4A first: it's over 3A, which has the highest water damage
+            points  where  what   seen                      last job
+               100  1A     stain  2026-01-05 to 2026-05-01  stack repaired 2026-04-01
+                76  2A     stain  2026-02-02                stack repaired 2026-04-01
+                84  3A     stain  2026-03-02                stack repaired 2026-04-01
+               100  2A     stain  2026-05-02
+
+      REPAIRS THAT DIDN'T LAST
+        2026-05-02  2A  stain, 85 days after the stain was fixed
+        2026-05-02  2A  stain, 31 days after leaking drain stack was repaired
+
+      WATCHING
+        None.
+
+      CLOSED CASES
+        2026-04-01  leaking drain stack: repaired, but open again
+
+      """,
+  )
+}
+
+test "a stain that was excused fails the repair if it's back after its fix" with scenarios {
+  rows = mended_stack + [
+    "2026-04-02,reported,1A,stain",
+    "2026-05-11,fixed,1A,stain",
+    "2026-06-15,reported,1A,stain",
+  ]
+
+  expect_briefing(
+    rows,
+    "--on 2026-06-15",
+    """
+      Briefing for 2026-06-15
+
+      OPEN CASES
+        Suspected: leaking drain stack (4 problems, 316 points)
+          Opened 2026-03-02, and reopened 2026-06-15 when a repair didn't last
+          Inspect 4A first: it's over 3A, which has the highest water damage
+            points  where  what   seen                      last job
+                80  1A     stain  2026-01-05 to 2026-04-02  stain fixed 2026-05-11
+                64  2A     stain  2026-02-02                stack repaired 2026-04-01
+                72  3A     stain  2026-03-02                stack repaired 2026-04-01
+               100  1A     stain  2026-06-15
+
+      REPAIRS THAT DIDN'T LAST
+        2026-06-15  1A  stain, 156 days after the stain was fixed
+        2026-06-15  1A  stain, 75 days after leaking drain stack was repaired
+        2026-06-15  1A  stain, 35 days after the stain was fixed
+
+      WATCHING
+        None.
+
+      CLOSED CASES
+        2026-04-01  leaking drain stack: repaired, but open again
+
+      """,
+  )
+}
