@@ -76,6 +76,12 @@ fn Casebook.apply(edit self, event: Event) {
     }
   }
 
+  // A call about damage that's waiting for its fix, or just after a repair, reopens no case.
+  claim if event.action is :reported(apartment, symptom)
+      and (old @history).excuses(apartment, symptom, event.date) {
+    none_reopen(old @dossiers, @dossiers)
+  }
+
   // Fixing a symptom never closes a case, and nor does a call.
   claim if event.action is :fixed(_, _) | :reported(_, _) { stay_open(old @dossiers, @dossiers) }
 
@@ -129,6 +135,11 @@ spec fn stay_open(before: [Dossier], after: [Dossier]) -> Bool {
   }
 }
 
+spec fn none_reopen(before: [Dossier], after: [Dossier]) -> Bool {
+  after.size == before.size
+    and every i, dossier in before { after[i].open_case?.reopened == dossier.open_case?.reopened }
+}
+
 fn tell_all(edit dossiers: List<Dossier>, history: History, id: ProblemId, date: Date) {
   spec count = history.problems.size
   proved require every dossier in dossiers {
@@ -158,6 +169,7 @@ fn tell_all(edit dossiers: List<Dossier>, history: History, id: ProblemId, date:
   claim every i, dossier in old dossiers {
     if dossier.knows(history, count) {
       dossiers[i].evidence_count(history, date) == dossier.evidence_count(history, date)
+        and dossiers[i].open_case?.reopened == dossier.open_case?.reopened
     }
   }
 

@@ -102,6 +102,8 @@ pub fn Dossier.consider(edit self, history: History, id: ProblemId, date: Date) 
     @evidence_count(history, date) == (old self).evidence_count(history, date)
   }
 
+  claim if (old self).knows(history, count) { @open_case?.reopened == (old @open_case)?.reopened }
+
   // Enough evidence always opens a case, and nothing less opens a new one.
   spec problem = history.problems[id]
   claim if @suspect.weight(problem.apartment, problem.trouble) > 0 {

@@ -166,11 +166,16 @@ fn Model.is_marked(self, at: Int) -> Bool {
   @marked.has((spell.flat, spell.trouble())) and @latest(spell.flat, spell.signs[0]) == at
 }
 
+// Whether a call about this sign is about damage that was there already.
+fn Model.is_old_damage(self, at: Int, sign: Sign, today: Int) -> Bool {
+  mended = @spells[at].jobs.last_where(job => job.deed is :repair(_))
+  sign.clears_after is none and (@is_marked(at) or (mended is some(job) and today <= job.on + 30))
+}
+
 fn Model.call(edit self, flat: Str, sign: Sign, today: Int) {
   if @latest(flat, sign) is some(at)
-      and not @spells[at].is_over(sign, today)
-      and (today < @spells[at].latest_news() + 365
-        or (@is_marked(at) and sign.clears_after is none)) {
+      and (@is_old_damage(at, sign, today)
+        or (not @spells[at].is_over(sign, today) and today < @spells[at].latest_news() + 365)) {
     @spells[at].last = today
     _ = @spells[at].signs.push_unique(sign)
   } else {
@@ -180,6 +185,7 @@ fn Model.call(edit self, flat: Str, sign: Sign, today: Int) {
 
 fn Model.fix(edit self, flat: Str, sign: Sign, row: Row) {
   if @latest(flat, sign) is some(at) {
+    if sign.clears_after is none and @is_marked(at) { return @spells[at].jobs.push(row) }
     spell = copy @spells[at]
     is_forgotten = spell.signs.all(seen => spell.is_over(seen, row.on))
       and not @is_marked(at)

@@ -141,10 +141,20 @@ pub spec fn Job.needs_more_time(self, symptom: Symptom, date: Date) -> Bool {
   (symptom is not :stain | :peeling_paint | :mold) and not @should_have_ended(symptom, date)
 }
 
+// The symptom is damage, and either that's waiting for a fix or a repair was in the last 30 days.
+pub spec fn Problem.excuses(self, symptom: Symptom, date: Date) -> Bool {
+  (symptom is :stain | :peeling_paint | :mold)
+    and (@has_damage or any job in @jobs {
+      job.work is :repair(_) and days_between(job.date, date) <= 30
+    })
+}
+
 pub spec fn Problem.should_have_ended(self, symptom: Symptom, date: Date) -> Bool {
-  (any job in @jobs { job.should_have_ended(symptom, date) }) and every job in @jobs {
-    job.work is :fix(_) or not job.needs_more_time(symptom, date)
-  }
+  not @excuses(symptom, date)
+    and (any job in @jobs { job.should_have_ended(symptom, date) })
+    and every job in @jobs {
+      job.work is :fix(_) or not job.needs_more_time(symptom, date)
+    }
 }
 
 pub spec fn Problem.is_unresolved(self, symptom: Symptom, date: Date) -> Bool {
@@ -165,6 +175,19 @@ pub spec fn History.is_repeat_call(
     @is_latest(position, apartment, symptom.trouble)
       and problem.is_unresolved(symptom, date)
       and days_between(problem.last_seen, date) < 365
+  }
+}
+
+pub spec fn History.excuses(self, apartment: Apartment, symptom: Symptom, date: Date) -> Bool {
+  any position, problem in @problems {
+    @is_latest(position, apartment, symptom.trouble) and problem.excuses(symptom, date)
+  }
+}
+
+// The apartment has damage of this kind that's waiting for a fix.
+pub spec fn History.awaits_fix(self, apartment: Apartment, trouble: Trouble) -> Bool {
+  any position, problem in @problems {
+    @is_latest(position, apartment, trouble) and problem.has_damage
   }
 }
 
@@ -226,6 +249,19 @@ pub fn History.note_call(
     every job in @problems[result].undid { not job.needs_more_time(symptom, date) }
   }
 
+  // Damage that's reported within 30 days after a repair, or that's still waiting for its fix, is
+  // no new problem and fails no job.
+  claim if (old self).excuses(apartment, symptom, date) {
+    @problems.size == old @problems.size
+      and every position, problem in old @problems { @problems[position].undid == problem.undid }
+  }
+
+  // Damage waits for a fix once it's reported, and no call ends that wait.
+  claim if symptom is :stain | :peeling_paint | :mold { @awaits_fix(apartment, symptom.trouble) }
+  claim every home: Apartment, trouble: Trouble {
+    if (old self).awaits_fix(home, trouble) { @awaits_fix(home, trouble) }
+  }
+
   // No call loses sight of a repair that could still fail.
   claim every position, problem in old @problems {
     if (old self).is_latest(position, apartment, symptom.trouble) {
@@ -268,6 +304,18 @@ pub fn History.note_fix(
     every job in @problems[result].undid { not job.needs_more_time(symptom, date) }
   }
 
+  // Only a fix of that damage ends its wait, and such a fix is no new problem.
+  spec is_repaint = symptom is :stain | :peeling_paint | :mold
+  claim every home: Apartment, trouble: Trouble {
+    if (old self).awaits_fix(home, trouble) {
+      if is_repaint and home.name == apartment.name and trouble == symptom.trouble {
+        @problems.size == old @problems.size
+      } else {
+        @awaits_fix(home, trouble)
+      }
+    }
+  }
+
   // No job is lost.
   claim @problems[result].jobs.last() is some(job)
     and job.date == date
@@ -290,6 +338,7 @@ pub fn History.note_repair(edit self, ids: Set<ProblemId>, date: Date, suspect: 
   claim @continues(old self) and @problems.size == old @problems.size
   claim every position, problem in old @problems {
     @problems[position].last_seen == problem.last_seen
+      and @problems[position].has_damage == problem.has_damage
   }
 
   for id in ids {
