@@ -15,9 +15,6 @@
   tell that from a job that didn't last. So one drip that never stops opens a case by itself after
   two such jobs, and both are listed as failed. The alternative is to count it once, and to open no
   case from one apartment's failed jobs.
-- **Does a stain reported just after a repair show that it failed?** Here it does if that ceiling
-  was repainted earlier, even the next day, though the stain may have come through before the
-  repair. The alternative is to give it damp's 30 days.
 - **Should a repair fail when the trouble turns up in another apartment?** Here it doesn't. A backup
   in a fourth apartment days after the stack was cleared is a lone problem, shown only by `--all`.
 - **Can a fault that was ruled out be accused by problems that get worse?** Here it can't. If three
@@ -36,6 +33,9 @@
 4. Evidence only fades with time, and is gone after a year without news.
 5. A case opens as soon as one fault explains enough problems, and never on fewer than three.
 6. The order of the rows and files, and a log that's given twice, make no difference.
+7. Damage that's reported within 30 days after a repair that was put down to it never makes that
+   repair fail.
+8. However often a tenant rings about damage that's still waiting for its fix, it's one problem.
 
 ## Other rules
 - After a job, damp has 30 days to dry, and a drip, a smell, rusty water or bad air has 2 days to
@@ -44,6 +44,9 @@
   having it, such a call is the same problem, whatever was tried before.
 - A stain, peeling paint or mold stays until a `fixed` row names such damage. A call about it,
   however late, is still the same problem, and doesn't count against the repair of the pipe.
+- A call about such damage up to 30 days after a repair that was put down to its problem is the same
+  problem, whatever else was tried. It fails no job and reopens no case, and the damage then waits
+  for a new `fixed` row. Otherwise, damage that's reported after its fix is a new problem.
 - Any other call after a year with no call or job starts a new problem. The old one is worth
   nothing by then.
 - A `fixed` row that nobody called for is a problem too, unless it comes within 30 days of another

@@ -98,6 +98,8 @@ job should have cleared it.
   explains all of its problems at least as well.
 - A job didn't last if it has had time to work and its problem is back within 180 days. If it closed
   a case, that reopens, unless that case's fault has been ruled out or couldn't cause the problem.
+- A stain, peeling paint or mold that's reported up to 30 days after a repair of its problem may
+  have come through before it. So it's the same problem until it's fixed, and fails no job.
 
 NOTES.md has the finer rules.
 
@@ -111,7 +113,10 @@ Proved, for every run that finishes:
 - **Calls.** No call up to the briefing's day is lost, and each suspect takes note of every problem
   that it could cause, once. Another call within a year of the last changes no suspect's number of
   problems, unless a job should have ended the symptom by then. If one should have, the call is a
-  new problem. That a later call about unfixed damage adds no problem is only tested.
+  new problem.
+- **Damage.** A stain, peeling paint or mold that's reported waits until a `fixed` row names such
+  damage. A call about it during that wait, however late, or up to 30 days after a repair that was
+  put down to its problem, is no new problem, fails no job and reopens no case.
 - **Failed jobs.** When a call is a new problem, the old one's jobs of the last 180 days have
   failed, if they've had time to work. No job fails sooner, and no call makes the program forget a
   repair that could still fail. Each `fixed` row is put down to a problem. When that's a new one,

@@ -10,6 +10,9 @@ pub const days_to_fade = 365
 // A job that nobody called for is more of the same work, if it's this soon after another.
 const days_to_follow_up = 30
 
+// Damage that's reported this soon after a repair is taken to have come through before it.
+const days_to_show = 30
+
 // A job didn't last if its problem is back within this time.
 const days_to_last = 180
 
@@ -50,10 +53,18 @@ pub fn Problem.has_faded(self, date: Date) -> Bool {
   days_between(@last_seen, date) >= days_to_fade
 }
 
-// A repair gets its time to work, whatever was tried before it.
+// A repair gets its time to work, whatever was tried before it. Damage that was reported after its
+// last fix needs another.
 fn Problem.was_cleared(self, symptom: Symptom, date: Date) -> Bool {
-  @jobs.any(job => job.has_cleared(symptom, date))
+  not (@has_damage and symptom.is_damage())
+    and @jobs.any(job => job.has_cleared(symptom, date))
     and not @jobs.any(job => job.work is :repair(_) and job.is_pending(symptom, date))
+}
+
+// Whether a call about damage is about this problem, whatever has been tried.
+fn Problem.accounts_for_damage(self, date: Date) -> Bool {
+  @has_damage
+    or @jobs.any(job => job.work is :repair(_) and days_between(job.date, date) <= days_to_show)
 }
 
 // There's been no call or job for a year.
@@ -274,12 +285,9 @@ pub fn History.note_call(
   }
 
   id = @latest(apartment, symptom.trouble) else return @begin(date, apartment, symptom)
-  if @problems[id].was_cleared(symptom, date) { return @begin(date, apartment, symptom, after: id) }
-
-  is_same_damage = @problems[id].has_damage and symptom.is_damage()
-  if @problems[id].is_quiet(date) and not is_same_damage {
-    return @begin(date, apartment, symptom, after: id)
-  }
+  is_same_damage = symptom.is_damage() and @problems[id].accounts_for_damage(date)
+  is_over = @problems[id].was_cleared(symptom, date) or @problems[id].is_quiet(date)
+  if is_over and not is_same_damage { return @begin(date, apartment, symptom, after: id) }
 
   if symptom.is_damage() { @problems[id].has_damage = true }
   @problems[id].last_seen = date

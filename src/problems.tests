@@ -124,3 +124,24 @@ test "a second fix that hasn't had its time isn't blamed with the first" {
   expect problems_after(["0 fixed 2A damp", "25 fixed 2A damp", "35 reported 2A damp"])[1].undid
     == [Job { date: day(0), work: :fix(:damp) }]
 }
+
+test "any damage has 30 days to show after a repair, whatever was tried before or since" {
+  word = each("stain", "peeling-paint", "mold")
+  fix = "{each(0, 110, 129)} fixed 2A {word}"
+  steps: List<Str> = ["0 reported 2A {word}", fix, "100 repaired stack-a leak"]
+  expect count(steps + ["130 reported 2A {word}", "900 reported 2A {word}"]) == 1
+  expect count(steps + ["131 reported 2A {word}"]) == 2
+}
+
+test "the fix of damage that showed after a repair is a job of its own, however late" {
+  steps: List<Str> = ["0 fixed 2A stain", "100 repaired stack-a leak", "101 reported 2A stain"]
+  expect count(steps + ["200 fixed 2A stain"]) == 1
+  expect count(steps + ["120 fixed 2A stain", "150 fixed 2A stain"]) == 1
+  expect count(steps + ["120 fixed 2A drip", "150 reported 2A stain"]) == 1
+}
+
+test "a repaint that nobody called for just after a repair is only a follow-up" {
+  steps: List<Str> = ["0 fixed 2A stain", "100 repaired stack-a leak", "120 fixed 2A stain"]
+  expect count(steps) == 1
+  expect count(steps + ["150 fixed 2A stain"]) == 2
+}
