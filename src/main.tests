@@ -201,3 +201,74 @@ test "a stain that was excused fails the repair if it's back after its fix" with
       """,
   )
 }
+
+test "tenants who keep calling after their only suspect is ruled out are watched" with scenarios {
+  rows = [
+    "2026-01-05,reported,2A,gurgling",
+    "2026-01-09,reported,1A,gurgling",
+    "2026-01-12,reported,3A,gurgling",
+    "2026-01-20,ruled-out,stack,blockage",
+    "2026-07-01,reported,1A,backup",
+    "2026-07-02,reported,2A,backup",
+    "2026-07-03,reported,3A,backup",
+  ]
+
+  expect_briefing(rows, each("--on 2026-07-03", "--on 2026-07-03 --all"), """
+    Briefing for 2026-07-03
+
+    OPEN CASES
+      None.
+
+    REPAIRS THAT DIDN'T LAST
+      None.
+
+    WATCHING
+      no suspect left for 2A: gurgling, backup (seen 2026-01-05 to 2026-07-02)
+      no suspect left for 1A: gurgling, backup (seen 2026-01-09 to 2026-07-01)
+      no suspect left for 3A: gurgling, backup (seen 2026-01-12 to 2026-07-03)
+
+    CLOSED CASES
+      None.
+
+    """)
+}
+
+test "a problem isn't listed if it has a suspect, a job or no call since" with scenarios {
+  rows = [
+    "2026-01-05,reported,1A,drip",
+    "2026-01-06,reported,2A,stain",
+    "2026-01-07,reported,3A,drip",
+    "2026-01-08,reported,4A,low-pressure",
+    "2026-01-12,ruled-out,stack,leak",
+    "2026-01-14,reported,3A,drip",
+    "2026-01-14,ruled-out,riser,leak",
+    "2026-01-20,reported,1A,drip",
+    "2026-01-21,reported,2A,stain",
+    "2026-01-22,reported,4A,low-pressure",
+    "2026-01-26,fixed,2A,stain",
+  ]
+
+  expect_briefing(
+    rows,
+    "--on 2026-02-01 --all",
+    """
+      Briefing for 2026-02-01
+
+      OPEN CASES
+        None.
+
+      REPAIRS THAT DIDN'T LAST
+        None.
+
+      WATCHING
+        corroded supply pipe riser (1 problem, 98 points) in 4A
+        no suspect left for 1A: drip (seen 2026-01-05 to 2026-01-20)
+
+      CLOSED CASES
+        2026-01-14  leaking supply pipe riser: ruled out
+        2026-01-12  leaking drain stack: ruled out
+
+      """,
+    building: "{one_stack}supply riser: 4A 3A 2A 1A\n",
+  )
+}
