@@ -10,7 +10,7 @@ import ./helpers { day, log_text }
 import ./leads
 import ./log_file
 import ./model { Deed, Model, Row, model_on }
-import ./model_briefing { expected_briefing }
+import ./model_briefing { expected_briefing, has_no_suspect_left }
 import ./plan { Plan, Shared, Sign, pick, random_plan }
 import ./problems { Job, Problem }
 
@@ -217,6 +217,59 @@ test "the random stories do reach a case that's reopened twice, and one closed b
   expect verdicts.any(verdict => {
     verdict.closed_by.any(row => row.deed is :repair(cause) and cause != verdict.cause)
   })
+}
+
+// Tenants ring about a few things again and again, while suspects are ruled out and little is done.
+fn fruitless_story(edit rng: Rng) -> Story {
+  var story = Story { plan: random_plan(edit rng), rows: [], today: 0 }
+  flats = story.plan.flats()
+  causes = story.plan.causes()
+  likely = Sign.all.filter(
+    sign => story.plan.weight(causes[0], causes[0].part.serves[0], sign.trouble) > 0
+  )
+  signs = [pick(edit rng, likely), pick(edit rng, likely), pick(edit rng, Sign.all)]
+  for _ in 0..rng.between(1, 40) {
+    story.today += pick(edit rng, if rng.below(15) == 0 { long_gaps[..] } else { short_gaps[..] })
+    flat = pick(edit rng, flats)
+    sign = pick(edit rng, signs)
+    deed: Deed = match rng.below(20) {
+      0 => :fix(flat, sign)
+      1 => :repair(pick(edit rng, causes))
+      2..=7 => :rule_out(pick(edit rng, causes))
+      else => :call(flat, sign)
+    }
+
+    story.rows.push(Row { on: story.today, deed })
+  }
+
+  story.today += pick(edit rng, [-9, 0, 0, 91, 364, 365])
+  story
+}
+
+test "calls that outlast the search for their cause match the model" (seed: u32) {
+  var rng = random.new(seed)
+  for _ in 0..3 {
+    story = fruitless_story(edit rng)
+    story.expect_match()
+
+    // Nobody is told that there's no suspect while one is still accused of the problem.
+    model = model_on(story.today, story.plan, story.rows)
+    for verdict in model.verdicts {
+      expect not verdict.held(model.spells, story.today)
+        .any(i => has_no_suspect_left(model, model.spells[i], story.today))
+    }
+  }
+}
+
+test "the fruitless stories do reach several problems with no suspect left" {
+  var rng = random.new(1), most = 0
+  for _ in 0..50 {
+    story = fruitless_story(edit rng)
+    model = model_on(story.today, story.plan, story.rows)
+    most = max(most, model.spells.count(spell => has_no_suspect_left(model, spell, story.today)))
+  }
+
+  expect most >= 2
 }
 
 fn Story.expect_order_is_irrelevant(self, seed: u32) {

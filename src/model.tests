@@ -112,6 +112,7 @@ fn Verdict.wake(edit self, failed: [Row], today: Int) {
 
 pub data Model {
   plan: Plan,
+  rows: List<Row> = [],  // Those that have taken effect, in order.
   spells: List<Spell> = [],
   verdicts: List<Verdict>,
   marked: List<(Text, Text)> = [],  // The flats and troubles with damage that nobody has fixed.
@@ -130,6 +131,7 @@ pub fn model_on(today: Int, plan: Plan, rows: [Row]) -> Model {
 }
 
 fn Model.apply(edit self, row: Row) {
+  @rows.push(row)
   match row.deed {
     :call(flat, sign) => @call(flat, sign, row.on)
     :fix(flat, sign) => @fix(flat, sign, row)

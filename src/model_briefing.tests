@@ -143,6 +143,23 @@ fn watched_lines(group: [Entry], shows_all: Bool) -> List<Text> {
     + named_rivals(group, shows_all).map(rival => "or {rival.watched_line()}")
 }
 
+pub fn has_no_suspect_left(model: Model, spell: Spell, today: Int) -> Bool {
+  causes =
+    model.plan.causes().filter(cause => model.plan.weight(cause, spell.flat, spell.trouble()) > 0)
+  spell.jobs.is_empty()
+    and today < spell.last + 365
+    and not causes.is_empty()
+    and causes.all(cause => {
+      model.rows.last_where(row => row.deed == :rule_out(cause)) is some(ruling)
+        and spell.first <= ruling.on < spell.last
+    })
+}
+
+fn unexplained_line(spell: Spell) -> Text {
+  words = spell.signs.map(sign => sign.word()).join(", ")
+  "no suspect left for {spell.flat}: {words} (seen {day(spell.first)} to {day(spell.last)})"
+}
+
 fn failure_line(spell: Spell, job: Row) -> Text {
   work = match job.deed {
     :fix(_, sign) => "the {sign.word()} was fixed"
@@ -187,9 +204,11 @@ pub fn expected_briefing(model: Model, today: Int, shows_all: Bool) -> List<Text
     }
   }
 
+  watching = groups.flat_map(group => watched_lines(group, shows_all))
+    + model.spells.filter(spell => has_no_suspect_left(model, spell, today)).map(unexplained_line)
   var lines: List<Text> = ["Briefing for {day(today)}"]
   lines += section("OPEN CASES", groups.flat_map(group => case_lines(group, model.plan, shows_all)))
   lines += section("REPAIRS THAT DIDN'T LAST", failures)
-  lines += section("WATCHING", groups.flat_map(group => watched_lines(group, shows_all)))
+  lines += section("WATCHING", watching)
   lines + section("CLOSED CASES", closures.sorted_by(((on, _)) => -on).map(((_, line)) => line))
 }
