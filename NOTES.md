@@ -17,8 +17,6 @@
   case from one apartment's failed jobs.
 - **Should a repair fail when the trouble turns up in another apartment?** Here it doesn't. A backup
   in a fourth apartment days after the stack was cleared is a lone problem, shown only by `--all`.
-- **Can a fault that was ruled out be accused by problems that get worse?** Here it can't. If three
-  gurgling drains get no job and back up six months later, the briefing shows nothing.
 - **Is a repaint fresh evidence, where a call years ago never got a job?** Here it's taken as that
   call's late job, and is worth nothing, so three such repaints open no case.
 - **Should a skipped floor number or a subfolder of logs be refused?** Here both pass in silence. A
@@ -59,6 +57,10 @@
   year, has unfixed damage, or is held in a case that the repair closes.
 - Each fault of a part has its own evidence and case, so clearing a drain doesn't settle its leak.
 - Ruling a fault out drops its evidence for good, and only new problems can accuse it again.
+- A problem is listed as having no suspect left if it has had no job, it was seen less than 365 days
+  ago, at least one fault could cause it, and each that could was last ruled out on or after the day
+  of its first call and before the day of its latest. The lines follow the watched suspects, in the
+  order in which the problems began, with or without `--all`.
 - If any repair doesn't last, the evidence that it answered comes back, with all that later repairs
   answered, and the oldest case that they closed reopens. That's so for each fault that could cause
   the returning problem, and hasn't been ruled out since.

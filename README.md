@@ -100,6 +100,9 @@ job should have cleared it.
   a case, that reopens, unless that case's fault has been ruled out or couldn't cause the problem.
 - A stain, peeling paint or mold that's reported up to 30 days after a repair of its problem may
   have come through before it. So it's the same problem until it's fixed, and fails no job.
+- If a tenant rings again after every fault that could cause a problem was ruled out, and it has had
+  no job, it's listed under WATCHING, as in
+  `no suspect left for 1A: gurgling, backup (seen 2026-01-09 to 2026-07-01)`.
 
 NOTES.md has the finer rules.
 
@@ -138,7 +141,7 @@ briefing is turned into text.
 Tested against an independent model, on generated buildings and histories that have every symptom
 and fault, and rows that share a day: each fault's reach, each problem and its jobs, the days on
 which cases open, close and reopen, and every line of the briefing apart from its spacing. That
-includes the ranking and the choice of apartment. Other generated histories test that the order of
-rows and their repeats change nothing. Examples test the file formats, the layout, the time zone and
-the exit codes. A script runs 100,000 rows for 1,000 apartments, which takes about 5 seconds and
-110 MB. Indexes and arithmetic are checked at run time.
+includes the ranking, the choice of apartment and the problems that have no suspect left. Other
+generated histories test that the order of rows and their repeats change nothing. Examples test the
+file formats, the layout, the time zone and the exit codes. A script runs 100,000 rows for 1,000
+apartments, which takes about 5 seconds and 110 MB. Indexes and arithmetic are checked at run time.

@@ -19,7 +19,7 @@ pub fn write(book: Casebook, scope: Scope) -> Text {
     "Briefing for {scope.today}\n",
     section("OPEN CASES", open_cases(groups)),
     section("REPAIRS THAT DIDN'T LAST", failed_repairs(book.history.problems, scope)),
-    section("WATCHING", watched(groups, scope)),
+    section("WATCHING", watched(groups, scope) + unexplained(book, scope.today)),
     section("CLOSED CASES", closed_cases(book.dossiers, scope)),
   ].join("\n")
 }
@@ -78,10 +78,7 @@ fn evidence_table(exhibits: [Exhibit]) -> Text {
 
 fn exhibit_row(exhibit: Exhibit) -> List<Text> {
   problem = exhibit.problem
-  var seen = "{problem.first_seen}"
-  if problem.last_seen != problem.first_seen { seen += " to {problem.last_seen}" }
-  symptoms = problem.symptoms.map(symptom => symptom.word).join(", ")
-  var row: List<Text> = ["{exhibit.points}", problem.apartment.name, symptoms, seen]
+  var row: List<Text> = ["{exhibit.points}", problem.apartment.name, what(problem), seen(problem)]
   if problem.jobs.last() is some(job) {
     row.push(match job.work {
       :fix(symptom) => "{symptom.word} fixed {job.date}"
@@ -90,6 +87,14 @@ fn exhibit_row(exhibit: Exhibit) -> List<Text> {
   }
 
   row
+}
+
+fn what(problem: Problem) -> Text { problem.symptoms.map(symptom => symptom.word).join(", ") }
+
+fn seen(problem: Problem) -> Text {
+  var days = "{problem.first_seen}"
+  if problem.last_seen != problem.first_seen { days += " to {problem.last_seen}" }
+  days
 }
 
 fn failed_repairs(problems: [Problem], scope: Scope) -> Text {
@@ -132,6 +137,16 @@ fn watched(groups: [Group], scope: Scope) -> Text {
 fn watched_line(lead: Lead) -> Text {
   apartments = Set.of(lead.exhibits.map(exhibit => exhibit.problem.apartment.name))
   "{lead.suspect} ({strength(lead)}) in {apartments.keys().sorted().join(", ")}\n"
+}
+
+fn unexplained(book: Casebook, today: Date) -> Text {
+  var text = ""
+  for problem in book.history.problems {
+    if not book.has_no_suspect_left(problem, today) { continue }
+    text += "no suspect left for {problem.apartment.name}: {what(problem)} (seen {seen(problem)})\n"
+  }
+
+  text
 }
 
 fn closed_cases(dossiers: [Dossier], scope: Scope) -> Text {

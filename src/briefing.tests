@@ -81,3 +81,22 @@ test "a second coat of paint that doesn't last is listed" {
   steps: List<Str> = ["0 fixed 2A stain", "25 fixed 2A stain", "200 reported 2A stain"]
   expect briefing_on(200, steps).contains("2A  stain, 175 days after the stain was fixed")
 }
+
+test "a problem with no suspect left is watched for a year, while it has had no job" {
+  steps: List<Str> = [
+    "0 reported 1A gurgling",
+    "0 ruled-out stack-a blockage",
+    "1 reported 1A backup",
+  ]
+  line = "  no suspect left for 1A: gurgling, backup (seen 2026-01-01 to 2026-01-02)\n"
+  expect briefing_on(365, steps, shows_all: each(false, true)).contains("WATCHING\n{line}\n")
+  expect not briefing_on(366, steps).contains("no suspect left")
+
+  ending = each("2 fixed 1A backup", "2 repaired stack-a blockage", "1 ruled-out stack-a blockage")
+  expect not briefing_on(2, steps + [ending]).contains("no suspect left")
+}
+
+test "a problem that no part could cause never had a suspect to lose" {
+  expect not briefing_on(9, ["0 reported 1A stale-air", "9 reported 1A stale-air"], shows_all: true)
+    .contains("1A")
+}

@@ -3,7 +3,7 @@ import time { Date, days_between }
 import ./building { Building, Suspect }
 import ./dossier { Dossier }
 import ./events { Event }
-import ./problems { History, ProblemId }
+import ./problems { History, Problem, ProblemId }
 
 pub type Casebook { pub readonly history: History, pub readonly dossiers: List<Dossier> }
   // A part is blamed only for symptoms it could cause in apartments it can reach.
@@ -42,6 +42,19 @@ pub fn replay(building: Building, take log: List<Event>, today: Date) -> Caseboo
   }
 
   book
+}
+
+// Whether the tenant has rung again since every possible cause was ruled out, and has had no job.
+pub fn Casebook.has_no_suspect_left(self, problem: Problem, today: Date) -> Bool {
+  if not problem.jobs.is_empty() or problem.has_faded(today) { return false }
+  var has_had_suspect = false
+  for dossier in @dossiers {
+    if dossier.suspect.weight(problem.apartment, problem.trouble) == 0 { continue }
+    if not dossier.was_ruled_out_during(problem) { return false }
+    has_had_suspect = true
+  }
+
+  has_had_suspect
 }
 
 spec fn has_heard(history: History, event: Event) -> Bool {

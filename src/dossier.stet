@@ -4,7 +4,7 @@ part dossier_terms, dossier_lemmas
 import time { Date, days_between }
 import ./building { Suspect }
 import ./evidence
-import ./problems { History, Job, ProblemId }
+import ./problems { History, Job, Problem, ProblemId }
 import ./symptoms { Points }
 
 pub data Case { opened: Date, reopened: Date? = none }
@@ -24,6 +24,7 @@ pub type Dossier {
   settlements: List<Settlement> = [],  // Oldest first.
   pub readonly open_case: Case? = none,
   pub readonly closures: List<Closure> = [],
+  last_ruled_out: Date? = none,
 }
   // No problem is counted twice.
   claim every j in 0..@clues.size {
@@ -149,6 +150,11 @@ pub fn Dossier.cured_by_repair(self, history: History, date: Date) -> List<Probl
   @clues.filter(id => @is_current(history, id, date) or id.has_damage)
 }
 
+// Whether it was last ruled out between two of the problem's calls. A day's calls come first.
+pub fn Dossier.was_ruled_out_during(self, problem: Problem) -> Bool {
+  @last_ruled_out is some(date) and problem.first_seen <= date < problem.last_seen
+}
+
 // Puts the evidence so far to rest, and closes the case if there is one.
 pub fn Dossier.settle(edit self, date: Date, outcome: Outcome) {
   claim @open_case is none and @clues == old @clues and identical(@suspect, old @suspect)
@@ -162,7 +168,10 @@ pub fn Dossier.settle(edit self, date: Date, outcome: Outcome) {
   }
 
   match outcome {
-    :ruled_out => @settlements.clear()
+    :ruled_out => {
+      @settlements.clear()
+      @last_ruled_out = date
+    }
     :repaired(repaired) => @note_repair(Job { date, work: :repair(repaired) })
   }
 

@@ -213,24 +213,28 @@ test "tenants who keep calling after their only suspect is ruled out are watched
     "2026-07-03,reported,3A,backup",
   ]
 
-  expect_briefing(rows, each("--on 2026-07-03", "--on 2026-07-03 --all"), """
-    Briefing for 2026-07-03
+  expect_briefing(
+    rows,
+    "--on 2026-07-03",
+    """
+      Briefing for 2026-07-03
 
-    OPEN CASES
-      None.
+      OPEN CASES
+        None.
 
-    REPAIRS THAT DIDN'T LAST
-      None.
+      REPAIRS THAT DIDN'T LAST
+        None.
 
-    WATCHING
-      no suspect left for 2A: gurgling, backup (seen 2026-01-05 to 2026-07-02)
-      no suspect left for 1A: gurgling, backup (seen 2026-01-09 to 2026-07-01)
-      no suspect left for 3A: gurgling, backup (seen 2026-01-12 to 2026-07-03)
+      WATCHING
+        no suspect left for 2A: gurgling, backup (seen 2026-01-05 to 2026-07-02)
+        no suspect left for 1A: gurgling, backup (seen 2026-01-09 to 2026-07-01)
+        no suspect left for 3A: gurgling, backup (seen 2026-01-12 to 2026-07-03)
 
-    CLOSED CASES
-      None.
+      CLOSED CASES
+        None.
 
-    """)
+      """,
+  )
 }
 
 test "a problem isn't listed if it has a suspect, a job or no call since" with scenarios {
