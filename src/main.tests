@@ -276,3 +276,36 @@ test "a problem isn't listed if it has a suspect, a job or no call since" with s
     building: "{one_stack}supply riser: 4A 3A 2A 1A\n",
   )
 }
+
+test "logs that are filed away in subfolders still count, unless they're hidden" with scenarios {
+  scenarios.run(main, autostart: false, files: [("building.txt", one_stack)], () => {
+    write_file("logs/2025/december.csv", log_of(["2025-12-15,reported,1A,stain"]))
+    write_file("logs/2026/january/05.csv", log_of(["2026-01-05,reported,2A,stain"]))
+    write_file("logs/today.csv", log_of(["2026-02-02,reported,3A,stain"]))
+    write_file("logs/.trash/old.csv", log_of(["2026-01-20,ruled-out,stack,leak"]))
+    expect run_command("building.txt logs --on 2026-02-02") == CommandResult {
+      stdout: """
+        Briefing for 2026-02-02
+
+        OPEN CASES
+          Suspected: leaking drain stack (3 problems, 280 points)
+            Opened 2026-02-02
+            Inspect 4A first: it's over 3A, which has the highest water damage
+              points  where  what   seen        last job
+                  87  1A     stain  2025-12-15
+                  93  2A     stain  2026-01-05
+                 100  3A     stain  2026-02-02
+
+        REPAIRS THAT DIDN'T LAST
+          None.
+
+        WATCHING
+          None.
+
+        CLOSED CASES
+          None.
+
+        """,
+    }
+  })
+}
