@@ -20,7 +20,7 @@ test "the example's briefing, however its logs are named" with scenarios {
   with_example(() => {
     write_file("logs/readme.txt", "not a log")
     write_file("logs/.hidden.csv", "not a log")
-    write_file("logs/old.csv/2020.csv", "not read")
+    write_file("logs/old.csv/2020.txt", "not a log")
     for logs in [
       "logs",
       "logs/ logs/2026-fall.csv",
@@ -64,6 +64,8 @@ test "a mistake in a file is located, and no briefing is given" with scenarios {
     write_file("logs/bad.csv", log_text(["0 reported 9Z stain"]))
     write_file("bad.txt", "floor 1: A\nroof top: B")
     write_file("photos/a.jpg", "")
+    write_file("photos/2025/b.jpg", "")
+    write_file("photos/2025/.trash/old.csv", log_text([]))
     expect run_command("building.txt logs")
       == refusal(1, `logs/bad.csv:2: the building has no apartment "9Z"`)
     expect run_command("bad.txt logs") == refusal(1, "bad.txt:2: no floor has an apartment B")
@@ -307,5 +309,31 @@ test "logs that are filed away in subfolders still count, unless they're hidden"
 
         """,
     }
+  })
+}
+
+table FolderName | text: Str {
+  year           | "2025"
+  like_a_log     | "old.csv"
+  spaced         | "Site office (copy)"
+  dotted         | "2025.."
+  odd            | "-é\\:*"
+}
+
+type Nesting = List<FolderName> where it.size <= 8
+
+test "filing logs in any subfolders leaves the briefing as it was" (nestings: [Nesting; 3])
+    with scenarios {
+  scenarios.run(main, autostart: false, files: [("building.txt", alder_house_text)], () => {
+    for i, (name, contents) in example_logs {
+      folder = "logs/{nestings[i].map(level => "{level.text}/").join("")}"
+      write_file("{folder}{name}", contents)
+      for ignored in ["notes.txt", ".hidden.csv", ".trash/old.csv", ".trash/2025/old.csv"] {
+        write_file("{folder}{ignored}", "not a log")
+      }
+    }
+
+    expect run_command("building.txt logs --on 2026-11-16")
+      == CommandResult { stdout: example_briefing }
   })
 }

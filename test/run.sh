@@ -17,6 +17,24 @@ done
 grep -F 'Suspected: leaking supply pipe branch (3 problems, 0 points)' out
 grep -F 'Inspect 2A first' out
 
+# Logs count at any depth, and so does a link to one. A link to a folder isn't followed.
+"$PROGRAM" building.txt logs --on 2030-01-01 > before
+deep=logs/$(seq -s / 1 200)
+mkdir -p "$deep" logs/.trash elsewhere
+mv logs/1A.csv "$deep"
+mv logs/1B.csv logs/1B.txt
+ln -s ../1B.txt logs/1/1B.csv
+echo 'not a log' | tee logs/.trash/bad.csv > elsewhere/bad.csv
+ln -s ../../elsewhere logs/1/outside
+ln -s ../.trash logs/1/inside.csv
+ln -s .. logs/1/loop
+"$PROGRAM" building.txt logs --on 2030-01-01 > filed
+cmp before filed
+
+# One that's named on the command line is.
+ln -s logs named
+"$PROGRAM" building.txt named --on 2030-01-01 | cmp before -
+
 code=0
 "$PROGRAM" building.txt missing 2> err || code=$?
 test "$code" = 2
