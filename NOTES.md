@@ -19,8 +19,8 @@
   in a fourth apartment days after the stack was cleared is a lone problem, shown only by `--all`.
 - **Is a repaint fresh evidence, where a call years ago never got a job?** Here it's taken as that
   call's late job, and is worth nothing, so three such repaints open no case.
-- **Should a skipped floor number or a subfolder of logs be refused?** Here both pass in silence. A
-  leak on floor 14 can't reach floor 12, and logs that are moved to logs/2026/ stop counting.
+- **Should a skipped floor number be refused?** Here it passes in silence. A leak on floor 14 can't
+  reach floor 12.
 - **Should the command keep its own records?** Here it saves nothing. The daily logs are the
   record, and each run reads them all, so a late or corrected row needs no special handling.
 
@@ -34,6 +34,7 @@
 7. Damage that's reported within 30 days after a repair that was put down to it never makes that
    repair fail.
 8. However often a tenant rings about damage that's still waiting for its fix, it's one problem.
+9. Moving logs into subfolders that aren't hidden never changes the briefing.
 
 ## Other rules
 - After a job, damp has 30 days to dry, and a drip, a smell, rusty water or bad air has 2 days to
@@ -77,6 +78,7 @@
 - Names and keywords ignore case, and a name has no spaces. A log may write `slow drain` for
   `slow-drain`. Floors are adjacent only if their numbers are, so don't skip the 13th.
 - A log's cells may be separated by commas, semicolons, tabs or bars.
-- The first mistake in any file stops the run, and so does a folder with no `.csv` files. A folder's
-  hidden files and subfolders aren't read.
+- The first mistake in any file stops the run, and so does a folder with no `.csv` files at any
+  depth, or a subfolder that can't be read. So does a link named like a log that leads out of the
+  folder on the command line, since the program may not look at what's there.
 - Rows dated after the briefing's day are left out. Without `--on`, a warning counts them.

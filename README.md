@@ -46,6 +46,9 @@ to the folder and run it again. It saves nothing, so keep the old logs, and mend
 editing it. Without `--on`, the briefing is for today. `--all` shows every suspect that has any
 evidence against it, and failed repairs and closed cases from more than 90 days ago.
 
+Old logs can be filed in subfolders, such as logs/2025/, which are read at any depth. Hidden files
+and folders are skipped, and a link to a folder that's found inside one isn't followed.
+
 It exits with 1 for a mistake in a file, 2 for a wrong command line or a file that can't be read,
 and 3 if its output was lost. Files have to be UTF-8.
 

@@ -75,10 +75,11 @@ fn read_log(path: Path, building: Building) -> List<Event> {
 fn log_files(path: Path) -> List<Path> {
   if io.stat(path)?.kind != :folder { return [path] }
   var files = List<Path>()
-  for name in io.list_names(path) {
-    if not name.lower_ascii().ends_with(".csv") or name.starts_with(".") { continue }
-    file: Path = "{path}/{name}"
-    if io.stat(file)?.kind != :folder { files.push(file) }
+  for entry in io.walk(path, enter: below => not is_hidden(below)) {
+    if not entry.name.lower_ascii().ends_with(".csv") or is_hidden(entry.name) { continue }
+
+    // Unlike the entry's own stat, this tells a link to a log from a link to a folder.
+    if io.stat(entry.path)?.kind != :folder { files.push(entry.path) }
   }
 
   if files.is_empty() {
@@ -86,6 +87,10 @@ fn log_files(path: Path) -> List<Path> {
   }
 
   files
+}
+
+fn is_hidden(relative_path: Str) -> Bool {
+  relative_path.split('/').any(name => name.starts_with("."))
 }
 
 fn located(path: Path, mistake: Mistake) -> BadInput {

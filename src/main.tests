@@ -68,6 +68,9 @@ test "a mistake in a file is located, and no briefing is given" with scenarios {
     write_file("photos/2025/.trash/old.csv", log_text([]))
     expect run_command("building.txt logs")
       == refusal(1, `logs/bad.csv:2: the building has no apartment "9Z"`)
+    write_file("filed/2025/bad.csv", log_text(["0 reported 9Z stain"]))
+    expect run_command("building.txt filed")
+      == refusal(1, `filed/2025/bad.csv:2: the building has no apartment "9Z"`)
     expect run_command("bad.txt logs") == refusal(1, "bad.txt:2: no floor has an apartment B")
     expect run_command("building.txt photos") == refusal(1, "photos: the folder has no .csv files")
   })
