@@ -340,3 +340,37 @@ test "filing logs in any subfolders leaves the briefing as it was" (nestings: [N
       == CommandResult { stdout: example_briefing }
   })
 }
+
+test "a building that skips a floor's number is refused" with scenarios {
+  with_example(() => {
+    write_file("skips.txt", "floor 14: 14A\nfloor 12: 12A\ndrain branch: 14A\n")
+    write_file("log.csv", log_of(["2026-02-02,reported,12A,stain"]))
+    advice = `number the floors in a row, or write "floor 13: -" if it has no apartments`
+    expect run_command("skips.txt log.csv --on 2026-02-02")
+      == refusal(1, "skips.txt:1: floor 13 is missing: {advice}")
+  })
+}
+
+test "a floor with no apartments may be written in, and no leak passes through it" with scenarios {
+  expect_briefing(
+    ["2026-02-02,reported,12A,stain"],
+    "--on 2026-02-02 --all",
+    """
+      Briefing for 2026-02-02
+
+      OPEN CASES
+        None.
+
+      REPAIRS THAT DIDN'T LAST
+        None.
+
+      WATCHING
+        None.
+
+      CLOSED CASES
+        None.
+
+      """,
+    building: "floor 14: 14A\nfloor 13: -\nfloor 12: 12A\ndrain branch: 14A\n",
+  )
+}
