@@ -31,7 +31,7 @@ test "those over an L-shaped apartment are listed from the left, whichever floor
 }
 
 test "only the very next floor is above" {
-  expect above("floor 3: C\nfloor 1: A", "A") == ""
+  expect above("floor 3: C\nfloor 2: -\nfloor 1: A", "A") == ""
   expect above("floor 2: -\nfloor 1: A", "A") == ""
   expect above("floor -1: A\nfloor 0: B", "A") == "B"
   expect above("floor 9223372036854775807: A", "A") == ""
@@ -55,6 +55,45 @@ test "each mistake is reported with its line" {
   )
 
   expect parse("floor 1: A\nvent v: A\n{line}") fails Mistake { line: 3, message }
+}
+
+type FloorNumber = Int where -3 <= it <= 4
+
+test "floors are read just if their numbers are in a row, or else the lowest gap is named" (
+  drawn: List<(FloorNumber, Bool)>,
+) {
+  var numbers: List<Int> = [1], text = "floor 1: A\n"
+  for (number, is_empty) in drawn {
+    if numbers.has(number) { continue }
+    numbers.push(number)
+    text += if is_empty { "floor {number}: -\n" } else { "floor {number}: A{number}\n" }
+  }
+
+  for missing in -3..=4 {
+    if not numbers.has(missing)
+        and numbers.any(n => n < missing)
+        and numbers.any(n => n > missing) {
+      refusal = {
+        _ = parse(text)
+        ""
+      } catch Mistake(mistake) {
+        mistake.message
+      }
+
+      expect refusal.starts_with("floor {missing} is missing")
+        and refusal.contains("floor {missing}: -")
+      return
+    }
+  }
+
+  expect parse(text).apartment("A") is not none
+}
+
+test "a gap is found between the largest numbers too" {
+  expect parse("floor {Int.min_value()}: A\nfloor {Int.max_value()}: B") fails Mistake {
+    line: 2,
+    ..,
+  }
 }
 
 expect parse("") fails Mistake { line: 1, .. }
