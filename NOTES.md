@@ -19,8 +19,6 @@
   in a fourth apartment days after the stack was cleared is a lone problem, shown only by `--all`.
 - **Is a repaint fresh evidence, where a call years ago never got a job?** Here it's taken as that
   call's late job, and is worth nothing, so three such repaints open no case.
-- **Should a skipped floor number be refused?** Here it passes in silence. A leak on floor 14 can't
-  reach floor 12.
 - **Should the command keep its own records?** Here it saves nothing. The daily logs are the
   record, and each run reads them all, so a late or corrected row needs no special handling.
 
@@ -76,7 +74,9 @@
   low as its bottom one and as high as its top. Of several that are over a wide one, it's the
   leftmost that the pipe serves.
 - Names and keywords ignore case, and a name has no spaces. A log may write `slow drain` for
-  `slow-drain`. Floors are adjacent only if their numbers are, so don't skip the 13th.
+  `slow-drain`.
+- A building's file is refused if a number is missing between its lowest floor and its highest, even
+  0. The message names the lowest that's missing, at the line of the next floor up.
 - A log's cells may be separated by commas, semicolons, tabs or bars.
 - The first mistake in any file stops the run, and so does a folder with no `.csv` files at any
   depth, or a subfolder that can't be read. So does a link named like a log that leads out of the

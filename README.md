@@ -67,6 +67,10 @@ A `-` is a gap. Repeat the name of an apartment that spans columns or floors. Ea
 apartments that it serves, which for a roof section are those under it. A part reaches only those,
 except that a leaking pipe can also cause wet or mold one floor below them.
 
+The floors have to be numbered in a row. If the building goes from 12 straight to 14, number its
+floors 12 and 13 here, and keep the apartments' names. For a real floor that has no apartments,
+write `floor 13: -`. No leak is traced through such a floor.
+
 ## The logs
 
 A log is a CSV file with the columns `date`, `event`, `place` and `what`. Others are ignored.

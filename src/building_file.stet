@@ -14,8 +14,11 @@ const gap = "-"
 // A line of the form `keyword label: names`.
 type Line { number: Int, keyword: Text, label: Str, names: List<Str> }
 
-// The names in each floor's columns, by the floor's number.
-type Floors = Map<Int, List<Text>>
+// `names` has one for each of the floor's columns.
+type Floor { line: Int, names: List<Text> }
+
+// By the floor's number.
+type Floors = Map<Int, Floor>
 
 pub fn parse(text: Str) -> Building {
   lines = split_lines(text)
@@ -28,6 +31,7 @@ pub fn parse(text: Str) -> Building {
     fail Mistake { line: 1, message: "no apartments are listed, as in \"floor 1: 1A 1B\"" }
   }
 
+  check_numbering(floors)
   link_floors(edit building, floors)
   for line in lines {
     if line.keyword != "floor" { add_part(edit building, line) }
@@ -70,7 +74,7 @@ fn Line.mistake(self, message: Str) -> Mistake { Mistake { line: @number, messag
 fn add_floor(edit building: Building, edit floors: Floors, line: Line) {
   floor = line.label.to_int() else fail line.mistake("\"{line.label}\" isn't a floor number")
   if floors.has(floor) { fail line.mistake("floor {floor} is listed twice") }
-  floors[floor] = line.names.map(name => "{name}")
+  floors[floor] = Floor { line: line.number, names: line.names.map(name => "{name}") }
 
   for name in line.names {
     if name == gap { continue }
@@ -85,15 +89,26 @@ fn add_floor(edit building: Building, edit floors: Floors, line: Line) {
   }
 }
 
+// Where a number is skipped, the file doesn't say whether there's a floor to stop a leak.
+fn check_numbering(floors: Floors) {
+  numbers = floors.keys().sorted()
+  for i in 1..numbers.size {
+    next = numbers[i - 1] + 1
+    if numbers[i] == next { continue }
+    advice = "number the floors in a row, or write \"floor {next}: {gap}\" if it has no apartments"
+    fail Mistake { line: floors[numbers[i]].line, message: "floor {next} is missing: {advice}" }
+  }
+}
+
 // It goes from the left and then from the ground, whatever the order of the file's lines.
 fn link_floors(edit building: Building, floors: Floors) {
   numbers = floors.keys().sorted()
-  columns = floors.map((_, names) => names.size).max() else 0
+  columns = floors.map((_, floor) => floor.names.size).max() else 0
   for column in 0..columns {
     for floor in numbers {
       next_floor = floor.checked_add(1) else continue
-      name = floors.get(floor)?.get(column) else continue
-      name_above = floors.get(next_floor)?.get(column) else continue
+      name = floors.get(floor)?.names.get(column) else continue
+      name_above = floors.get(next_floor)?.names.get(column) else continue
       if name != gap and name_above != gap { link(edit building, name, name_above) }
     }
   }
