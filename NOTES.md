@@ -1,26 +1,7 @@
 # Notes
 
 ## Open questions for the owner
-- **How many is "several", and how fast does evidence fade?** The spec gives no numbers. Here a
-  case takes three problems worth 200 points together, and a problem's points fade to nothing in a
-  year, so three ceilings in six months are enough. These numbers, and the table of which fault
-  causes which symptom, are a programmer's judgment. A building surveyor should look them over.
-- **What does close a case?** The spec only says what doesn't. Here it's a job on a shared part:
-  the fault is repaired or ruled out, or the repair of another fault explains all of the case.
-- **Is a problem still "unresolved" after a year's silence?** Here a stain, peeling paint or mold
-  is, until it's fixed. So if a repaint is never logged, a new stain years later is taken for the
-  old one, and doesn't accuse a pipe that was mended or ruled out since. Other symptoms are taken to
-  have stopped, so the next call is a new problem, and a case that's still open lists both.
-- **Is a drip that outlasts a job on the wrong part a new problem?** Here it is, since a log can't
-  tell that from a job that didn't last. So one drip that never stops opens a case by itself after
-  two such jobs, and both are listed as failed. The alternative is to count it once, and to open no
-  case from one apartment's failed jobs.
-- **Should a repair fail when the trouble turns up in another apartment?** Here it doesn't. A backup
-  in a fourth apartment days after the stack was cleared is a lone problem, shown only by `--all`.
-- **Is a repaint fresh evidence, where a call years ago never got a job?** Here it's taken as that
-  call's late job, and is worth nothing, so three such repaints open no case.
-- **Should the command keep its own records?** Here it saves nothing. The daily logs are the
-  record, and each run reads them all, so a late or corrected row needs no special handling.
+None.
 
 ## Rules that must always hold
 1. A part is blamed only for symptoms it could cause, in apartments it can reach.
@@ -38,18 +19,20 @@
 - After a job, damp has 30 days to dry, and a drip, a smell, rusty water or bad air has 2 days to
   go. Drainage and pressure should be right the next day. A later call is a new problem, even if
   the job was on the wrong part. No job fails before it has had that time, and while a repair is
-  having it, such a call is the same problem, whatever was tried before.
+  having it, such a call is the same problem, whatever was tried before. So one drip that outlasts
+  two jobs on the wrong part opens a case by itself, and both jobs are listed as failed.
 - A stain, peeling paint or mold stays until a `fixed` row names such damage. A call about it,
   however late, is still the same problem, and doesn't count against the repair of the pipe.
 - A call about such damage up to 30 days after a repair that was put down to its problem is the same
   problem, whatever else was tried. It fails no job and reopens no case, and the damage then waits
   for a new `fixed` row. Otherwise, damage that's reported after its fix is a new problem.
 - Any other call after a year with no call or job starts a new problem. The old one is worth
-  nothing by then.
+  nothing by then, though a case that's still open lists both.
 - A `fixed` row that nobody called for is a problem too, unless it comes within 30 days of another
   job on the same problem. Such a follow-up can fail like any job, but doesn't start another 30
   days. Repainting after a drip or damp is part of that problem, until it has been dealt with and
   has had no call or job for a year.
+- A repaint under an old call that never got a job is that call's late job, and not fresh evidence.
 - Within a day, calls come first, then fixes, then faults ruled out, then repairs. Rows of one kind
   go by the place's name, and then by the symptom's order in README.md's table, or leak first.
 - A repair is put down to each problem that its fault could cause, if that was seen in the last
@@ -63,6 +46,7 @@
 - If any repair doesn't last, the evidence that it answered comes back, with all that later repairs
   answered, and the oldest case that they closed reopens. That's so for each fault that could cause
   the returning problem, and hasn't been ruled out since.
+- Trouble in another apartment, which a repair wasn't put down to, doesn't fail that repair.
 - An open case keeps its problems, and stays in the briefing, after they've faded to 0 points.
 - Suspects with a case come first. Then they're ranked by points, then by problems, then by fewest
   apartments served, then by their order in the building's file. One with no case is shown once it

@@ -75,6 +75,10 @@ write `floor 13: -`. No leak is traced through such a floor.
 
 A log is a CSV file with the columns `date`, `event`, `place` and `what`. Others are ignored.
 
+Take care with quotes in notes. A cell that begins with a stray `"` runs on to the next `"`, even if
+that's many rows later. If the two make a valid CSV cell, the rows between them are lost, with no
+warning.
+
 | `event` | `place` | `what` | Meaning |
 |-|-|-|-|
 | `reported` | apartment | symptom | A tenant called. |

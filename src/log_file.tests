@@ -68,6 +68,17 @@ test "each mistake is reported with its line" {
   expect parse_row(row) fails Mistake { line: 2, message }
 }
 
+test "two stray quotes make one cell of the rows between them, as README.md warns" {
+  text = """
+    date,event,place,what,note
+    2026-01-01,reported,1A,stain,"as before
+    2026-01-02,reported,2A,stain,
+    2026-01-03,reported,3A,stain,about 6"
+    2026-01-04,reported,4A,stain,
+    """
+  expect parse(text, alder_house()).map(event => event.date.day) == [1, 4]
+}
+
 expect parse_row("2026-01-01,reported,2A,stian") fails Mistake { line: 2, .. }
 
 expect parse("date,event,what\n", alder_house()) fails Mistake {
