@@ -127,7 +127,7 @@ Proved, for every run that finishes:
 - **Calls.** No call up to the briefing's day is lost, and each suspect takes note of every problem
   that it could cause, once. Another call within a year of the last changes no suspect's number of
   problems, unless a job should have ended the symptom by then. If one should have, the call is a
-  new problem.
+  new problem, except as follows.
 - **Damage.** A stain, peeling paint or mold that's reported waits until a `fixed` row names such
   damage. A call about it during that wait, however late, or up to 30 days after a repair that was
   put down to its problem, is no new problem, fails no job and reopens no case.

@@ -202,6 +202,18 @@ pub spec fn History.awaits_fix(self, apartment: Apartment, trouble: Trouble) -> 
   }
 }
 
+// Whether a row with this apartment and symptom is about that home's damage of that kind.
+pub spec fn names_damage(
+  apartment: Apartment,
+  symptom: Symptom,
+  home: Apartment,
+  trouble: Trouble,
+) -> Bool {
+  (symptom is :stain | :peeling_paint | :mold)
+    and apartment.name == home.name
+    and symptom.trouble == trouble
+}
+
 // Returns the problem that the call is about.
 pub fn History.note_call(
   edit self,
@@ -267,10 +279,10 @@ pub fn History.note_call(
       and every position, problem in old @problems { @problems[position].undid == problem.undid }
   }
 
-  // Damage waits for a fix once it's reported, and no call ends that wait.
-  claim if symptom is :stain | :peeling_paint | :mold { @awaits_fix(apartment, symptom.trouble) }
+  // Damage waits for a fix once it's reported. A call starts no other wait, and ends none.
   claim every home: Apartment, trouble: Trouble {
-    if (old self).awaits_fix(home, trouble) { @awaits_fix(home, trouble) }
+    @awaits_fix(home, trouble)
+      == ((old self).awaits_fix(home, trouble) or names_damage(apartment, symptom, home, trouble))
   }
 
   // No call loses sight of a repair that could still fail.
@@ -312,16 +324,16 @@ pub fn History.note_fix(
     every job in @problems[result].undid { not job.needs_more_time(symptom, date) }
   }
 
-  // Only a fix of that damage ends its wait, and such a fix is no new problem.
-  spec is_repaint = symptom is :stain | :peeling_paint | :mold
+  // A fix of damage ends its wait and no other, and if it was waited for, it's no new problem.
   claim every home: Apartment, trouble: Trouble {
-    if (old self).awaits_fix(home, trouble) {
-      if is_repaint and home.name == apartment.name and trouble == symptom.trouble {
-        @problems.size == old @problems.size
-      } else {
-        @awaits_fix(home, trouble)
-      }
-    }
+    @awaits_fix(home, trouble)
+      == ((old self).awaits_fix(home, trouble)
+        and not names_damage(apartment, symptom, home, trouble))
+  }
+
+  claim if (symptom is :stain | :peeling_paint | :mold)
+      and (old self).awaits_fix(apartment, symptom.trouble) {
+    @problems.size == old @problems.size
   }
 
   // No job is lost.
