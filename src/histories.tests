@@ -247,6 +247,7 @@ fn fruitless_story(edit rng: Rng) -> Story {
 }
 
 test "calls that outlast the search for their cause match the model" (seed: u32) {
+  set_time_limit(120s)
   var rng = random.new(seed)
   for _ in 0..3 {
     story = fruitless_story(edit rng)
