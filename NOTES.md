@@ -1,19 +1,24 @@
 # Notes
 
 ## Open questions for the owner
-None.
+- Should a part's repair put to rest a problem that's aside at the time? For now it does, as a
+  ruling out does, though it isn't put down to that problem. So if the own-cause job then fails, the
+  old problem doesn't count against the mended part, and the part's repair isn't listed as failed.
 
 ## Rules that must always hold
 1. A part is blamed only for symptoms it could cause, in apartments it can reach.
 2. Several calls about one unresolved problem count as one piece of evidence.
 3. Fixing a symptom never closes the case about its cause. Nor does waiting.
 4. Evidence only fades with time, and is gone after a year without news.
-5. A case opens as soon as one fault explains enough problems, and never on fewer than three.
+5. A case opens as soon as one fault explains enough problems, and is never open on fewer than
+   three.
 6. The order of the rows and files, and a log that's given twice, make no difference.
 7. Damage that's reported within 30 days after a repair that was put down to it never makes that
    repair fail.
 8. However often a tenant rings about damage that's still waiting for its fix, it's one problem.
 9. Moving logs into subfolders that aren't hidden never changes the briefing.
+10. A problem that's set aside counts against no part.
+11. `no-access` and `nothing-found` change only where we're sent, and never any points or case.
 
 ## Other rules
 - After a job, damp has 30 days to dry, and a drip, a smell, rusty water or bad air has 2 days to
@@ -33,30 +38,48 @@ None.
   days. Repainting after a drip or damp is part of that problem, until it has been dealt with and
   has had no call or job for a year.
 - A repaint under an old call that never got a job is that call's late job, and not fresh evidence.
-- Within a day, calls come first, then fixes, then faults ruled out, then repairs. Rows of one kind
-  go by the place's name, and then by the symptom's order in README.md's table, or leak first.
-- A repair is put down to each problem that its fault could cause, if that was seen in the last
-  year, has unfixed damage, or is held in a case that the repair closes.
+- Within a day, calls come first, then fixes, then `own-cause`, `no-access` and `nothing-found`,
+  then faults ruled out, then repairs. Rows of one kind go by the place's name, and then by the
+  symptom's order in README.md's table, or leak first.
+- A part's repair is put down to each problem that its fault could cause and that isn't aside, if
+  that was seen in the last year, has unfixed damage, or is held in a case that the repair closes.
+- An `own-cause` row is a repair to all of that apartment's problems of that trouble so far, however
+  old, with the same time to work and the same rules for damage and for failing. With no such
+  problem, it does nothing. Several in a day for one trouble are one job.
+- It sets those problems aside, unless the latest of them made an own-cause job fail. An open case
+  that's left with fewer than three problems is withdrawn, and its other problems still count. With
+  three or more it stays open, whatever its points.
+- If an own-cause job doesn't last, none of that apartment's problems of that trouble stays aside.
+  They count again, except where a repair or a ruling out has put them to rest, before or while they
+  were aside. A withdrawn case doesn't reopen, but a new one opens by the usual rule.
 - Each fault of a part has its own evidence and case, so clearing a drain doesn't settle its leak.
 - Ruling a fault out drops its evidence for good, and only new problems can accuse it again.
 - A problem is listed as having no suspect left if it has had no job, it was seen less than 365 days
   ago, at least one fault could cause it, and each that could was last ruled out on or after the day
   of its first call and before the day of its latest. The lines follow the watched suspects, in the
   order in which the problems began, with or without `--all`.
-- If any repair doesn't last, the evidence that it answered comes back, with all that later repairs
-  answered, and the oldest case that they closed reopens. That's so for each fault that could cause
-  the returning problem, and hasn't been ruled out since.
+- If any repair of a part doesn't last, the evidence that it answered comes back, with all that
+  later repairs answered, and the oldest case that they closed reopens, if it would have three
+  problems, counting the returning one. That's so for each fault that could cause the returning
+  problem, and hasn't been ruled out since.
 - Trouble in another apartment, which a repair wasn't put down to, doesn't fail that repair.
 - An open case keeps its problems, and stays in the briefing, after they've faded to 0 points.
 - Suspects with a case come first. Then they're ranked by points, then by problems, then by fewest
   apartments served, then by their order in the building's file. One with no case is shown once it
   explains two problems, unless a likelier one explains those and more.
-- For a pipe's leak, the first visit is to the apartment over the highest water damage if the pipe
-  serves it, or else to the damaged one. It's to the lowest affected apartment for a blocked drain
-  or a corroded supply, and to the highest for a vent. The most points, and then the name, decide
-  for a roof, for a leak with no water damage, and in a tie. An apartment with several floors is as
-  low as its bottom one and as high as its top. Of several that are over a wide one, it's the
-  leftmost that the pipe serves.
+- Each suspect has a line of apartments, and the visit is to the first that isn't passed over. For a
+  pipe's leak, it has each apartment with water damage, highest first, after those that are over it,
+  from the left. Then come the other affected apartments. Only those that the pipe serves are kept,
+  each at its first place. For any other fault it has the affected apartments: lowest first for a
+  blocked drain or a corroded supply, and highest first for a vent. The most points, and then the
+  name, decide the rest. Between two with water damage, only the points of that damage count. An
+  apartment with several floors is as low as its bottom one and as high as its top.
+- `no-access` passes an apartment over for every suspect, on that day and the next six.
+  `nothing-found` passes it over for each of that part's faults, unless one of the problems held
+  against that fault began on a later day. A `Tried` line has the latest such row's date, and says
+  `nothing found` if both apply.
+- A row whose `what` is `other` is skipped, unless it's a `no-access` row, or a `nothing-found` row
+  in a building that has a part named `other`.
 - Names and keywords ignore case, and a name has no spaces. A log may write `slow drain` for
   `slow-drain`.
 - A building's file is refused if a number is missing between its lowest floor and its highest, even
