@@ -8,6 +8,9 @@ pub data Exhibit { problem: read Problem, points: Points }
 
 pub data Visit { apartment: Text, reason: Text }
 
+// The apartments to try, in order, and why the first is first.
+pub data Line { apartments: List<Text>, reason: Text }
+
 // An apartment, with the points of all its problems.
 type Site { apartment: Apartment, points: Int }
 
@@ -23,38 +26,51 @@ pub fn first_visit(suspect: Suspect, exhibits: [Exhibit]) -> Visit {
   // Nobody is sent to look for a part in an apartment that it doesn't serve.
   claim if could_cause_all(suspect, exhibits) { suspect.part.serves.has(result.apartment) }
 
+  line = line_for(suspect, exhibits)
+  Visit { apartment: line.apartments[0], reason: line.reason }
+}
+
+pub fn line_for(suspect: Suspect, exhibits: [Exhibit]) -> Line {
   match suspect.fault {
-    :drain_leak | :supply_leak => leak_source(suspect, exhibits)
-    :drain_blockage => visit(lowest(exhibits), "the lowest affected, so nearest the blockage")
-    :supply_corrosion => visit(lowest(exhibits), "the lowest affected, so first on the supply")
-    :vent_blockage => visit(highest(exhibits), "the highest affected, so nearest the blockage")
-    :roof_leak => visit(worst(exhibits), "it has the most evidence")
+    :drain_leak | :supply_leak => leak_line(suspect, exhibits)
+    :drain_blockage =>
+      line_of(lowest_first(exhibits), "the lowest affected, so nearest the blockage")
+    :supply_corrosion =>
+      line_of(lowest_first(exhibits), "the lowest affected, so first on the supply")
+    :vent_blockage =>
+      line_of(highest_first(exhibits), "the highest affected, so nearest the blockage")
+    :roof_leak => line_of(sites(exhibits), "it has the most evidence")
   }
 }
 
-// Water runs down, so the leak is in or above the highest apartment that it has damaged.
-fn leak_source(suspect: Suspect, exhibits: [Exhibit]) -> Visit {
-  damage = exhibits.filter(exhibit => exhibit.problem.trouble.is_water_damage())
-  if damage.is_empty() { return visit(worst(exhibits), "it has the most evidence") }
-  top = highest(damage)
-  upstairs = top.above.first_where(name => suspect.serves(name))
-    else return visit(top, "it has the highest water damage")
-  Visit { apartment: upstairs, reason: "it's over {top.name}, which has the highest water damage" }
+// Water runs down, so the leak is likeliest in or above the highest apartment that it has damaged.
+fn leak_line(suspect: Suspect, exhibits: [Exhibit]) -> Line {
+  damaged = highest_first(exhibits.filter(exhibit => exhibit.problem.trouble.is_water_damage()))
+  nearby = damaged.flat_map(site => site.apartment.above + [site.apartment.name])
+  apartments = Set.of(nearby + names(sites(exhibits))).keys().filter(name => suspect.serves(name))
+  top = damaged.first()?.apartment.name
+    else return Line { apartments, reason: "it has the most evidence" }
+  if apartments[0] == top {
+    return Line { apartments, reason: "it has the highest water damage" }
+  }
+
+  Line { apartments, reason: "it's over {top}, which has the highest water damage" }
 }
 
-fn visit(apartment: Apartment, reason: Str) -> Visit { Visit { apartment: apartment.name, reason } }
+fn line_of(ordered: [Site], reason: Str) -> Line { Line { apartments: names(ordered), reason } }
 
-fn lowest(exhibits: [Exhibit]) -> Apartment {
-  chosen(sites(exhibits).min_by(site => site.apartment.lowest_floor))
+fn names(ordered: [Site]) -> List<Text> { ordered.map(site => site.apartment.name) }
+
+fn lowest_first(exhibits: [Exhibit]) -> List<Site> {
+  sites(exhibits).sorted_by(site => site.apartment.lowest_floor)
 }
 
-fn highest(exhibits: [Exhibit]) -> Apartment {
-  chosen(sites(exhibits).max_by(site => site.apartment.highest_floor))
+// A floor's number may be any Int, so it can't be negated for a key.
+fn highest_first(exhibits: [Exhibit]) -> List<Site> {
+  var ordered = sites(exhibits)
+  ordered.sort_with((a, b) => a.apartment.highest_floor > b.apartment.highest_floor)
+  ordered
 }
-
-fn worst(exhibits: [Exhibit]) -> Apartment { chosen(sites(exhibits).first()) }
-
-fn chosen(site: read Site?) -> Apartment { (site else panic("there's some evidence")).apartment }
 
 // Sorted with the most evidence first and then by name, which is how ties are broken.
 fn sites(exhibits: [Exhibit]) -> List<Site> {

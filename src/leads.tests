@@ -1,5 +1,5 @@
 import ./building_file
-import ./helpers { alder_house, day, log_text, story }
+import ./helpers { alder_house, alder_house_text, day, log_text, story }
 import ./log_file
 
 // Names each group's parts on day 100, with the likeliest first.
@@ -61,4 +61,37 @@ test "an apartment with several floors is as low as its bottom one, and as high 
   log = log_file.parse(log_text(steps.map(step => step[..])), building)
   book = casebook.replay(building, log, day(100))
   expect groups(book, day(100))[0].likeliest.first_visit().apartment == "T"
+}
+
+// The likeliest suspect's line of apartments on day 100.
+fn line_after(steps: [Str], building: Str = alder_house_text) -> Text {
+  parsed = building_file.parse(building)
+  book = casebook.replay(parsed, log_file.parse(log_text(steps), parsed), day(100))
+  lead = groups(book, day(100))[0].likeliest
+  inspection.line_for(lead.suspect, lead.exhibits).apartments.join(" ")
+}
+
+test "a leak's line goes down through the damage, and then to the other affected apartments" {
+  expect line_after(["0 reported 1A stain", "0 reported 2A stain"]) == "3A 2A 1A"
+  expect line_after(["0 reported 1A stain", "0 reported 4A low-pressure"]) == "2A 1A 4A"
+
+  wide = "floor 2: C B A\nfloor 1: W W W\nsupply s: A C"
+  expect line_after(["0 reported W stain", "50 reported A low-pressure"], wide) == "C A"
+}
+
+test "between two damaged apartments on a floor, only the damage's points count" {
+  steps: List<Str> = ["0 reported A stain", "0 reported A low-pressure", "50 reported B stain"]
+  expect line_after(steps, "floor 1: A B\nsupply s: A B") == "B A"
+}
+
+test "any other fault's line has just the affected apartments, in the order of its rule" {
+  expect line_after(["0 reported 4A backup", "9 reported 1A backup", "50 reported 3A backup"])
+    == "1A 3A 4A"
+  expect line_after(["50 reported 2B stale-air", "0 reported 4B stale-air"]) == "4B 2B"
+  expect line_after(["0 reported 4A stain", "50 reported 4B drip"]) == "4B 4A"
+}
+
+test "a line can be drawn on the lowest floor that can be numbered" {
+  building = "floor {Int.min_value()}: A B\nvent v: A B"
+  expect line_after(["0 reported A mold", "0 reported B mold"], building) == "A B"
 }
