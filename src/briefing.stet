@@ -1,9 +1,10 @@
 // Writes what a supervisor reads.
 import time { Date, days_between }
 import unicode
+import ./attempts { Attempts }
 import ./casebook { Casebook }
 import ./dossier { Case, Closure, Dossier }
-import ./inspection { Exhibit }
+import ./inspection { Exhibit, Route }
 import ./leads { Group, Lead }
 import ./problems { Job, Problem }
 
@@ -17,7 +18,7 @@ pub fn write(book: Casebook, scope: Scope) -> Text {
   groups = scope.groups(book)
   [
     "Briefing for {scope.today}\n",
-    section("OPEN CASES", open_cases(groups)),
+    section("OPEN CASES", open_cases(groups, book.attempts, scope.today)),
     section("REPAIRS THAT DIDN'T LAST", failed_repairs(book.history.problems, scope)),
     section("WATCHING", watched(groups, scope) + unexplained(book, scope.today)),
     section("CLOSED CASES", closed_cases(book.dossiers, scope)),
@@ -47,23 +48,38 @@ fn Scope.groups(self, book: Casebook) -> List<Group> {
   groups
 }
 
-fn open_cases(groups: [Group]) -> Text {
-  groups.filter_map(group => group.likeliest.case.map(case => open_case(group, case))).join("\n")
+fn open_cases(groups: [Group], attempts: Attempts, today: Date) -> Text {
+  groups
+    .filter_map(group => group.likeliest.case.map(case => open_case(group, case, attempts, today)))
+    .join("\n")
 }
 
-fn open_case(group: Group, case: Case) -> Text {
+fn open_case(group: Group, case: Case, attempts: Attempts, today: Date) -> Text {
   lead = group.likeliest
-  visit = lead.first_visit()
   var details = "Opened {case.opened}"
   if case.reopened is some(date) { details += ", and reopened {date} when a repair didn't last" }
-  details += "\nInspect {visit.apartment} first: {visit.reason}\n"
+  details += "\n{directions(lead.route(attempts, today))}"
   for rival in group.rivals {
-    apartment = rival.first_visit().apartment
-    details += "Could also be {rival.suspect} ({strength(rival)}): try {apartment}\n"
+    advice = rival.route(attempts, today).visit.map(visit => "try {visit.apartment}")
+      else "no apartment left to try"
+    details += "Could also be {rival.suspect} ({strength(rival)}): {advice}\n"
   }
 
   details += indented(evidence_table(lead.exhibits))
   "Suspected: {lead.suspect} ({strength(lead)})\n{indented(details)}"
+}
+
+fn directions(route: Route) -> Text {
+  var text: Text = match route.visit {
+    some(visit) => "Inspect {visit.apartment} first: {visit.reason}\n"
+    none => "No apartment left to try\n"
+  }
+
+  for attempt in route.skipped {
+    text += "Tried {attempt.apartment}: {attempt.setback.words} {attempt.date}\n"
+  }
+
+  text
 }
 
 fn strength(lead: Lead) -> Text {

@@ -100,3 +100,17 @@ test "a problem that no part could cause never had a suspect to lose" {
   expect not briefing_on(9, ["0 reported 1A stale-air", "9 reported 1A stale-air"], shows_all: true)
     .contains("1A")
 }
+
+test "the locked doors ahead of the visit are listed, but not for a rival" {
+  steps = wet_column + ["10 no-access 4A ", "11 no-access 3A ", "11 no-access 1A "]
+  expect briefing_on(12, steps).contains(
+    "    Inspect 2A first: next in line\n"
+      + "    Tried 4A: no access 2026-01-11\n"
+      + "    Tried 3A: no access 2026-01-12\n"
+      + "    Could also be leaking supply pipe riser (3 problems, 296 points): try 2A\n"
+  )
+
+  locked_out = briefing_on(12, steps + ["12 no-access 2A "])
+  expect locked_out.contains("2026-01-10\n    No apartment left to try\n    Tried 4A")
+  expect locked_out.contains("riser (3 problems, 296 points): no apartment left to try\n")
+}

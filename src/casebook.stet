@@ -1,11 +1,16 @@
 // Plays a building's events in order, to find what's known against each suspect on a given day.
 import time { Date, days_between }
+import ./attempts { Attempts }
 import ./building { Building, Suspect }
 import ./dossier { Dossier }
 import ./events { Event }
 import ./problems { History, Problem, ProblemId }
 
-pub type Casebook { pub readonly history: History, pub readonly dossiers: List<Dossier> }
+pub type Casebook {
+  pub readonly history: History,
+  pub readonly dossiers: List<Dossier>,
+  pub readonly attempts: Attempts = Attempts(),
+}
   // A part is blamed only for symptoms it could cause in apartments it can reach.
   claim every dossier in @dossiers { dossier.is_fair(@history) }
   // And none of those is overlooked.
@@ -128,6 +133,7 @@ fn Casebook.apply(edit self, event: Event) {
       id = @history.note_fix(event.date, apartment, symptom)
       tell_all(edit @dossiers, @history, id, event.date)
     }
+    :no_access(apartment) => @attempts.note_no_access(event.date, apartment)
     :ruled_out(suspect) => @dossiers[@position_of(suspect)].settle(event.date, :ruled_out)
     :repaired(suspect) => @repair(suspect, event.date)
   }
@@ -135,7 +141,7 @@ fn Casebook.apply(edit self, event: Event) {
 
 spec fn may_close(event: Event, dossier: Dossier, history: History) -> Bool {
   match event.action {
-    :reported(_, _) | :fixed(_, _) => false
+    :reported(_, _) | :fixed(_, _) | :no_access(_) => false
     :ruled_out(suspect) => suspect == dossier.suspect
     :repaired(suspect) =>
       suspect == dossier.suspect or dossier.is_explained_by(suspect, history, event.date)

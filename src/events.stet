@@ -8,7 +8,8 @@ pub data Event { date: Date, action: Action }
 pub type Action =
   | reported(Apartment, Symptom)
   | fixed(Apartment, Symptom)  // A job on the symptom alone, such as repainting.
-  | ruled_out(Suspect)         // Somebody looked, and the part doesn't have this fault.
+  | no_access(apartment: Text)
+  | ruled_out(Suspect)  // Somebody looked, and the part doesn't have this fault.
   | repaired(Suspect)
 
 // Sorts events by date and drops repeats. A log has no times, so a day's calls come before its
@@ -27,7 +28,8 @@ fn Action.order_in_day(self) -> (Int, Str, Int) {
   match self {
     :reported(apartment, symptom) => (0, apartment.name, Int(symptom))
     :fixed(apartment, symptom) => (1, apartment.name, Int(symptom))
-    :ruled_out(suspect) => (2, suspect.part.name, Int(suspect.fault))
-    :repaired(suspect) => (3, suspect.part.name, Int(suspect.fault))
+    :no_access(apartment) => (2, apartment, 0)
+    :ruled_out(suspect) => (3, suspect.part.name, Int(suspect.fault))
+    :repaired(suspect) => (4, suspect.part.name, Int(suspect.fault))
   }
 }

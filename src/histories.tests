@@ -313,3 +313,33 @@ test "ringing again about damage that nobody has fixed adds no problem, however 
   expect Story { ..story, rows: rows + calls, today }.book().history.problems.size
     == story.book().history.problems.size
 }
+
+// Visits that came to nothing, most of them near the day in question.
+fn Story.with_wasted_visits(self, edit rng: Rng) -> Story {
+  var story = copy self
+  flats = @plan.flats()
+  for _ in 0..rng.between(1, 2 * flats.size) {
+    on = @today - rng.between(-1, 9)
+    story.rows.push(Row { on, deed: :knock(pick(edit rng, flats)) })
+  }
+
+  story
+}
+
+// The briefing, less all that says where to go.
+fn Story.findings(self) -> List<Text> {
+  plain_lines(@briefing(@book(), shows_all: true))
+    .filter(line => not ["Inspect ", "Tried ", "No apartment "].any(word => line.starts_with(word)))
+    .map(line => if line.starts_with("Could also be") { "{line.cut_last(':').0}" } else { line })
+}
+
+test "wasted visits match the model, and change only where we're sent" (seed: u32) {
+  set_time_limit(120s)
+  var rng = random.new(seed)
+  for _ in 0..3 {
+    story = random_story(edit rng)
+    visited = story.with_wasted_visits(edit rng)
+    visited.expect_match()
+    expect visited.findings() == story.findings()
+  }
+}

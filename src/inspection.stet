@@ -1,4 +1,6 @@
 // Chooses the apartment to inspect first, from where a suspect's problems are.
+import time { Date }
+import ./attempts { Attempt, Attempts }
 import ./building { Apartment, Suspect }
 import ./problems { Problem }
 import ./symptoms { Points }
@@ -7,6 +9,9 @@ import ./symptoms { Points }
 pub data Exhibit { problem: read Problem, points: Points }
 
 pub data Visit { apartment: Text, reason: Text }
+
+// `skipped` has those that were ahead of the visit in the line, or all if there's none left to try.
+pub data Route { skipped: List<Attempt>, visit: Visit? }
 
 // The apartments to try, in order, and why the first is first.
 pub data Line { apartments: List<Text>, reason: Text }
@@ -20,14 +25,26 @@ pub spec fn could_cause_all(suspect: Suspect, exhibits: [Exhibit]) -> Bool {
   }
 }
 
-pub fn first_visit(suspect: Suspect, exhibits: [Exhibit]) -> Visit {
+pub fn route(suspect: Suspect, exhibits: [Exhibit], attempts: Attempts, today: Date) -> Route {
   require not exhibits.is_empty()
 
   // Nobody is sent to look for a part in an apartment that it doesn't serve.
-  claim if could_cause_all(suspect, exhibits) { suspect.part.serves.has(result.apartment) }
+  claim if could_cause_all(suspect, exhibits) and result.visit is some(visit) {
+    suspect.part.serves.has(visit.apartment)
+  }
 
   line = line_for(suspect, exhibits)
-  Visit { apartment: line.apartments[0], reason: line.reason }
+  var skipped = List<Attempt>()
+  for apartment in line.apartments {
+    attempt = attempts.against(apartment, today) else {
+      reason: Text = if skipped.is_empty() { line.reason } else { "next in line" }
+      return Route { skipped, visit: Visit { apartment, reason } }
+    }
+
+    skipped.push(attempt)
+  }
+
+  Route { skipped, visit: none }
 }
 
 pub fn line_for(suspect: Suspect, exhibits: [Exhibit]) -> Line {

@@ -1,11 +1,12 @@
 // Ranks the suspects that have evidence against them, and groups those that are rival explanations
 // of the same problems, so that one hidden fault is one item for a supervisor.
 import time { Date }
+import ./attempts { Attempts }
 import ./building { Suspect }
 import ./casebook { Casebook }
 import ./dossier { Case, Dossier }
 import ./evidence
-import ./inspection { Exhibit, Visit }
+import ./inspection { Exhibit, Route }
 import ./problems { History, ProblemId }
 
 pub data Lead { suspect: Suspect, case: Case?, ids: Set<ProblemId>, exhibits: List<Exhibit> }
@@ -15,7 +16,9 @@ pub data Group { likeliest: Lead, rivals: List<Lead> = [] }
 
 pub fn Lead.points(self) -> Int { @exhibits.sum(exhibit => exhibit.points) }
 
-pub fn Lead.first_visit(self) -> Visit { inspection.first_visit(@suspect, @exhibits) }
+pub fn Lead.route(self, attempts: Attempts, today: Date) -> Route {
+  inspection.route(@suspect, @exhibits, attempts, today)
+}
 
 // It has the dossier's case, and lists each of its problems once.
 spec fn Lead.presents(self, dossier: Dossier, history: History, today: Date) -> Bool {

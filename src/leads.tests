@@ -10,9 +10,13 @@ fn ranking(steps: [Str]) -> List<Text> {
   })
 }
 
+fn first_stop_in(book: Casebook) -> Text {
+  groups(book, day(100))[0].likeliest.route(book.attempts, day(100)).visit?.apartment else "nowhere"
+}
+
 fn first_stop(steps: [Str]) -> Text {
   book = casebook.replay(alder_house(), story(steps), day(100))
-  groups(book, day(100))[0].likeliest.first_visit().apartment
+  first_stop_in(book)
 }
 
 test "rival explanations are one group, and one more sign can change the likeliest" {
@@ -60,7 +64,7 @@ test "an apartment with several floors is as low as its bottom one, and as high 
   steps = ["0 reported T {symptom}", "50 reported M {symptom}"]
   log = log_file.parse(log_text(steps.map(step => step[..])), building)
   book = casebook.replay(building, log, day(100))
-  expect groups(book, day(100))[0].likeliest.first_visit().apartment == "T"
+  expect first_stop_in(book) == "T"
 }
 
 // The likeliest suspect's line of apartments on day 100.
@@ -94,4 +98,12 @@ test "any other fault's line has just the affected apartments, in the order of i
 test "a line can be drawn on the lowest floor that can be numbered" {
   building = "floor {Int.min_value()}: A B\nvent v: A B"
   expect line_after(["0 reported A mold", "0 reported B mold"], building) == "A B"
+}
+
+test "a locked door is passed over for a week from the latest try" {
+  steps: List<Str> = ["0 reported 1A backup", "0 reported 2A backup"]
+  expect first_stop(steps + [each("94 no-access 1A ", "100 no-access 1A ")]) == "2A"
+  expect first_stop(steps + [each("93 no-access 1A ", "101 no-access 1A ")]) == "1A"
+  expect first_stop(steps + ["94 no-access 1A ", "90 no-access 1A "]) == "2A"
+  expect first_stop(steps + ["99 no-access 1A ", "99 no-access 2A "]) == "nowhere"
 }

@@ -11,6 +11,7 @@ import ./mistake { Mistake, expected_one_of }
 import ./symptoms { Symptom }
 
 const columns: [Str] = ["date", "event", "place", "what"]
+const event_words: [Str] = ["reported", "fixed", "ruled-out", "repaired", "no-access"]
 
 // A tab wins a tie, since the others could only match by trimming the tabs off its cells.
 const separators: [csv.Separator] = ['\t', ',', ';', '|']
@@ -85,17 +86,21 @@ fn keyword(typed: Str) -> Text { typed.lower_ascii().replace(" ", "-") }
 // Returns none for unrelated work.
 fn Row.to_event(self, building: Building) -> Event? {
   date = Date.parse(@date) else fail @mistake("\"{@date}\" isn't a date such as 2026-10-05")
-  if @what == unrelated { return none }
+  if @is_unrelated() { return none }
   action: Action = match @event {
     "reported" => :reported(@apartment(building), @symptom())
     "fixed" => :fixed(@apartment(building), @symptom())
     "ruled-out" => :ruled_out(@suspect(building))
     "repaired" => :repaired(@suspect(building))
-    else => fail @mistake(expected_one_of(["reported", "fixed", "ruled-out", "repaired"], @event))
+    "no-access" => :no_access(@apartment(building).name)
+    else => fail @mistake(expected_one_of(event_words, @event))
   }
 
   Event { date, action }
 }
+
+// A door is locked whatever the visit was for.
+fn Row.is_unrelated(self) -> Bool { @what == unrelated and @event != "no-access" }
 
 fn Row.apartment(self, building: Building) -> Apartment {
   building.apartment(@place) else fail @mistake("the building has no apartment \"{@place}\"")

@@ -47,10 +47,16 @@ test "a quiet day and unrelated work give no events" {
   expect parse_row(each("", "  ", "2026-01-01,fixed,lobby,other")).is_empty()
 }
 
+test "a no-access row counts whatever it says that the visit was for" {
+  expect parse_row("2026-01-01,No access,2a,{each("", "stain", "other", "dog in the hall")}")
+    == [Event { date: day(0), action: :no_access("2A") }]
+}
+
 test "each mistake is reported with its line" {
   (row, message) = each(
     ("2026-02-30,reported,2A,stain", `"2026-02-30" isn't a date such as 2026-10-05`),
     ("2026-01-01,reported,9Z,stain", `the building has no apartment "9Z"`),
+    ("2026-01-01,no-access,riser,", `the building has no apartment "riser"`),
     ("2026-01-01,repaired,2A,stain", `the building has no shared part "2A"`),
     (
       "2026-01-01,repaired,riser,blockage",
@@ -58,7 +64,7 @@ test "each mistake is reported with its line" {
     ),
     (
       "2026-01-01,saw,2A,stain",
-      `found "saw", but expected one of: reported, fixed, ruled-out, repaired`,
+      `found "saw", but expected one of: reported, fixed, ruled-out, repaired, no-access`,
     ),
     (`2026-01-01,fixed,2A,"stain`, "a quote isn't closed"),
     ("2026-01-01,fixed,2A", "a row has a different number of cells than the header"),

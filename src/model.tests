@@ -2,7 +2,8 @@
 // program's code. A day is a number, and a spell is what the program calls a problem.
 import ./plan { Cause, Plan, Sign }
 
-pub type Deed = call(Text, Sign) | fix(Text, Sign) | rule_out(Cause) | repair(Cause)
+pub type Deed = call(Text, Sign) | fix(Text, Sign) | knock(Text) | rule_out(Cause) | repair(Cause)
+
 pub data Row { on: Int, deed: Deed }
 
 // As `helpers.log_text` takes it.
@@ -10,6 +11,7 @@ pub fn Row.step(self) -> Text {
   match @deed {
     :call(flat, sign) => "{@on} reported {flat} {sign.word()}"
     :fix(flat, sign) => "{@on} fixed {flat} {sign.word()}"
+    :knock(flat) => "{@on} no-access {flat} "
     :rule_out(cause) => "{@on} ruled-out {cause.text()}"
     :repair(cause) => "{@on} repaired {cause.text()}"
   }
@@ -19,8 +21,9 @@ fn Row.turn(self) -> (Int, Int, Text, Int) {
   match @deed {
     :call(flat, sign) => (@on, 0, flat, Int(sign))
     :fix(flat, sign) => (@on, 1, flat, Int(sign))
-    :rule_out(cause) => (@on, 2, cause.part.name, Int(cause.defect))
-    :repair(cause) => (@on, 3, cause.part.name, Int(cause.defect))
+    :knock(flat) => (@on, 2, flat, 0)
+    :rule_out(cause) => (@on, 3, cause.part.name, Int(cause.defect))
+    :repair(cause) => (@on, 4, cause.part.name, Int(cause.defect))
   }
 }
 
@@ -135,6 +138,7 @@ fn Model.apply(edit self, row: Row) {
   match row.deed {
     :call(flat, sign) => @call(flat, sign, row.on)
     :fix(flat, sign) => @fix(flat, sign, row)
+    :knock(_) => {}
     :rule_out(cause) => @verdict(cause).rule_out(row)
     :repair(cause) => @repair(cause, row)
   }

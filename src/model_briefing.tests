@@ -77,7 +77,7 @@ fn best_flat(marks: [Mark], order: fn(Str) -> Int) -> Text {
   keys.sorted()[0].2
 }
 
-// Returns the apartment and the reason.
+// Returns the apartment and the reason, if none is passed over.
 fn Entry.visit(self, plan: Plan) -> (Text, Text) {
   cause = @verdict.cause
   damage = @marks.filter(mark => mark.spell.trouble() is "wet" | "mold")
@@ -98,6 +98,70 @@ fn Entry.visit(self, plan: Plan) -> (Text, Text) {
   }
 }
 
+// Picks the best of the apartments that are left, until none is.
+fn flats_by(marks: [Mark], order: fn(Str) -> Int) -> List<Text> {
+  var flats = List<Text>(), left = copy marks
+  while not left.is_empty() {
+    best = best_flat(left, order)
+    left.retain(mark => mark.spell.flat != best)
+    flats.push(best)
+  }
+
+  flats
+}
+
+fn Entry.queue(self, plan: Plan) -> List<Text> {
+  cause = @verdict.cause
+  if not cause.defect.is_pipe_leak() {
+    return flats_by(@marks, flat => match cause.defect {
+      :blocked_drain | :corroded => plan.floors_of(flat)[0]
+      :blocked_vent => -plan.floors_of(flat).reversed()[0]
+      else => 0
+    })
+  }
+
+  damage = @marks.filter(mark => mark.spell.trouble() is "wet" | "mold")
+  var listed = List<Text>(), queue = List<Text>()
+  for wet in flats_by(damage, flat => -plan.floors_of(flat).reversed()[0]) {
+    listed += plan.over(wet)
+    listed.push(wet)
+  }
+
+  for flat in listed + flats_by(@marks, _ => 0) {
+    if cause.part.serves.has(flat) and not queue.has(flat) { queue.push(flat) }
+  }
+
+  queue
+}
+
+// Why the apartment is passed over, if it is.
+fn excuse(flat: Text, model: Model, today: Int) -> Text? {
+  model.rows
+    .last_where(row => row.deed == :knock(flat) and today <= row.on + 6)
+    .map(row => "no access {day(row.on)}")
+}
+
+fn Entry.next_flat(self, model: Model, today: Int) -> Text? {
+  @queue(model.plan).first_where(flat => excuse(flat, model, today) is none)
+}
+
+fn Entry.visit_lines(self, model: Model, today: Int) -> List<Text> {
+  var tried = List<Text>()
+  for flat in @queue(model.plan) {
+    why = excuse(flat, model, today) else break
+    tried.push("Tried {flat}: {why}")
+  }
+
+  (first, reason) = @visit(model.plan)
+  tried.insert(0, match @next_flat(model, today) {
+    none => "No apartment left to try"
+    some(_) if tried.is_empty() => "Inspect {first} first: {reason}"
+    some(flat) => "Inspect {flat} first: next in line"
+  })
+
+  tried
+}
+
 fn named_rivals(group: [Entry], shows_all: Bool) -> List<Entry> {
   group[1..].filter(rival => shows_all or rival.has_case() or rival.held == group[0].held)
 }
@@ -114,19 +178,15 @@ fn Mark.line(self) -> Text {
   }
 }
 
-fn case_lines(group: [Entry], plan: Plan, shows_all: Bool) -> List<Text> {
+fn case_lines(group: [Entry], model: Model, today: Int, shows_all: Bool) -> List<Text> {
   verdict = group[0].verdict
   opened = verdict.opened else return []
   again = verdict.reopened.map(on => ", and reopened {day(on)} when a repair didn't last") else ""
-  (flat, reason) = group[0].visit(plan)
-  var lines: List<Text> = [
-    "Suspected: {group[0].heading()}",
-    "Opened {day(opened)}{again}",
-    "Inspect {flat} first: {reason}",
-  ]
-
+  var lines: List<Text> = ["Suspected: {group[0].heading()}", "Opened {day(opened)}{again}"]
+  lines += group[0].visit_lines(model, today)
   for rival in named_rivals(group, shows_all) {
-    lines.push("Could also be {rival.heading()}: try {rival.visit(plan).0}")
+    advice = rival.next_flat(model, today).map(flat => "try {flat}") else "no apartment left to try"
+    lines.push("Could also be {rival.heading()}: {advice}")
   }
 
   lines.push("points where what seen last job")
@@ -207,7 +267,10 @@ pub fn expected_briefing(model: Model, today: Int, shows_all: Bool) -> List<Text
   watching = groups.flat_map(group => watched_lines(group, shows_all))
     + model.spells.filter(spell => has_no_suspect_left(model, spell, today)).map(unexplained_line)
   var lines: List<Text> = ["Briefing for {day(today)}"]
-  lines += section("OPEN CASES", groups.flat_map(group => case_lines(group, model.plan, shows_all)))
+  lines += section(
+    "OPEN CASES",
+    groups.flat_map(group => case_lines(group, model, today, shows_all)),
+  )
   lines += section("REPAIRS THAT DIDN'T LAST", failures)
   lines += section("WATCHING", watching)
   lines + section("CLOSED CASES", closures.sorted_by(((on, _)) => -on).map(((_, line)) => line))
