@@ -9,6 +9,7 @@ pub type Action =
   | reported(Apartment, Symptom)
   | fixed(Apartment, Symptom)  // A job on the symptom alone, such as repainting.
   | no_access(apartment: Text)
+  | nothing_found(apartment: Text, part: Text)
   | ruled_out(Suspect)  // Somebody looked, and the part doesn't have this fault.
   | repaired(Suspect)
 
@@ -24,12 +25,13 @@ pub fn in_order(take events: List<Event>) -> List<Event> {
 }
 
 // No two different actions in a building tie, so the order of the rows can't matter.
-fn Action.order_in_day(self) -> (Int, Str, Int) {
+fn Action.order_in_day(self) -> (Int, Str, Int, Str) {
   match self {
-    :reported(apartment, symptom) => (0, apartment.name, Int(symptom))
-    :fixed(apartment, symptom) => (1, apartment.name, Int(symptom))
-    :no_access(apartment) => (2, apartment, 0)
-    :ruled_out(suspect) => (3, suspect.part.name, Int(suspect.fault))
-    :repaired(suspect) => (4, suspect.part.name, Int(suspect.fault))
+    :reported(apartment, symptom) => (0, apartment.name, Int(symptom), "")
+    :fixed(apartment, symptom) => (1, apartment.name, Int(symptom), "")
+    :no_access(apartment) => (2, apartment, 0, "")
+    :nothing_found(apartment, part) => (3, apartment, 0, part)
+    :ruled_out(suspect) => (4, suspect.part.name, Int(suspect.fault), "")
+    :repaired(suspect) => (5, suspect.part.name, Int(suspect.fault), "")
   }
 }

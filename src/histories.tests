@@ -323,6 +323,12 @@ fn Story.with_wasted_visits(self, edit rng: Rng) -> Story {
     story.rows.push(Row { on, deed: :knock(pick(edit rng, flats)) })
   }
 
+  for _ in 0..rng.between(1, 2 * flats.size) {
+    part = pick(edit rng, @plan.parts)
+    on = pick(edit rng, @rows.last_items(12)).on + rng.between(-1, 1)
+    story.rows.push(Row { on, deed: :look(pick(edit rng, part.serves), part.name) })
+  }
+
   story
 }
 
@@ -341,5 +347,6 @@ test "wasted visits match the model, and change only where we're sent" (seed: u3
     visited = story.with_wasted_visits(edit rng)
     visited.expect_match()
     expect visited.findings() == story.findings()
+    visited.expect_order_is_irrelevant(seed)
   }
 }

@@ -34,9 +34,11 @@ pub fn route(suspect: Suspect, exhibits: [Exhibit], attempts: Attempts, today: D
   }
 
   line = line_for(suspect, exhibits)
+  newest_began =
+    exhibits.map(exhibit => exhibit.problem.first_seen).max() else panic("there's some evidence")
   var skipped = List<Attempt>()
   for apartment in line.apartments {
-    attempt = attempts.against(apartment, today) else {
+    attempt = attempts.against(apartment, suspect.part.name, newest_began, today) else {
       reason: Text = if skipped.is_empty() { line.reason } else { "next in line" }
       return Route { skipped, visit: Visit { apartment, reason } }
     }

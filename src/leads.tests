@@ -107,3 +107,12 @@ test "a locked door is passed over for a week from the latest try" {
   expect first_stop(steps + ["94 no-access 1A ", "90 no-access 1A "]) == "2A"
   expect first_stop(steps + ["99 no-access 1A ", "99 no-access 2A "]) == "nowhere"
 }
+
+test "where nothing was found is passed over for that part, until a problem begins on a later day" {
+  steps: List<Str> = ["0 reported 1A backup", "9 reported 2A backup", "9 nothing-found 1A stack-a"]
+  expect first_stop(steps) == "2A"
+  expect first_stop(steps + [each("50 reported 2A backup", "50 reported 2A stain")]) == "2A"
+  expect first_stop(steps + ["10 reported 3A backup"]) == "1A"
+  expect first_stop(steps + ["10 reported 3A backup", "10 nothing-found 1A stack-a"]) == "2A"
+  expect first_stop(steps[..2] + ["9 nothing-found 1A riser"]) == "1A"
+}

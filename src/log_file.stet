@@ -5,13 +5,16 @@
 //     2026-10-19,repaired,stack-a,leak
 import csv
 import time { Date }
-import ./building { Apartment, Building, Suspect }
+import ./building { Apartment, Building, Part, Suspect }
 import ./events { Action, Event }
 import ./mistake { Mistake, expected_one_of }
 import ./symptoms { Symptom }
 
 const columns: [Str] = ["date", "event", "place", "what"]
-const event_words: [Str] = ["reported", "fixed", "ruled-out", "repaired", "no-access"]
+
+const event_words: [Str] = [
+  "reported", "fixed", "ruled-out", "repaired", "no-access", "nothing-found",
+]
 
 // A tab wins a tie, since the others could only match by trimming the tabs off its cells.
 const separators: [csv.Separator] = ['\t', ',', ';', '|']
@@ -20,7 +23,8 @@ const separators: [csv.Separator] = ['\t', ',', ';', '|']
 // because skipping every unknown word would lose a misspelled symptom.
 const unrelated = "other"
 
-type Row { line: Int, date: Text, event: Text, place: Text, what: Text }
+// `what` is a keyword, and `typed_what` is the same cell for when it's a name.
+type Row { line: Int, date: Text, event: Text, place: Text, what: Text, typed_what: Text }
 
 pub fn parse(text: Str, building: Building) -> List<Event> {
   rows = read_rows(text) catch csv.ParseError(e) {
@@ -57,6 +61,7 @@ fn read_rows(text: Str) -> List<Row> {
       event: keyword(cell(reader.row, names, "event")),
       place: cell(reader.row, names, "place"),
       what: keyword(cell(reader.row, names, "what")),
+      typed_what: cell(reader.row, names, "what"),
     })
   }
 
@@ -86,21 +91,35 @@ fn keyword(typed: Str) -> Text { typed.lower_ascii().replace(" ", "-") }
 // Returns none for unrelated work.
 fn Row.to_event(self, building: Building) -> Event? {
   date = Date.parse(@date) else fail @mistake("\"{@date}\" isn't a date such as 2026-10-05")
-  if @is_unrelated() { return none }
+  if @is_unrelated(building) { return none }
   action: Action = match @event {
     "reported" => :reported(@apartment(building), @symptom())
     "fixed" => :fixed(@apartment(building), @symptom())
     "ruled-out" => :ruled_out(@suspect(building))
     "repaired" => :repaired(@suspect(building))
     "no-access" => :no_access(@apartment(building).name)
+    "nothing-found" => @nothing_found(building)
     else => fail @mistake(expected_one_of(event_words, @event))
   }
 
   Event { date, action }
 }
 
-// A door is locked whatever the visit was for.
-fn Row.is_unrelated(self) -> Bool { @what == unrelated and @event != "no-access" }
+// A door is locked whatever the visit was for, and a part may have any name.
+fn Row.is_unrelated(self, building: Building) -> Bool {
+  @what == unrelated and match @event {
+    "no-access" => false
+    "nothing-found" => building.part(unrelated) is none
+    else => true
+  }
+}
+
+fn Row.nothing_found(self, building: Building) -> Action {
+  apartment = @apartment(building).name
+  part = @part(building, @typed_what)
+  if not part.serves.has(apartment) { fail @mistake("{part.name} doesn't serve {apartment}") }
+  :nothing_found(apartment, part.name)
+}
 
 fn Row.apartment(self, building: Building) -> Apartment {
   building.apartment(@place) else fail @mistake("the building has no apartment \"{@place}\"")
@@ -111,9 +130,12 @@ fn Row.symptom(self) -> Symptom {
     else fail @mistake(expected_one_of(Symptom.all.map(known => known.word) + [unrelated], @what))
 }
 
+fn Row.part(self, building: Building, name: Str) -> read Part {
+  building.part(name) else fail @mistake("the building has no shared part \"{name}\"")
+}
+
 fn Row.suspect(self, building: Building) -> Suspect {
-  part = building.part(@place) else fail @mistake("the building has no shared part \"{@place}\"")
-  suspects = part.suspects()
+  suspects = @part(building, @place).suspects()
   suspects.first_where(suspect => suspect.fault.word == @what)
     else fail @mistake(expected_one_of(suspects.map(suspect => suspect.fault.word), @what))
 }

@@ -1,4 +1,5 @@
 import random
+import ./building_file
 import ./helpers { alder_house, apartment, day }
 
 fn parse_row(row: Str) -> List<Event> { parse("date,event,place,what\n{row}", alder_house()) }
@@ -52,11 +53,22 @@ test "a no-access row counts whatever it says that the visit was for" {
     == [Event { date: day(0), action: :no_access("2A") }]
 }
 
+test "a nothing-found row names a part, even one that's called other" {
+  row = "2026-01-01,Nothing found,2a,OTHER"
+  building = building_file.parse("floor 2: 2A\nvent Other: 2A")
+  expect parse("date,event,place,what\n{row}", building)
+    == [Event { date: day(0), action: :nothing_found("2A", "Other") }]
+  expect parse_row(row).is_empty()
+}
+
 test "each mistake is reported with its line" {
   (row, message) = each(
     ("2026-02-30,reported,2A,stain", `"2026-02-30" isn't a date such as 2026-10-05`),
     ("2026-01-01,reported,9Z,stain", `the building has no apartment "9Z"`),
     ("2026-01-01,no-access,riser,", `the building has no apartment "riser"`),
+    ("2026-01-01,nothing-found,2A,Attic", `the building has no shared part "Attic"`),
+    ("2026-01-01,nothing-found,2A,", `the building has no shared part ""`),
+    ("2026-01-01,nothing-found,2a,Branch-3", "branch-3 doesn't serve 2A"),
     ("2026-01-01,repaired,2A,stain", `the building has no shared part "2A"`),
     (
       "2026-01-01,repaired,riser,blockage",
@@ -64,7 +76,7 @@ test "each mistake is reported with its line" {
     ),
     (
       "2026-01-01,saw,2A,stain",
-      `found "saw", but expected one of: reported, fixed, ruled-out, repaired, no-access`,
+      `found "saw", but expected one of: reported, fixed, ruled-out, repaired, no-access, nothing-found`,
     ),
     (`2026-01-01,fixed,2A,"stain`, "a quote isn't closed"),
     ("2026-01-01,fixed,2A", "a row has a different number of cells than the header"),

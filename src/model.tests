@@ -2,7 +2,13 @@
 // program's code. A day is a number, and a spell is what the program calls a problem.
 import ./plan { Cause, Plan, Sign }
 
-pub type Deed = call(Text, Sign) | fix(Text, Sign) | knock(Text) | rule_out(Cause) | repair(Cause)
+pub type Deed =
+  | call(Text, Sign)
+  | fix(Text, Sign)
+  | knock(Text)
+  | look(Text, part: Text)
+  | rule_out(Cause)
+  | repair(Cause)
 
 pub data Row { on: Int, deed: Deed }
 
@@ -12,6 +18,7 @@ pub fn Row.step(self) -> Text {
     :call(flat, sign) => "{@on} reported {flat} {sign.word()}"
     :fix(flat, sign) => "{@on} fixed {flat} {sign.word()}"
     :knock(flat) => "{@on} no-access {flat} "
+    :look(flat, part) => "{@on} nothing-found {flat} {part}"
     :rule_out(cause) => "{@on} ruled-out {cause.text()}"
     :repair(cause) => "{@on} repaired {cause.text()}"
   }
@@ -21,7 +28,7 @@ fn Row.turn(self) -> (Int, Int, Text, Int) {
   match @deed {
     :call(flat, sign) => (@on, 0, flat, Int(sign))
     :fix(flat, sign) => (@on, 1, flat, Int(sign))
-    :knock(flat) => (@on, 2, flat, 0)
+    :knock(flat) | :look(flat, _) => (@on, 2, flat, 0)
     :rule_out(cause) => (@on, 3, cause.part.name, Int(cause.defect))
     :repair(cause) => (@on, 4, cause.part.name, Int(cause.defect))
   }
@@ -138,7 +145,7 @@ fn Model.apply(edit self, row: Row) {
   match row.deed {
     :call(flat, sign) => @call(flat, sign, row.on)
     :fix(flat, sign) => @fix(flat, sign, row)
-    :knock(_) => {}
+    :knock(_) | :look(_, _) => {}
     :rule_out(cause) => @verdict(cause).rule_out(row)
     :repair(cause) => @repair(cause, row)
   }

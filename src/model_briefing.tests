@@ -135,20 +135,26 @@ fn Entry.queue(self, plan: Plan) -> List<Text> {
 }
 
 // Why the apartment is passed over, if it is.
-fn excuse(flat: Text, model: Model, today: Int) -> Text? {
+fn Entry.excuse(self, flat: Text, model: Model, today: Int) -> Text? {
+  look = model.rows.last_where(row => {
+    row.deed == :look(flat, @verdict.cause.part.name)
+      and not @marks.any(mark => mark.spell.first > row.on)
+  })
+
+  if look is some(found) { return "nothing found {day(found.on)}" }
   model.rows
     .last_where(row => row.deed == :knock(flat) and today <= row.on + 6)
     .map(row => "no access {day(row.on)}")
 }
 
 fn Entry.next_flat(self, model: Model, today: Int) -> Text? {
-  @queue(model.plan).first_where(flat => excuse(flat, model, today) is none)
+  @queue(model.plan).first_where(flat => @excuse(flat, model, today) is none)
 }
 
 fn Entry.visit_lines(self, model: Model, today: Int) -> List<Text> {
   var tried = List<Text>()
   for flat in @queue(model.plan) {
-    why = excuse(flat, model, today) else break
+    why = @excuse(flat, model, today) else break
     tried.push("Tried {flat}: {why}")
   }
 

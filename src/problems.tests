@@ -11,7 +11,7 @@ fn problems_after(steps: [Str]) -> List<Problem> {
         newest = ProblemId.at(history.problems, history.problems.size - 1)
         history.note_repair(Set.of([newest]), event.date, suspect)
       }
-      :no_access(_) | :ruled_out(_) => {}
+      :no_access(_) | :nothing_found(_, _) | :ruled_out(_) => {}
     }
   }
 
