@@ -99,6 +99,7 @@ fn exhibit_row(exhibit: Exhibit) -> List<Text> {
     row.push(match job.work {
       :fix(symptom) => "{symptom.word} fixed {job.date}"
       :repair(suspect) => "{suspect.part.name} repaired {job.date}"
+      :own_cause => "own cause mended {job.date}"
     })
   }
 
@@ -128,6 +129,7 @@ fn failure_row(problem: Problem, job: Job) -> List<Text> {
   work = match job.work {
     :fix(symptom) => "the {symptom.word} was fixed"
     :repair(suspect) => "{suspect} was repaired"
+    :own_cause => "its own cause was mended"
   }
 
   [

@@ -114,3 +114,9 @@ test "the locked doors ahead of the visit are listed, but not for a rival" {
   expect locked_out.contains("2026-01-10\n    No apartment left to try\n    Tried 4A")
   expect locked_out.contains("riser (3 problems, 296 points): no apartment left to try\n")
 }
+
+test "an own-cause job is shown as a last job, and as a failure" {
+  steps = wet_column + ["20 own-cause 2A drip", "23 reported 2A drip"]
+  expect briefing_on(23, steps).contains("2A     drip   2026-01-06  own cause mended 2026-01-21\n")
+  expect briefing_on(23, steps).contains("2A  drip, 3 days after its own cause was mended\n")
+}

@@ -133,6 +133,8 @@ fn Casebook.apply(edit self, event: Event) {
       id = @history.note_fix(event.date, apartment, symptom)
       tell_all(edit @dossiers, @history, id, event.date)
     }
+    :own_cause(apartment, symptom) =>
+      @history.note_own_cause(event.date, apartment, symptom.trouble)
     :no_access(apartment) => @attempts.note_no_access(event.date, apartment)
     :nothing_found(apartment, part) => @attempts.note_nothing_found(event.date, apartment, part)
     :ruled_out(suspect) => @dossiers[@position_of(suspect)].settle(event.date, :ruled_out)
@@ -142,7 +144,8 @@ fn Casebook.apply(edit self, event: Event) {
 
 spec fn may_close(event: Event, dossier: Dossier, history: History) -> Bool {
   match event.action {
-    :reported(_, _) | :fixed(_, _) | :no_access(_) | :nothing_found(_, _) => false
+    :reported(_, _) | :fixed(_, _) | :own_cause(_, _) | :no_access(_) | :nothing_found(_, _) =>
+      false
     :ruled_out(suspect) => suspect == dossier.suspect
     :repaired(suspect) =>
       suspect == dossier.suspect or dossier.is_explained_by(suspect, history, event.date)

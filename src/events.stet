@@ -7,7 +7,8 @@ pub data Event { date: Date, action: Action }
 
 pub type Action =
   | reported(Apartment, Symptom)
-  | fixed(Apartment, Symptom)  // A job on the symptom alone, such as repainting.
+  | fixed(Apartment, Symptom)      // A job on the symptom alone, such as repainting.
+  | own_cause(Apartment, Symptom)  // The cause was mended, and was no shared part.
   | no_access(apartment: Text)
   | nothing_found(apartment: Text, part: Text)
   | ruled_out(Suspect)  // Somebody looked, and the part doesn't have this fault.
@@ -29,9 +30,10 @@ fn Action.order_in_day(self) -> (Int, Str, Int, Str) {
   match self {
     :reported(apartment, symptom) => (0, apartment.name, Int(symptom), "")
     :fixed(apartment, symptom) => (1, apartment.name, Int(symptom), "")
-    :no_access(apartment) => (2, apartment, 0, "")
-    :nothing_found(apartment, part) => (3, apartment, 0, part)
-    :ruled_out(suspect) => (4, suspect.part.name, Int(suspect.fault), "")
-    :repaired(suspect) => (5, suspect.part.name, Int(suspect.fault), "")
+    :own_cause(apartment, symptom) => (2, apartment.name, Int(symptom), "")
+    :no_access(apartment) => (3, apartment, 0, "")
+    :nothing_found(apartment, part) => (4, apartment, 0, part)
+    :ruled_out(suspect) => (5, suspect.part.name, Int(suspect.fault), "")
+    :repaired(suspect) => (6, suspect.part.name, Int(suspect.fault), "")
   }
 }

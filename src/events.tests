@@ -16,3 +16,8 @@ test "events are sorted by date, with a day's calls first and no repeats" {
     Event { date: day(2), action: :repaired(suspect("riser", :supply_leak)) },
   ]
 }
+
+test "what a visit found comes after the day's fixes, and before its faults ruled out" {
+  visit = each("2 own-cause 2A drip", "2 no-access 2A ", "2 nothing-found 2A riser")
+  expect story(["2 ruled-out riser leak", visit, "2 fixed 4A stain"])[1] == story([visit])[0]
+}

@@ -32,13 +32,19 @@ fn step_of(job: Job, problem: Problem) -> Text {
   match job.work {
     :fix(symptom) => "{number_of(job.date)} fixed {problem.apartment.name} {symptom.word}"
     :repair(suspect) => "{number_of(job.date)} repaired {name_of(suspect)}"
+    :own_cause => "{number_of(job.date)} own-cause {problem.apartment.name}"
   }
+}
+
+// The program doesn't keep which of its trouble's symptoms an own-cause row named.
+fn brief_step(row: Row) -> Text {
+  if row.deed is :own_cause(flat, _) { "{row.on} own-cause {flat}" } else { row.step() }
 }
 
 // The model keeps every job, but the program drops a repair 180 days before the latest one, unless
 // it's from the problem's first day of work.
 fn kept(jobs: [Row]) -> List<Row> {
-  latest = jobs.last_where(job => job.deed is :repair(_))?.on else 0
+  latest = jobs.last_where(job => job.is_repair())?.on else 0
   jobs.filter(job => job.deed is :fix(_, _) or job.on == jobs[0].on or job.on + 180 >= latest)
 }
 
@@ -49,8 +55,8 @@ fn expect_same_problems(book: Casebook, model: Model) {
     expect problem.apartment.name == spell.flat
     expect problem.symptoms.map(symptom => symptom.name) == spell.signs.map(sign => sign.name)
     expect (problem.first_seen, problem.last_seen) == (day(spell.first), day(spell.last))
-    expect problem.jobs.map(job => step_of(job, problem)) == kept(spell.jobs).map(job => job.step())
-    expect problem.undid.map(job => step_of(job, problem)) == spell.undid.map(job => job.step())
+    expect problem.jobs.map(job => step_of(job, problem)) == kept(spell.jobs).map(brief_step)
+    expect problem.undid.map(job => step_of(job, problem)) == spell.undid.map(brief_step)
   }
 }
 
@@ -114,7 +120,13 @@ fn corner() -> Plan {
 }
 
 type CauseNumber = Int where 0 <= it < 10
-type Move = call(Flat, Sign) | fix(Flat, Sign) | visit(CauseNumber, is_repaired: Bool)
+
+type Move =
+  | call(Flat, Sign)
+  | fix(Flat, Sign)
+  | own_cause(Flat, Sign)
+  | visit(CauseNumber, is_repaired: Bool)
+
 type Gap = Int where 0 <= it <= 400
 data Step { days_later: Gap, move: Move }
 
@@ -125,6 +137,7 @@ fn corner_story(steps: [Step], wait: Int) -> Story {
     deed: Deed = match step.move {
       :call(flat, sign) => :call(flat.text, sign)
       :fix(flat, sign) => :fix(flat.text, sign)
+      :own_cause(flat, sign) => :own_cause(flat.text, sign)
       :visit(number, false) => :rule_out(causes[number])
       :visit(number, true) => :repair(causes[number])
     }
@@ -349,4 +362,34 @@ test "wasted visits match the model, and change only where we're sent" (seed: u3
     expect visited.findings() == story.findings()
     visited.expect_order_is_irrelevant(seed)
   }
+}
+
+// Some of its calls are put down to a cause in the apartment itself, at once or much later.
+fn Story.with_own_causes(self, edit rng: Rng) -> Story {
+  var story = copy self
+  rarity = rng.between(2, 6)
+  for row in @rows {
+    if row.deed is :call(flat, sign) and rng.below(rarity) == 0 {
+      wait = pick(edit rng, if rng.below(8) == 0 { long_gaps[..] } else { short_gaps[..] })
+      story.rows.push(Row { on: row.on + wait, deed: :own_cause(flat, sign) })
+    }
+  }
+
+  story
+}
+
+fn own_cause_stories(seed: u32) -> List<Story> {
+  var rng = random.new(seed), stories = List<Story>()
+  for _ in 0..5 {
+    stories.push(random_story(edit rng).with_own_causes(edit rng))
+  }
+
+  stories
+}
+
+test "causes in the apartments themselves match the model" (seed: u32) {
+  set_time_limit(120s)
+  stories = own_cause_stories(seed)
+  for story in stories { story.expect_match() }
+  stories[0].expect_order_is_irrelevant(seed)
 }

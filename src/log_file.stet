@@ -13,7 +13,7 @@ import ./symptoms { Symptom }
 const columns: [Str] = ["date", "event", "place", "what"]
 
 const event_words: [Str] = [
-  "reported", "fixed", "ruled-out", "repaired", "no-access", "nothing-found",
+  "reported", "fixed", "ruled-out", "repaired", "own-cause", "no-access", "nothing-found",
 ]
 
 // A tab wins a tie, since the others could only match by trimming the tabs off its cells.
@@ -97,6 +97,7 @@ fn Row.to_event(self, building: Building) -> Event? {
     "fixed" => :fixed(@apartment(building), @symptom())
     "ruled-out" => :ruled_out(@suspect(building))
     "repaired" => :repaired(@suspect(building))
+    "own-cause" => :own_cause(@apartment(building), @symptom())
     "no-access" => :no_access(@apartment(building).name)
     "nothing-found" => @nothing_found(building)
     else => fail @mistake(expected_one_of(event_words, @event))

@@ -45,7 +45,8 @@ test "other columns change nothing, whatever their names, cells and places" (
 }
 
 test "a quiet day and unrelated work give no events" {
-  expect parse_row(each("", "  ", "2026-01-01,fixed,lobby,other")).is_empty()
+  expect parse_row(each("", "  ", "2026-01-01,fixed,lobby,other", "2026-01-01,own-cause,2A,other"))
+    .is_empty()
 }
 
 test "a no-access row counts whatever it says that the visit was for" {
@@ -65,6 +66,7 @@ test "each mistake is reported with its line" {
   (row, message) = each(
     ("2026-02-30,reported,2A,stain", `"2026-02-30" isn't a date such as 2026-10-05`),
     ("2026-01-01,reported,9Z,stain", `the building has no apartment "9Z"`),
+    ("2026-01-01,own-cause,riser,drip", `the building has no apartment "riser"`),
     ("2026-01-01,no-access,riser,", `the building has no apartment "riser"`),
     ("2026-01-01,nothing-found,2A,Attic", `the building has no shared part "Attic"`),
     ("2026-01-01,nothing-found,2A,", `the building has no shared part ""`),
@@ -76,7 +78,7 @@ test "each mistake is reported with its line" {
     ),
     (
       "2026-01-01,saw,2A,stain",
-      `found "saw", but expected one of: reported, fixed, ruled-out, repaired, no-access, nothing-found`,
+      `found "saw", but expected one of: reported, fixed, ruled-out, repaired, own-cause, no-access, nothing-found`,
     ),
     (`2026-01-01,fixed,2A,"stain`, "a quote isn't closed"),
     ("2026-01-01,fixed,2A", "a row has a different number of cells than the header"),

@@ -5,6 +5,7 @@ import ./plan { Cause, Plan, Sign }
 pub type Deed =
   | call(Text, Sign)
   | fix(Text, Sign)
+  | own_cause(Text, Sign)
   | knock(Text)
   | look(Text, part: Text)
   | rule_out(Cause)
@@ -17,6 +18,7 @@ pub fn Row.step(self) -> Text {
   match @deed {
     :call(flat, sign) => "{@on} reported {flat} {sign.word()}"
     :fix(flat, sign) => "{@on} fixed {flat} {sign.word()}"
+    :own_cause(flat, sign) => "{@on} own-cause {flat} {sign.word()}"
     :knock(flat) => "{@on} no-access {flat} "
     :look(flat, part) => "{@on} nothing-found {flat} {part}"
     :rule_out(cause) => "{@on} ruled-out {cause.text()}"
@@ -28,11 +30,14 @@ fn Row.turn(self) -> (Int, Int, Text, Int) {
   match @deed {
     :call(flat, sign) => (@on, 0, flat, Int(sign))
     :fix(flat, sign) => (@on, 1, flat, Int(sign))
+    :own_cause(flat, sign) => (@on, 2, flat, Int(sign))
     :knock(flat) | :look(flat, _) => (@on, 2, flat, 0)
     :rule_out(cause) => (@on, 3, cause.part.name, Int(cause.defect))
     :repair(cause) => (@on, 4, cause.part.name, Int(cause.defect))
   }
 }
+
+pub fn Row.is_repair(self) -> Bool { @deed is :repair(_) | :own_cause(_, _) }
 
 pub data Spell {
   flat: Text,
@@ -49,7 +54,7 @@ pub fn Spell.trouble(self) -> Str { @signs[0].trouble }
 fn Spell.is_over(self, sign: Sign, today: Int) -> Bool {
   days = sign.clears_after
     else return @jobs.any(job => job.deed is :fix(_, fixed) and fixed.clears_after is none)
-  awaited = @jobs.last_where(job => job.deed is :repair(_)) else @jobs.first()
+  awaited = @jobs.last_where(job => job.is_repair()) else @jobs.first()
   awaited is some(job) and today > job.on + days
 }
 
@@ -145,6 +150,7 @@ fn Model.apply(edit self, row: Row) {
   match row.deed {
     :call(flat, sign) => @call(flat, sign, row.on)
     :fix(flat, sign) => @fix(flat, sign, row)
+    :own_cause(flat, sign) => @own_cause(flat, sign, row)
     :knock(_) | :look(_, _) => {}
     :rule_out(cause) => @verdict(cause).rule_out(row)
     :repair(cause) => @repair(cause, row)
@@ -181,7 +187,7 @@ fn Model.is_marked(self, at: Int) -> Bool {
 
 // Whether a call about this sign is about damage that was there already.
 fn Model.is_old_damage(self, at: Int, sign: Sign, today: Int) -> Bool {
-  mended = @spells[at].jobs.last_where(job => job.deed is :repair(_))
+  mended = @spells[at].jobs.last_where(job => job.is_repair())
   sign.clears_after is none and (@is_marked(at) or (mended is some(job) and today <= job.on + 30))
 }
 
@@ -228,6 +234,23 @@ fn Model.begin(edit self, flat: Str, sign: Sign, today: Int) {
   }
 
   @spells.push(spell)
+}
+
+fn Model.spells_of(self, flat: Str, sign: Sign) -> List<Int> {
+  List
+    .filled_by(@spells.size, i => Int(i))
+    .filter(i => @spells[i].flat == flat and @spells[i].trouble() == sign.trouble)
+}
+
+fn Model.own_cause(edit self, flat: Str, sign: Sign, row: Row) {
+  is_repeat = @rows[..@rows.size - 1].any(other => {
+    other.on == row.on
+      and other.deed is :own_cause(place, named)
+      and (place, named.trouble) == (flat, sign.trouble)
+  })
+
+  if is_repeat { return }
+  for i in @spells_of(flat, sign) { @spells[i].jobs.push(row) }
 }
 
 fn Model.repair(edit self, cause: Cause, row: Row) {

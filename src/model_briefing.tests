@@ -180,6 +180,7 @@ fn Mark.line(self) -> Text {
   match job.deed {
     :fix(_, sign) => "{line} {sign.word()} fixed {day(job.on)}"
     :repair(cause) => "{line} {cause.part.name} repaired {day(job.on)}"
+    :own_cause(_, _) => "{line} own cause mended {day(job.on)}"
     else => panic("no other row is a job")
   }
 }
@@ -230,6 +231,7 @@ fn failure_line(spell: Spell, job: Row) -> Text {
   work = match job.deed {
     :fix(_, sign) => "the {sign.word()} was fixed"
     :repair(cause) => "{title(cause)} was repaired"
+    :own_cause(_, _) => "its own cause was mended"
     else => panic("no other row is a job")
   }
 

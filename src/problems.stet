@@ -17,7 +17,10 @@ const days_to_show = 30
 const days_to_last = 180
 
 pub data Job { date: Date, work: Work, is_follow_up: Bool = false }
-pub type Work = fix(Symptom) | repair(Suspect)
+pub type Work = fix(Symptom) | repair(Suspect) | own_cause
+
+// Whether it mended a cause, in a shared part or in the apartment itself.
+fn Job.is_repair(self) -> Bool { @work is :repair(_) | :own_cause }
 
 // Whether the symptom should be gone by this date. Mending a pipe doesn't take away a stain.
 fn Job.has_cleared(self, symptom: Symptom, date: Date) -> Bool {
@@ -58,13 +61,12 @@ pub fn Problem.has_faded(self, date: Date) -> Bool {
 fn Problem.was_cleared(self, symptom: Symptom, date: Date) -> Bool {
   not (@has_damage and symptom.is_damage())
     and @jobs.any(job => job.has_cleared(symptom, date))
-    and not @jobs.any(job => job.work is :repair(_) and job.is_pending(symptom, date))
+    and not @jobs.any(job => job.is_repair() and job.is_pending(symptom, date))
 }
 
 // Whether a call about damage is about this problem, whatever has been tried.
 fn Problem.accounts_for_damage(self, date: Date) -> Bool {
-  @has_damage
-    or @jobs.any(job => job.work is :repair(_) and days_between(job.date, date) <= days_to_show)
+  @has_damage or @jobs.any(job => job.is_repair() and days_between(job.date, date) <= days_to_show)
 }
 
 // There's been no call or job for a year.
@@ -156,7 +158,7 @@ pub spec fn Job.needs_more_time(self, symptom: Symptom, date: Date) -> Bool {
 pub spec fn Problem.excuses(self, symptom: Symptom, date: Date) -> Bool {
   (symptom is :stain | :peeling_paint | :mold)
     and (@has_damage or any job in @jobs {
-      job.work is :repair(_) and days_between(job.date, date) <= 30
+      (job.work is :repair(_) | :own_cause) and days_between(job.date, date) <= 30
     })
 }
 
@@ -289,7 +291,7 @@ pub fn History.note_call(
   claim every position, problem in old @problems {
     if (old self).is_latest(position, apartment, symptom.trouble) {
       every job in problem.jobs {
-        if job.work is :repair(_) and days_between(job.date, date) <= 180 {
+        if (job.work is :repair(_) | :own_cause) and days_between(job.date, date) <= 180 {
           @problems[result].jobs.has(job) or @problems[result].undid.has(job)
         }
       }
@@ -362,9 +364,23 @@ pub fn History.note_repair(edit self, ids: Set<ProblemId>, date: Date, suspect: 
   }
 
   for id in ids {
-    @problems[id].forget_old_repairs(date)
-    @problems[id].jobs.push(Job { date, work: :repair(suspect) })
+    @problems[id].note_repair(Job { date, work: :repair(suspect) })
   }
+}
+
+// Records that this trouble had a cause in the apartment itself, which has been mended.
+pub fn History.note_own_cause(edit self, date: Date, apartment: Apartment, trouble: Trouble) {
+  latest = @latest(apartment, trouble) else return
+  job = Job { date, work: :own_cause }
+  if @problems[latest].jobs.has(job) { return }
+  for edit problem in @problems {
+    if problem.is_spell_of(apartment, trouble) { problem.note_repair(job) }
+  }
+}
+
+fn Problem.note_repair(edit self, job: Job) {
+  @forget_old_repairs(job.date)
+  @jobs.push(job)
 }
 
 // A case that keeps reopening has every repair noted on all of its problems. Only the first, which
@@ -376,11 +392,12 @@ fn Problem.forget_old_repairs(edit self, date: Date) {
   })
 }
 
-fn History.latest(self, apartment: Apartment, trouble: Trouble) -> ProblemId? {
-  position = try @problems.find_last_where(problem => {
-    problem.trouble == trouble and problem.apartment.name == apartment.name
-  })
+fn Problem.is_spell_of(self, apartment: Apartment, trouble: Trouble) -> Bool {
+  @trouble == trouble and @apartment.name == apartment.name
+}
 
+fn History.latest(self, apartment: Apartment, trouble: Trouble) -> ProblemId? {
+  position = try @problems.find_last_where(problem => problem.is_spell_of(apartment, trouble))
   ProblemId.at(@problems, position)
 }
 

@@ -11,6 +11,8 @@ fn problems_after(steps: [Str]) -> List<Problem> {
         newest = ProblemId.at(history.problems, history.problems.size - 1)
         history.note_repair(Set.of([newest]), event.date, suspect)
       }
+      :own_cause(apartment, symptom) =>
+        history.note_own_cause(event.date, apartment, symptom.trouble)
       :no_access(_) | :nothing_found(_, _) | :ruled_out(_) => {}
     }
   }
@@ -85,7 +87,7 @@ test "after a repair, a drip should stop and damp should dry, but a stain stays"
     ("200 reported 2A stain", 1),
   )
 
-  job = each("10 repaired stack-a leak", "10 fixed 2A drip")
+  job = each("10 repaired stack-a leak", "10 own-cause 2A stain", "10 fixed 2A drip")
   expect count(["0 reported 2A drip", job, call]) == problems
 }
 
@@ -128,7 +130,8 @@ test "a second fix that hasn't had its time isn't blamed with the first" {
 test "any damage has 30 days to show after a repair, whatever was tried before or since" {
   word = each("stain", "peeling-paint", "mold")
   fix = "{each(0, 110, 129)} fixed 2A {word}"
-  steps: List<Str> = ["0 reported 2A {word}", fix, "100 repaired stack-a leak"]
+  repair = each("100 repaired stack-a leak", "100 own-cause 2A {word}")
+  steps: List<Str> = ["0 reported 2A {word}", fix, repair]
   expect count(steps + ["130 reported 2A {word}", "900 reported 2A {word}"]) == 1
   expect count(steps + ["131 reported 2A {word}"]) == 2
 }
@@ -144,4 +147,18 @@ test "a repaint that nobody called for just after a repair is only a follow-up" 
   steps: List<Str> = ["0 fixed 2A stain", "100 repaired stack-a leak", "120 fixed 2A stain"]
   expect count(steps) == 1
   expect count(steps + ["150 fixed 2A stain"]) == 2
+}
+
+test "a day's own causes are one job, on all of that apartment's problems of that trouble" {
+  found = problems_after([
+    "0 reported 2A backup",
+    "400 reported 2A backup",
+    "400 reported 2A drip",
+    "400 reported 3A backup",
+    "401 own-cause 2A gurgling",
+    "401 own-cause 2A backup",
+    "401 own-cause 4A backup",
+  ])
+
+  expect found.map(problem => problem.jobs.size) == [1, 0, 1, 0]
 }
