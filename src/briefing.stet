@@ -185,6 +185,7 @@ fn closed_line(dossier: Dossier, closure: Closure) -> Text {
     :ruled_out => "ruled out"
     :repaired(suspect) if suspect == dossier.suspect => "repaired"
     :repaired(other) => "explained by the repair of {other}"
+    :withdrawn(apartment) => "withdrawn, as the cause in {apartment} was its own"
   }
 
   since = if dossier.open_case is none { "" } else { ", but open again" }

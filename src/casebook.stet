@@ -133,8 +133,12 @@ fn Casebook.apply(edit self, event: Event) {
       id = @history.note_fix(event.date, apartment, symptom)
       tell_all(edit @dossiers, @history, id, event.date)
     }
-    :own_cause(apartment, symptom) =>
-      @history.note_own_cause(event.date, apartment, symptom.trouble)
+    :own_cause(apartment, symptom) => {
+      aside = @history.note_own_cause(event.date, apartment, symptom.trouble)
+      for edit dossier in @dossiers {
+        dossier.reconsider(@history, aside, apartment.name, event.date)
+      }
+    }
     :no_access(apartment) => @attempts.note_no_access(event.date, apartment)
     :nothing_found(apartment, part) => @attempts.note_nothing_found(event.date, apartment, part)
     :ruled_out(suspect) => @dossiers[@position_of(suspect)].settle(event.date, :ruled_out)

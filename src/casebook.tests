@@ -162,3 +162,63 @@ test "a repair gets its time to work, though the ceiling was repainted before it
   expect open_cases(steps + ["130 reported 1A damp", "131 reported 1A damp"])
     == "stack-a leak, riser leak"
 }
+
+const slow_stack: List<Str> = [
+  "0 reported 1A backup",
+  "1 reported 2A backup",
+  "2 reported 3A backup",
+]
+
+test "a cause in one apartment withdraws every case that needed its problem" {
+  expect open_cases(wet_column + ["20 own-cause 2A stain"]) == ""
+  expect open_cases(wet_column + [each("20 own-cause 2A mold", "20 own-cause 4A stain")])
+    == "stack-a leak, riser leak"
+}
+
+test "a withdrawn case's other problems still count" {
+  book = book_after(slow_stack + ["9 own-cause 2A backup", "20 reported 4A backup"])
+  expect book.dossiers[1].open_case == dossier.Case { opened: day(20) }
+}
+
+test "a part's repair isn't put down to a problem that's aside, even for its unfixed damage" {
+  book = book_after(wet_column + ["10 own-cause 1A stain", "20 repaired stack-a leak"])
+  expect book.history.problems.map(problem => problem.jobs.last()?.date)
+    == [day(10), day(20), day(20)]
+}
+
+test "a problem that's aside doesn't stop a repair from explaining a rival's case" {
+  steps = wet_column + ["10 reported 1C damp", "15 own-cause 1C damp", "20 repaired stack-a leak"]
+  expect open_cases(steps) == ""
+}
+
+test "the returning problem counts toward the three that a reopened case needs" {
+  steps = slow_stack + ["5 repaired stack-a blockage", "9 own-cause 2A backup"]
+  expect book_after(steps + ["30 reported 1A backup"]).dossiers[1].open_case
+    == dossier.Case { opened: day(2), reopened: day(30) }
+}
+
+test "an own-cause job that doesn't last brings its problem back, to a new case" {
+  steps = slow_stack + ["9 own-cause 2A backup", "189 {each("reported", "fixed")} 2A backup"]
+  book = book_after(steps.map(step => step[..]))
+  expect book.dossiers[1].open_case == dossier.Case { opened: day(189) }
+  expect book.dossiers[1].evidence(book.history, day(189)).size == 4
+}
+
+test "a problem stays aside if its job lasted, until a later own-cause job doesn't" {
+  steps: List<Str> = ["0 reported 2A backup", "9 own-cause 2A backup", "190 reported 2A backup"]
+  expect book_after(steps).history.problems.map(problem => problem.is_aside) == [true, false]
+  again = book_after(steps + ["191 own-cause 2A backup", "200 reported 2A backup"])
+  expect again.history.problems.map(problem => problem.is_aside) == [false, false, false]
+}
+
+test "a problem that was put to rest, even while it was aside, doesn't come back" {
+  rest = "{each(5, 12)} {each("repaired", "ruled-out")} stack-a blockage"
+  steps: List<Str> = [
+    "0 reported 2A backup",
+    "9 own-cause 2A backup",
+    rest,
+    "188 reported 2A backup",
+  ]
+  book = book_after(steps)
+  expect book.dossiers[1].evidence(book.history, day(188)).size == 1
+}

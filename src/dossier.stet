@@ -10,7 +10,7 @@ import ./symptoms { Points }
 pub data Case { opened: Date, reopened: Date? = none }
 
 // The fault that was repaired may be another suspect, which explained the case.
-pub type Outcome = ruled_out | repaired(Suspect)
+pub type Outcome = ruled_out | repaired(Suspect) | withdrawn(apartment: Text)
 pub data Closure { date: Date, outcome: Outcome }
 
 // What a repair put to rest, which comes back if that repair doesn't last. Later repairs that had
@@ -63,7 +63,7 @@ pub fn Dossier.is_closed_by(self, repaired: Suspect, history: History, date: Dat
 }
 
 fn Dossier.is_current(self, history: History, id: ProblemId, date: Date) -> Bool {
-  not id.has_faded(@open_case?.opened else date)
+  not id.is_aside and not id.has_faded(@open_case?.opened else date)
 }
 
 pub fn Dossier.scores(self, history: History, date: Date) -> List<Points> {
@@ -121,7 +121,7 @@ pub fn Dossier.consider(edit self, history: History, id: ProblemId, date: Date) 
   is_known = @clues.last() is some(newest) and id <= newest
   if not is_known {
     @clues.push(id)
-    @revive_if_undone(id.undid, date)
+    @revive_if_undone(history, id.undid, date)
   }
 
   if @open_case is none and evidence.is_enough(@scores(history, date)) {
@@ -130,24 +130,45 @@ pub fn Dossier.consider(edit self, history: History, id: ProblemId, date: Date) 
 }
 
 // Takes back the oldest settlement whose repair has failed, and all those since.
-fn Dossier.revive_if_undone(edit self, undone: [Job], date: Date) {
+fn Dossier.revive_if_undone(edit self, history: History, undone: [Job], date: Date) {
   if undone.is_empty() { return }
   oldest = @settlements.find_where(settlement => settlement.repairs.any(job => undone.has(job)))
     else return
+  closed = @settlements[oldest..].first_where(settlement => settlement.case is not none)?.case
   @answered = @settlements[oldest].answered_before
-  if @open_case is none
-      and @settlements[oldest..].first_where(settlement => settlement.case is not none)
-        is some(closing) {
-    @open_case = closing.case.map(case => Case { ..case, reopened: date })
-  }
-
   @settlements.truncate(oldest)
+  if @open_case is none and closed is some(case) {
+    @open_case = Case { ..case, reopened: date }
+
+    // Some of its problems may have been set aside since it closed.
+    if @has_too_few(history, date) { @open_case = none }
+  }
+}
+
+// Withdraws an open case, if it can't do without the problems that were just set aside.
+pub fn Dossier.reconsider(
+  edit self,
+  history: History,
+  aside: [ProblemId],
+  apartment: Text,
+  date: Date,
+) {
+  if @open_case is not none
+      and aside.any(id => @suspect.weight(id.apartment, id.trouble) > 0)
+      and @has_too_few(history, date) {
+    @open_case = none
+    @closures.push(Closure { date, outcome: :withdrawn(apartment) })
+  }
+}
+
+fn Dossier.has_too_few(self, history: History, date: Date) -> Bool {
+  @evidence(history, date).size < evidence.problems_for_case
 }
 
 // The problems that repairing this fault should end. They include those that an earlier job
 // answered, since the fault was there after all, and old damage, which a call could bring back.
 pub fn Dossier.cured_by_repair(self, history: History, date: Date) -> List<ProblemId> {
-  @clues.filter(id => @is_current(history, id, date) or id.has_damage)
+  @clues.filter(id => @is_current(history, id, date) or (id.has_damage and not id.is_aside))
 }
 
 // Whether it was last ruled out between two of the problem's calls. A day's calls come first.
@@ -173,6 +194,7 @@ pub fn Dossier.settle(edit self, date: Date, outcome: Outcome) {
       @last_ruled_out = date
     }
     :repaired(repaired) => @note_repair(Job { date, work: :repair(repaired) })
+    :withdrawn(_) => panic("a withdrawal puts nothing to rest")
   }
 
   @answered = @clues.size

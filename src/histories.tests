@@ -53,6 +53,7 @@ fn expect_same_problems(book: Casebook, model: Model) {
   for i, problem in book.history.problems {
     spell = model.spells[i]
     expect problem.apartment.name == spell.flat
+    expect problem.is_aside == spell.is_aside
     expect problem.symptoms.map(symptom => symptom.name) == spell.signs.map(sign => sign.name)
     expect (problem.first_seen, problem.last_seen) == (day(spell.first), day(spell.last))
     expect problem.jobs.map(job => step_of(job, problem)) == kept(spell.jobs).map(brief_step)
@@ -71,10 +72,11 @@ fn expect_same_cases(book: Casebook, model: Model, today: Int) {
     expect lead?.case?.reopened == verdict.reopened.map(day)
     expect (lead?.points() else 0) == verdict.points(model.spells, today)
     expect (lead?.ids.keys() else []).map(id => Int(id)) == verdict.held(model.spells, today)
-    expect verdict.closed_by.map(row => row.step()) == dossier.closures.map(closure => {
+    expect verdict.closed_by.map(brief_step) == dossier.closures.map(closure => {
       match closure.outcome {
         :ruled_out => "{number_of(closure.date)} ruled-out {name_of(dossier.suspect)}"
         :repaired(suspect) => "{number_of(closure.date)} repaired {name_of(suspect)}"
+        :withdrawn(flat) => "{number_of(closure.date)} own-cause {flat}"
       }
     })
   }

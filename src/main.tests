@@ -476,3 +476,143 @@ test "nothing can be found of a part from an apartment that it doesn't serve" wi
       == refusal(1, "log.csv:3: riser doesn't serve 1A")
   })
 }
+
+test "a case is withdrawn when a cause in an apartment leaves it two problems" with scenarios {
+  rows: List<Str> = [
+    "2026-03-01,reported,1A,slow-drain",
+    "2026-03-02,reported,2A,backup",
+    "2026-03-03,reported,3A,gurgling",
+    "2026-03-09,own-cause,2A,slow-drain",
+    "2026-03-09,own-cause,4A,backup",
+    "2026-03-09,own-cause,1A,drip",
+  ]
+
+  expect_briefing(
+    rows,
+    "--on 2026-03-10",
+    """
+      Briefing for 2026-03-10
+
+      OPEN CASES
+        None.
+
+      REPAIRS THAT DIDN'T LAST
+        None.
+
+      WATCHING
+        blocked drain stack-a (2 problems, 197 points) in 1A, 3A
+
+      CLOSED CASES
+        2026-03-09  blocked drain stack-a: withdrawn, as the cause in 2A was its own
+
+      """,
+    building: stack_a,
+  )
+}
+
+test "a case that's left with three problems stays open, whatever its points" with scenarios {
+  rows: List<Str> = [
+    "2026-01-05,reported,4A,slow-drain",
+    "2026-01-06,fixed,4A,slow-drain",
+    "2026-02-05,reported,4A,slow-drain",
+    "2026-03-01,reported,1A,slow-drain",
+    "2026-03-02,reported,2A,backup",
+    "2026-03-03,reported,3A,gurgling",
+    "2026-11-02,own-cause,4A,slow-drain",
+  ]
+
+  expect_briefing(
+    rows,
+    "--on 2026-11-03",
+    """
+      Briefing for 2026-11-03
+
+      OPEN CASES
+        Suspected: blocked drain stack-a (3 problems, 99 points)
+          Opened 2026-03-01
+          Inspect 1A first: the lowest affected, so nearest the blockage
+            points  where  what        seen        last job
+                33  1A     slow-drain  2026-03-01
+                33  2A     backup      2026-03-02
+                33  3A     gurgling    2026-03-03
+
+      REPAIRS THAT DIDN'T LAST
+        None.
+
+      WATCHING
+        None.
+
+      CLOSED CASES
+        None.
+
+      """,
+    building: stack_a,
+  )
+}
+
+test "damage that shows after its own cause was mended stays aside" with scenarios {
+  rows: List<Str> = [
+    "2026-01-05,reported,2A,stain",
+    "2026-01-12,fixed,2A,stain",
+    "2026-02-01,reported,1A,damp",
+    "2026-02-02,own-cause,2A,stain",
+    "2026-03-04,reported,2A,stain",
+    "2026-04-20,reported,2A,peeling-paint",
+  ]
+
+  expect_briefing(
+    rows,
+    "--on 2026-04-21 --all",
+    """
+      Briefing for 2026-04-21
+
+      OPEN CASES
+        None.
+
+      REPAIRS THAT DIDN'T LAST
+        None.
+
+      WATCHING
+        leaking drain stack-a (1 problem, 79 points) in 1A
+
+      CLOSED CASES
+        None.
+
+      """,
+    building: stack_a,
+  )
+}
+
+test "a failed repair doesn't reopen a case that would have two problems" with scenarios {
+  rows: List<Str> = [
+    "2026-03-01,reported,1A,slow-drain",
+    "2026-03-02,reported,2A,backup",
+    "2026-03-03,reported,3A,gurgling",
+    "2026-03-05,repaired,stack-a,blockage",
+    "2026-03-09,own-cause,2A,backup",
+    "2026-03-09,own-cause,3A,gurgling",
+    "2026-04-01,reported,1A,backup",
+  ]
+
+  expect_briefing(
+    rows,
+    "--on 2026-04-02",
+    """
+      Briefing for 2026-04-02
+
+      OPEN CASES
+        None.
+
+      REPAIRS THAT DIDN'T LAST
+        2026-04-01  1A  backup, 27 days after blocked drain stack-a was repaired
+
+      WATCHING
+        blocked drain stack-a (2 problems, 192 points) in 1A
+
+      CLOSED CASES
+        2026-03-05  blocked drain stack-a: repaired
+
+      """,
+    building: stack_a,
+  )
+}

@@ -46,6 +46,7 @@ pub data Spell {
   last: Int,
   jobs: List<Row> = [],
   undid: List<Row> = [],
+  is_aside: Bool = false,
   follow_ups: List<Row> = [],  // They're among the jobs too.
 }
 
@@ -86,7 +87,7 @@ fn Verdict.is_live(self, spell: Spell, today: Int) -> Bool {
 }
 
 pub fn Verdict.held(self, spells: [Spell], today: Int) -> List<Int> {
-  @unanswered().filter(i => @is_live(spells[i], today))
+  @unanswered().filter(i => not spells[i].is_aside and @is_live(spells[i], today))
 }
 
 pub fn Verdict.points_of(self, i: Int, spells: [Spell], today: Int) -> Int {
@@ -118,11 +119,13 @@ fn Verdict.put_to_rest(edit self, repair: Row) {
   @close(repair)
 }
 
-fn Verdict.wake(edit self, failed: [Row], today: Int) {
+fn Verdict.wake(edit self, failed: [Row], spells: [Spell], today: Int) {
   was_open = @opened is not none
   while @rests.any(rest => failed.any(job => rest.by.has(job))) {
     if @rests.pop()?.opened is some(on) and not was_open { (@opened, @reopened) = (on, today) }
   }
+
+  if not was_open and @held(spells, today).size < 3 { (@opened, @reopened) = (none, none) }
 }
 
 pub data Model {
@@ -227,13 +230,16 @@ fn Model.begin(edit self, flat: Str, sign: Sign, today: Int) {
       @spells[at].jobs.filter(job => (sign.clears_after else -1) < today - job.on <= 180)
   }
 
-  for edit verdict in @verdicts {
-    weight = @plan.weight(verdict.cause, flat, sign.trouble)
-    verdict.weights.push(weight)
-    if weight > 0 { verdict.wake(spell.undid, today) }
+  if spell.undid.any(job => job.deed is :own_cause(_, _)) {
+    for i in @spells_of(flat, sign) { @spells[i].is_aside = false }
   }
 
   @spells.push(spell)
+  for edit verdict in @verdicts {
+    weight = @plan.weight(verdict.cause, flat, sign.trouble)
+    verdict.weights.push(weight)
+    if weight > 0 { verdict.wake(spell.undid, @spells, today) }
+  }
 }
 
 fn Model.spells_of(self, flat: Str, sign: Sign) -> List<Int> {
@@ -250,7 +256,14 @@ fn Model.own_cause(edit self, flat: Str, sign: Sign, row: Row) {
   })
 
   if is_repeat { return }
-  for i in @spells_of(flat, sign) { @spells[i].jobs.push(row) }
+  for i in @spells_of(flat, sign) {
+    @spells[i].jobs.push(row)
+    @spells[i].is_aside = true
+  }
+
+  for edit verdict in @verdicts {
+    if verdict.held(@spells, row.on).size < 3 { verdict.close(row) }
+  }
 }
 
 fn Model.repair(edit self, cause: Cause, row: Row) {
@@ -264,5 +277,6 @@ fn Model.repair(edit self, cause: Cause, row: Row) {
     if verdict.cause == cause or is_explained { verdict.put_to_rest(row) }
   }
 
+  cured.retain(i => not @spells[i].is_aside)
   for i in Set.of(cured) { @spells[i].jobs.push(row) }
 }

@@ -243,6 +243,7 @@ fn closed_line(verdict: Verdict, row: Row) -> Text {
   outcome: Text = match row.deed {
     :repair(cause) if cause != verdict.cause => "explained by the repair of {title(cause)}"
     :repair(_) => "repaired"
+    :own_cause(flat, _) => "withdrawn, as the cause in {flat} was its own"
     else => "ruled out"
   }
 

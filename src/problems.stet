@@ -48,8 +48,9 @@ pub data Problem {
   first_seen: Date,
   last_seen: Date,
   jobs: List<Job> = [],
-  undid: List<Job> = [],  // The jobs on the previous spell that this one shows didn't last.
-  has_damage: Bool,       // Damage is waiting for a fix. It passes from each spell to the next.
+  undid: List<Job> = [],   // The jobs on the previous spell that this one shows didn't last.
+  has_damage: Bool,        // Damage is waiting for a fix. It passes from each spell to the next.
+  is_aside: Bool = false,  // Its cause was found in the apartment, so it counts against no part.
 }
 
 pub fn Problem.has_faded(self, date: Date) -> Bool {
@@ -85,6 +86,8 @@ fn Problem.jobs_undone_by(self, symptom: Symptom, date: Date) -> List<Job> {
     days_between(job.date, date) <= days_to_last and not job.is_pending(symptom, date)
   })
 }
+
+fn Problem.undid_own_cause(self) -> Bool { @undid.any(job => job.work is :own_cause) }
 
 // Follow-ups don't count, or a job that's redone every three weeks would never be a new problem.
 fn Problem.is_being_worked_on(self, date: Date) -> Bool {
@@ -368,14 +371,24 @@ pub fn History.note_repair(edit self, ids: Set<ProblemId>, date: Date, suspect: 
   }
 }
 
-// Records that this trouble had a cause in the apartment itself, which has been mended.
-pub fn History.note_own_cause(edit self, date: Date, apartment: Apartment, trouble: Trouble) {
-  latest = @latest(apartment, trouble) else return
+// Records that this trouble had a cause in the apartment itself, which has been mended. Returns the
+// problems that this sets aside.
+pub fn History.note_own_cause(
+  edit self,
+  date: Date,
+  apartment: Apartment,
+  trouble: Trouble,
+) -> List<ProblemId> {
+  latest = @latest(apartment, trouble) else return []
   job = Job { date, work: :own_cause }
-  if @problems[latest].jobs.has(job) { return }
-  for edit problem in @problems {
-    if problem.is_spell_of(apartment, trouble) { problem.note_repair(job) }
+  if @problems[latest].jobs.has(job) { return [] }
+  spells = @spells(apartment, trouble)
+  for id in spells {
+    @problems[id].note_repair(job)
+    @problems[id].is_aside = true
   }
+
+  spells
 }
 
 fn Problem.note_repair(edit self, job: Job) {
@@ -394,6 +407,15 @@ fn Problem.forget_old_repairs(edit self, date: Date) {
 
 fn Problem.is_spell_of(self, apartment: Apartment, trouble: Trouble) -> Bool {
   @trouble == trouble and @apartment.name == apartment.name
+}
+
+fn History.spells(self, apartment: Apartment, trouble: Trouble) -> List<ProblemId> {
+  var ids = List<ProblemId>()
+  for id: ProblemId, problem in @problems {
+    if problem.is_spell_of(apartment, trouble) { ids.push(id) }
+  }
+
+  ids
 }
 
 fn History.latest(self, apartment: Apartment, trouble: Trouble) -> ProblemId? {
@@ -425,6 +447,13 @@ fn History.begin(
     previous.has_damage = false
   }
 
+  if problem.undid_own_cause() { @bring_back(apartment, symptom.trouble) }
   @problems.push(problem)
   ProblemId.at(@problems, @problems.size - 1)
+}
+
+fn History.bring_back(edit self, apartment: Apartment, trouble: Trouble) {
+  for edit problem in @problems {
+    if problem.is_spell_of(apartment, trouble) { problem.is_aside = false }
+  }
 }
