@@ -222,3 +222,17 @@ test "a problem that was put to rest, even while it was aside, doesn't come back
   book = book_after(steps)
   expect book.dossiers[1].evidence(book.history, day(188)).size == 1
 }
+
+test "an own cause is believed again once one has lasted" {
+  twice: List<Str> = [
+    "0 reported 2A backup",
+    "1 own-cause 2A backup",
+    "9 reported 2A backup",
+    "10 own-cause 2A backup",
+  ]
+
+  (third, is_believed) = each((190, false), (191, true))
+  steps = twice + ["{third} reported 2A backup", "200 own-cause 2A backup"]
+  expect book_after(steps).history.problems.map(problem => problem.is_aside)
+    == List.filled(3, is_believed)
+}

@@ -395,3 +395,14 @@ test "causes in the apartments themselves match the model" (seed: u32) {
   for story in stories { story.expect_match() }
   stories[0].expect_order_is_irrelevant(seed)
 }
+
+test "those stories do reach withdrawn and reopened cases, and own causes that are doubted" {
+  models = [u32(1), 2, 3, 4, 5, 6, 7, 8].flat_map(own_cause_stories)
+    .map(story => model_on(story.today, story.plan, story.rows))
+  verdicts = models.flat_map(model => model.verdicts)
+  expect verdicts.any(verdict => verdict.closed_by.any(row => row.deed is :own_cause(_, _)))
+  expect verdicts.any(verdict => verdict.reopened is not none)
+  expect models.flat_map(model => model.spells).any(spell => {
+    spell.undid_own_cause() and spell.jobs.any(job => job.deed is :own_cause(_, _))
+  })
+}

@@ -616,3 +616,44 @@ test "a failed repair doesn't reopen a case that would have two problems" with s
     building: stack_a,
   )
 }
+
+test "an own cause that didn't last isn't believed the next time" with scenarios {
+  rows: List<Str> = [
+    "2026-03-01,reported,1A,slow-drain",
+    "2026-03-02,reported,2A,backup",
+    "2026-03-03,reported,3A,gurgling",
+    "2026-03-09,own-cause,2A,backup",
+    "2026-03-09,own-cause,2A,gurgling",
+    "2026-05-01,reported,2A,backup",
+    "2026-05-04,own-cause,2A,backup",
+  ]
+
+  expect_briefing(
+    rows,
+    "--on 2026-05-05",
+    """
+      Briefing for 2026-05-05
+
+      OPEN CASES
+        Suspected: blocked drain stack-a (4 problems, 348 points)
+          Opened 2026-05-01
+          Inspect 1A first: the lowest affected, so nearest the blockage
+            points  where  what        seen        last job
+                83  1A     slow-drain  2026-03-01
+                83  2A     backup      2026-03-02  own cause mended 2026-05-04
+                83  3A     gurgling    2026-03-03
+                99  2A     backup      2026-05-01  own cause mended 2026-05-04
+
+      REPAIRS THAT DIDN'T LAST
+        2026-05-01  2A  backup, 53 days after its own cause was mended
+
+      WATCHING
+        None.
+
+      CLOSED CASES
+        2026-03-09  blocked drain stack-a: withdrawn, as the cause in 2A was its own, but open again
+
+      """,
+    building: stack_a,
+  )
+}

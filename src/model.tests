@@ -59,6 +59,8 @@ fn Spell.is_over(self, sign: Sign, today: Int) -> Bool {
   awaited is some(job) and today > job.on + days
 }
 
+pub fn Spell.undid_own_cause(self) -> Bool { @undid.any(job => job.deed is :own_cause(_, _)) }
+
 fn Spell.latest_news(self) -> Int { max(@last, @jobs.last()?.on else @last) }
 
 // The spells that some repairs put to rest, and the opening day of the case that they closed.
@@ -230,7 +232,7 @@ fn Model.begin(edit self, flat: Str, sign: Sign, today: Int) {
       @spells[at].jobs.filter(job => (sign.clears_after else -1) < today - job.on <= 180)
   }
 
-  if spell.undid.any(job => job.deed is :own_cause(_, _)) {
+  if spell.undid_own_cause() {
     for i in @spells_of(flat, sign) { @spells[i].is_aside = false }
   }
 
@@ -256,9 +258,10 @@ fn Model.own_cause(edit self, flat: Str, sign: Sign, row: Row) {
   })
 
   if is_repeat { return }
+  is_doubted = @latest(flat, sign) is some(at) and @spells[at].undid_own_cause()
   for i in @spells_of(flat, sign) {
     @spells[i].jobs.push(row)
-    @spells[i].is_aside = true
+    if not is_doubted { @spells[i].is_aside = true }
   }
 
   for edit verdict in @verdicts {

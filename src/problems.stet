@@ -383,11 +383,11 @@ pub fn History.note_own_cause(
   job = Job { date, work: :own_cause }
   if @problems[latest].jobs.has(job) { return [] }
   spells = @spells(apartment, trouble)
-  for id in spells {
-    @problems[id].note_repair(job)
-    @problems[id].is_aside = true
-  }
+  for id in spells { @problems[id].note_repair(job) }
 
+  // We don't believe it twice running.
+  if @problems[latest].undid_own_cause() { return [] }
+  for id in spells { @problems[id].is_aside = true }
   spells
 }
 
