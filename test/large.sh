@@ -49,3 +49,22 @@ END
 "$PROGRAM" building.txt logs --on 2019-12-31 > out
 test "$(grep -c 'blocked vent' out)" = 1
 grep -F -A2 'Suspected: blocked vent duct-7 (3 problems, 300 points)' out | grep -F 'Inspect 31.7'
+
+# Then 20,000 visits are added, half of which find a cause in the apartment itself.
+awk -F, 'BEGIN { print "date,event,place,what" }
+$2 == "reported" && ++calls % 14 < 6 {
+  split($3, place, ".")
+  if (calls % 14 < 3) print $1 ",own-cause," $3 "," $4
+  else if (calls % 14 < 5) print $1 ",nothing-found," $3 ",stack-" place[2]
+  else print $1 ",no-access," $3 ","
+}' logs/2*.csv > visits.csv
+
+cat >> visits.csv <<END
+2019-12-31,reported,40.7,stale-air
+2019-12-31,own-cause,40.7,stale-air
+2019-12-31,no-access,31.7,
+2019-12-31,nothing-found,12.7,duct-7
+END
+
+"$PROGRAM" building.txt logs visits.csv --on 2019-12-31 > out
+grep -F -A2 'Suspected: blocked vent duct-7 (3 problems, 300 points)' out | grep -F 'Inspect 3.7'
