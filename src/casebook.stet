@@ -1,10 +1,11 @@
 // Plays a building's events in order, to find what's known against each suspect on a given day.
 import time { Date, days_between }
 import ./attempts { Attempts }
-import ./building { Building, Suspect }
+import ./building { Apartment, Building, Suspect }
 import ./dossier { Dossier }
 import ./events { Event }
 import ./problems { History, Problem, ProblemId }
+import ./symptoms { Trouble }
 
 pub type Casebook {
   pub readonly history: History,
@@ -103,11 +104,20 @@ fn Casebook.apply(edit self, event: Event) {
   // Fixing a symptom never closes a case, and nor does a call.
   claim if event.action is :fixed(_, _) | :reported(_, _) { stay_open(old @dossiers, @dossiers) }
 
-  // Any other row leaves a case as it was, unless it's about that case's cause.
+  // A visit that came to nothing changes no problem, no evidence and no case.
+  claim if event.action is :no_access(_) | :nothing_found(_, _) {
+    identical(@history, old @history) and identical(@dossiers, old @dossiers)
+  }
+
+  // No part's repair is put down to a problem that's aside.
+  claim if event.action is :repaired(_) { leaves_aside_alone(old @history, @history) }
+
+  // Any other row leaves a case as it was, unless it's about that case's cause, or leaves it with
+  // fewer than three problems.
   claim @dossiers.size == old @dossiers.size and every i, dossier in old @dossiers {
     dossier.open_case is none
       or @dossiers[i].open_case == dossier.open_case
-      or may_close(event, dossier, old @history)
+      or may_close(event, dossier, old @history, @history)
   }
 
   // The repair of a fault, or ruling it out, always closes its case.
@@ -133,12 +143,7 @@ fn Casebook.apply(edit self, event: Event) {
       id = @history.note_fix(event.date, apartment, symptom)
       tell_all(edit @dossiers, @history, id, event.date)
     }
-    :own_cause(apartment, symptom) => {
-      aside = @history.note_own_cause(event.date, apartment, symptom.trouble)
-      for edit dossier in @dossiers {
-        dossier.reconsider(@history, aside, apartment.name, event.date)
-      }
-    }
+    :own_cause(apartment, symptom) => @set_aside(apartment, symptom.trouble, event.date)
     :no_access(apartment) => @attempts.note_no_access(event.date, apartment)
     :nothing_found(apartment, part) => @attempts.note_nothing_found(event.date, apartment, part)
     :ruled_out(suspect) => @dossiers[@position_of(suspect)].settle(event.date, :ruled_out)
@@ -146,13 +151,19 @@ fn Casebook.apply(edit self, event: Event) {
   }
 }
 
-spec fn may_close(event: Event, dossier: Dossier, history: History) -> Bool {
+spec fn may_close(event: Event, dossier: Dossier, history: History, after: History) -> Bool {
   match event.action {
-    :reported(_, _) | :fixed(_, _) | :own_cause(_, _) | :no_access(_) | :nothing_found(_, _) =>
-      false
+    :reported(_, _) | :fixed(_, _) | :no_access(_) | :nothing_found(_, _) => false
+    :own_cause(_, _) => dossier.evidence_count(after, event.date) < 3
     :ruled_out(suspect) => suspect == dossier.suspect
     :repaired(suspect) =>
       suspect == dossier.suspect or dossier.is_explained_by(suspect, history, event.date)
+  }
+}
+
+spec fn leaves_aside_alone(before: History, after: History) -> Bool {
+  after.problems.size == before.problems.size and every position, problem in before.problems {
+    if problem.is_aside { identical(after.problems[position], problem) }
   }
 }
 
@@ -203,6 +214,24 @@ fn tell_all(edit dossiers: List<Dossier>, history: History, id: ProblemId, date:
   for edit dossier in dossiers { dossier.consider(history, id, date) }
 }
 
+// Records a cause in the apartment itself, and withdraws the cases that rested on it.
+fn Casebook.set_aside(edit self, apartment: Apartment, trouble: Trouble, date: Date) {
+  proved require @is_as_of(date)
+  claim @is_as_of(date) and @history.continues(old @history)
+  claim if not (old self).misses_a_case(date) { not @misses_a_case(date) }
+  claim @dossiers.size == old @dossiers.size and every i, dossier in old @dossiers {
+    @dossiers[i].open_case
+      == if dossier.evidence_count(@history, date) < 3 { none } else { dossier.open_case }
+  }
+
+  @history.note_own_cause(date, apartment, trouble)
+  prove every dossier in @dossiers {
+    if dossier.has_enough(@history, date) { dossier.has_enough(old @history, date) }
+  }
+
+  for edit dossier in @dossiers { dossier.reconsider(@history, apartment, trouble, date) }
+}
+
 // Closes the suspect's case, and the rival cases that were about the same problems.
 fn Casebook.repair(edit self, suspect: Suspect, date: Date) {
   claim any dossier in @dossiers { dossier.suspect == suspect and dossier.open_case is none }
@@ -217,12 +246,14 @@ fn Casebook.repair(edit self, suspect: Suspect, date: Date) {
   }
 
   claim if not (old self).misses_a_case(date) { not @misses_a_case(date) }
+  claim leaves_aside_alone(old @history, @history)
 
   spec was = @dossiers
   own = @position_of(suspect)
   var cured = Set.of(@dossiers[own].cured_by_repair(@history, date))
   for position, edit dossier in @dossiers {
     invariant own >= position or @dossiers[own].open_case is none
+    invariant every id in cured { not @history.problems[id].is_aside }
 
     prove identical(dossier, was[position])
     if position == own {

@@ -2,10 +2,10 @@
 part dossier_terms, dossier_lemmas
 
 import time { Date, days_between }
-import ./building { Suspect }
+import ./building { Apartment, Suspect }
 import ./evidence
 import ./problems { History, Job, Problem, ProblemId }
-import ./symptoms { Points }
+import ./symptoms { Points, Trouble }
 
 pub data Case { opened: Date, reopened: Date? = none }
 
@@ -43,6 +43,7 @@ pub fn Dossier.new(suspect: Suspect) -> Dossier { Dossier { suspect } }
 // faded since it was opened.
 pub fn Dossier.evidence(self, history: History, date: Date) -> List<ProblemId> {
   claim every id in result { @clues.has(id) }
+  claim every id in result { not history.problems[id].is_aside }
   claim every i in 1..result.size { result[i - 1] < result[i] }
   claim result.size == @evidence_count(history, date)
   claim result == @held(history, date)
@@ -145,19 +146,28 @@ fn Dossier.revive_if_undone(edit self, history: History, undone: [Job], date: Da
   }
 }
 
-// Withdraws an open case, if it can't do without the problems that were just set aside.
+// Withdraws an open case, if it can't do without what was just set aside in that apartment.
 pub fn Dossier.reconsider(
   edit self,
   history: History,
-  aside: [ProblemId],
-  apartment: Text,
+  apartment: Apartment,
+  trouble: Trouble,
   date: Date,
 ) {
+  spec is_withdrawn = old @open_case is not none
+    and (old @suspect).weight(apartment, trouble) > 0
+    and (old self).evidence_count(history, date) < 3
+  claim @open_case == if is_withdrawn { none } else { old @open_case }
+
+  // Its other problems still count.
+  claim identical(self, Dossier { ..old self, open_case: @open_case, closures: @closures })
+  claim if is_withdrawn and (old self).is_as_of(date) { not @has_enough(history, date) }
+
   if @open_case is not none
-      and aside.any(id => @suspect.weight(id.apartment, id.trouble) > 0)
+      and @suspect.weight(apartment, trouble) > 0
       and @has_too_few(history, date) {
     @open_case = none
-    @closures.push(Closure { date, outcome: :withdrawn(apartment) })
+    @closures.push(Closure { date, outcome: :withdrawn(apartment.name) })
   }
 }
 
@@ -168,6 +178,8 @@ fn Dossier.has_too_few(self, history: History, date: Date) -> Bool {
 // The problems that repairing this fault should end. They include those that an earlier job
 // answered, since the fault was there after all, and old damage, which a call could bring back.
 pub fn Dossier.cured_by_repair(self, history: History, date: Date) -> List<ProblemId> {
+  claim every id in result { not history.problems[id].is_aside }
+
   @clues.filter(id => @is_current(history, id, date) or (id.has_damage and not id.is_aside))
 }
 

@@ -13,7 +13,7 @@ proof fn fresh_count_grows(
 ) {
   require clues.is_prefix_of(more), sooner <= start
   require every id in clues {
-    if history.is_fresh(id, date) { later.is_fresh(id, date) }
+    if history.counts(id, date) { later.counts(id, date) }
   }
 
   decreases more.size
@@ -42,6 +42,7 @@ pub proof fn Dossier.gains_nothing(
   require every id in @clues {
     Int(id) < earlier.problems.size
       and history.problems[id].last_seen == earlier.problems[id].last_seen
+      and (history.problems[id].is_aside or not earlier.problems[id].is_aside)
   }
 
   about @has_enough(earlier, sooner), @has_enough(history, date)

@@ -28,31 +28,25 @@ spec fn is_opened_by(case: Case?, date: Date) -> Bool {
   if case is some(found) { days_between(found.opened, date) >= 0 }
 }
 
-// How many of the clues from `start` on were fresh on that date.
+// How many of the clues from `start` on were fresh on that date, and aren't aside.
 spec fn fresh_count(clues: [ProblemId], start: Int, history: History, date: Date) -> Int {
-  range_list(0, clues.size).count(i => i >= start and history.is_fresh(clues[i], date))
+  range_list(0, clues.size).count(i => i >= start and history.counts(clues[i], date))
 }
 
-spec fn is_backed(case: Case?, clues: [ProblemId], start: Int, history: History) -> Bool {
-  if case is some(found) { fresh_count(clues, start, history, found.opened) >= 3 }
-}
-
-// An open case has three problems, and so has any case that a failed repair could reopen.
+// An open case has three problems.
 pub spec fn Dossier.has_grounds(self, history: History) -> Bool {
-  is_backed(@open_case, @clues, @answered, history) and every settlement in @settlements {
-    is_backed(settlement.case, @clues, settlement.answered_before, history)
-  }
+  if @open_case is some(case) { fresh_count(@clues, @answered, history, case.opened) >= 3 }
 }
 
 // The problems that are held against the suspect.
 pub spec fn Dossier.held(self, history: History, date: Date) -> [ProblemId] {
-  @clues[@answered..].filter(id => history.is_fresh(id, @open_case?.opened else date))
+  @clues[@answered..].filter(id => history.counts(id, @open_case?.opened else date))
 }
 
 // The other fault could have caused each problem that's held against this one, at least as well.
 pub spec fn Dossier.is_explained_by(self, other: Suspect, history: History, date: Date) -> Bool {
   every id in @clues[@answered..] {
-    if history.is_fresh(id, @open_case?.opened else date) {
+    if history.counts(id, @open_case?.opened else date) {
       other.weight(history.problems[id].apartment, history.problems[id].trouble)
         >= @suspect.weight(history.problems[id].apartment, history.problems[id].trouble)
     }
@@ -64,7 +58,7 @@ pub spec fn Dossier.evidence_count(self, history: History, date: Date) -> Int {
 }
 
 spec fn worth(suspect: Suspect, id: ProblemId, history: History, date: Date) -> Int {
-  if history.is_fresh(id, date) { evidence.worth(suspect, history.problems[id], date) } else { 0 }
+  if history.counts(id, date) { evidence.worth(suspect, history.problems[id], date) } else { 0 }
 }
 
 spec fn total(suspect: Suspect, ids: [ProblemId], history: History, date: Date) -> Int {

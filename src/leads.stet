@@ -28,8 +28,11 @@ spec fn Lead.presents(self, dossier: Dossier, history: History, today: Date) -> 
     and @ids.size == @exhibits.size
 }
 
-// The suspect could have caused each problem that's shown against it.
-spec fn Lead.is_fair(self) -> Bool { inspection.could_cause_all(@suspect, @exhibits) }
+// The suspect could have caused each problem that's shown against it, and none of them is aside.
+spec fn Lead.is_fair(self) -> Bool {
+  inspection.could_cause_all(@suspect, @exhibits)
+    and every exhibit in @exhibits { not exhibit.problem.is_aside }
+}
 
 pub spec fn Group.is_fair(self) -> Bool {
   @likeliest.is_fair() and every rival in @rivals { rival.is_fair() }

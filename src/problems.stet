@@ -87,7 +87,11 @@ fn Problem.jobs_undone_by(self, symptom: Symptom, date: Date) -> List<Job> {
   })
 }
 
-fn Problem.undid_own_cause(self) -> Bool { @undid.any(job => job.work is :own_cause) }
+fn Problem.undid_own_cause(self) -> Bool {
+  claim result == any job in @undid { job.work is :own_cause }
+
+  @undid.any(job => job.work is :own_cause)
+}
 
 // Follow-ups don't count, or a job that's redone every three weeks would never be a new problem.
 fn Problem.is_being_worked_on(self, date: Date) -> Bool {
@@ -118,9 +122,12 @@ pub spec fn History.is_as_of(self, date: Date) -> Bool {
   every problem in @problems { days_between(problem.last_seen, date) >= 0 }
 }
 
-// Whether the problem had been seen in the year before this date, or has been since.
-pub spec fn History.is_fresh(self, id: ProblemId, date: Date) -> Bool {
-  Int(id) < @problems.size and days_between(@problems[id].last_seen, date) < 365
+// Whether the problem isn't aside, and had been seen in the year before this date or has been
+// since.
+pub spec fn History.counts(self, id: ProblemId, date: Date) -> Bool {
+  Int(id) < @problems.size
+    and not @problems[id].is_aside
+    and days_between(@problems[id].last_seen, date) < 365
 }
 
 // No earlier problem has been dropped, made older, or moved to another apartment or trouble.
@@ -129,6 +136,19 @@ pub spec fn History.continues(self, earlier: History) -> Bool {
     @problems[position].apartment == problem.apartment
       and @problems[position].trouble == problem.trouble
       and days_between(problem.last_seen, @problems[position].last_seen) >= 0
+  }
+}
+
+// Nothing has been set aside. If this problem is new and made an own-cause job fail, the others of
+// its apartment and trouble are back. Otherwise what was aside still is.
+pub spec fn History.brings_back_for(self, id: ProblemId, earlier: History) -> Bool {
+  Int(id) < @problems.size and every position, problem in @problems {
+    problem.is_aside
+      == (position < earlier.problems.size
+        and earlier.problems[position].is_aside
+        and not (Int(id) >= earlier.problems.size
+          and @problems[id].undid_own_cause()
+          and problem.is_spell_of(@problems[id].apartment, @problems[id].trouble)))
   }
 }
 
@@ -229,7 +249,7 @@ pub fn History.note_call(
   proved require @is_as_of(date)
   claim @is_as_of(date)
   claim @continues(old self) and @has(result, apartment, symptom.trouble)
-  claim @has_news_only_of(result, old self)
+  claim @has_news_only_of(result, old self) and @brings_back_for(result, old self)
 
   // While nothing has been done about a problem, another call within the year adds no evidence.
   claim every position, problem in old @problems {
@@ -322,7 +342,7 @@ pub fn History.note_fix(
   proved require @is_as_of(date)
   claim @is_as_of(date)
   claim @continues(old self) and @has(result, apartment, symptom.trouble)
-  claim @has_news_only_of(result, old self)
+  claim @has_news_only_of(result, old self) and @brings_back_for(result, old self)
 
   // No job is said to have failed before it could have worked.
   claim if Int(result) >= old @problems.size {
@@ -364,6 +384,11 @@ pub fn History.note_repair(edit self, ids: Set<ProblemId>, date: Date, suspect: 
   claim every position, problem in old @problems {
     @problems[position].last_seen == problem.last_seen
       and @problems[position].has_damage == problem.has_damage
+      and @problems[position].is_aside == problem.is_aside
+  }
+
+  claim every position, problem in old @problems {
+    identical(@problems[position], problem) or any id in ids { Int(id) == position }
   }
 
   for id in ids {
@@ -371,24 +396,53 @@ pub fn History.note_repair(edit self, ids: Set<ProblemId>, date: Date, suspect: 
   }
 }
 
-// Records that this trouble had a cause in the apartment itself, which has been mended. Returns the
-// problems that this sets aside.
-pub fn History.note_own_cause(
-  edit self,
-  date: Date,
-  apartment: Apartment,
-  trouble: Trouble,
-) -> List<ProblemId> {
-  latest = @latest(apartment, trouble) else return []
+// Records that this trouble had a cause in the apartment itself, which has been mended.
+pub fn History.note_own_cause(edit self, date: Date, apartment: Apartment, trouble: Trouble) {
+  claim @continues(old self) and @problems.size == old @problems.size
+  claim every position, problem in old @problems {
+    @problems[position].last_seen == problem.last_seen
+      and @problems[position].has_damage == problem.has_damage
+      and (@problems[position].is_aside or not problem.is_aside)
+  }
+
+  // It leaves other apartments and other troubles alone.
+  claim every position, problem in old @problems {
+    if not problem.is_spell_of(apartment, trouble) { identical(@problems[position], problem) }
+  }
+
+  // The day's first such row sets them all aside, unless the latest made an own-cause job fail.
+  claim every newest, last in old @problems {
+    if (old self).is_latest(newest, apartment, trouble) {
+      every position, problem in old @problems {
+        @problems[position].is_aside
+          == (problem.is_aside
+            or (problem.is_spell_of(apartment, trouble)
+              and not last.undid_own_cause()
+              and not last.jobs.has(Job { date, work: :own_cause })))
+      }
+    }
+  }
+
+  latest = @latest(apartment, trouble) else return
+  prove every newest, _ in @problems {
+    if @is_latest(newest, apartment, trouble) { newest == Int(latest) }
+  }
+
   job = Job { date, work: :own_cause }
-  if @problems[latest].jobs.has(job) { return [] }
-  spells = @spells(apartment, trouble)
-  for id in spells { @problems[id].note_repair(job) }
+  if @problems[latest].jobs.has(job) { return }
 
   // We don't believe it twice running.
-  if @problems[latest].undid_own_cause() { return [] }
-  for id in spells { @problems[id].is_aside = true }
-  spells
+  is_believed = not @problems[latest].undid_own_cause()
+  for at, edit problem in @problems {
+    invariant every position, was in old @problems {
+      @problems[position].is_aside
+        == (was.is_aside or (position < at and is_believed and was.is_spell_of(apartment, trouble)))
+    }
+
+    if not problem.is_spell_of(apartment, trouble) { continue }
+    problem.note_repair(job)
+    if is_believed { problem.is_aside = true }
+  }
 }
 
 fn Problem.note_repair(edit self, job: Job) {
@@ -406,20 +460,16 @@ fn Problem.forget_old_repairs(edit self, date: Date) {
 }
 
 fn Problem.is_spell_of(self, apartment: Apartment, trouble: Trouble) -> Bool {
-  @trouble == trouble and @apartment.name == apartment.name
-}
+  claim result == (@apartment == apartment and @trouble == trouble)
 
-fn History.spells(self, apartment: Apartment, trouble: Trouble) -> List<ProblemId> {
-  var ids = List<ProblemId>()
-  for id: ProblemId, problem in @problems {
-    if problem.is_spell_of(apartment, trouble) { ids.push(id) }
-  }
-
-  ids
+  @trouble == trouble and @apartment == apartment
 }
 
 fn History.latest(self, apartment: Apartment, trouble: Trouble) -> ProblemId? {
-  position = try @problems.find_last_where(problem => problem.is_spell_of(apartment, trouble))
+  position = try @problems.find_last_where(problem => {
+    problem.trouble == trouble and problem.apartment.name == apartment.name
+  })
+
   ProblemId.at(@problems, position)
 }
 
@@ -453,6 +503,11 @@ fn History.begin(
 }
 
 fn History.bring_back(edit self, apartment: Apartment, trouble: Trouble) {
+  claim @problems.size == old @problems.size and every position, problem in old @problems {
+    is_aside = problem.is_aside and not problem.is_spell_of(apartment, trouble)
+    identical(@problems[position], Problem { ..problem, is_aside })
+  }
+
   for edit problem in @problems {
     if problem.is_spell_of(apartment, trouble) { problem.is_aside = false }
   }
