@@ -225,10 +225,6 @@ fn Casebook.set_aside(edit self, apartment: Apartment, trouble: Trouble, date: D
   }
 
   @history.note_own_cause(date, apartment, trouble)
-  prove every dossier in @dossiers {
-    if dossier.has_enough(@history, date) { dossier.has_enough(old @history, date) }
-  }
-
   for edit dossier in @dossiers { dossier.reconsider(@history, apartment, trouble, date) }
 }
 

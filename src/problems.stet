@@ -424,10 +424,6 @@ pub fn History.note_own_cause(edit self, date: Date, apartment: Apartment, troub
   }
 
   latest = @latest(apartment, trouble) else return
-  prove every newest, _ in @problems {
-    if @is_latest(newest, apartment, trouble) { newest == Int(latest) }
-  }
-
   job = Job { date, work: :own_cause }
   if @problems[latest].jobs.has(job) { return }
 
