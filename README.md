@@ -85,6 +85,9 @@ warning.
 | `fixed` | apartment | symptom | The symptom was dealt with, as by repainting. |
 | `repaired` | part | fault | The fault was found and mended. |
 | `ruled-out` | part | fault | Somebody looked, and the part doesn't have that fault. |
+| `own-cause` | apartment | symptom | The cause was found and mended, and was no shared part. |
+| `no-access` | apartment | anything, or empty | Nobody could get in. |
+| `nothing-found` | apartment | a part that serves it | The part seemed sound from there. |
 
 For unrelated work, such as a broken lock, `what` is `other`. In the table below, the symptoms on
 one line are the same trouble, and calls about them from one apartment are one *problem* until a
@@ -108,7 +111,20 @@ job should have cleared it.
 - A case closes when its fault is repaired or ruled out, or when another fault is repaired that
   explains all of its problems at least as well.
 - A job didn't last if it has had time to work and its problem is back within 180 days. If it closed
-  a case, that reopens, unless that case's fault has been ruled out or couldn't cause the problem.
+  a case, that reopens, unless that case's fault has been ruled out or couldn't cause the problem,
+  or the case would have fewer than three problems.
+- An `own-cause` row is a repair to that apartment's problems of that trouble, and sets them
+  *aside*, so that they count against no part. A case that's left with fewer than three problems is
+  withdrawn. If the job doesn't last they count again, and the next such row sets nothing aside.
+- Each suspect has a line of apartments, and the visit is to the first that isn't passed over.
+  `no-access` passes one over for seven days. `nothing-found` does so for that part's faults, until
+  a problem that began on a later day is held against the fault. Those that were skipped are listed:
+
+      Inspect 3A first: next in line
+      Tried 1A: no access 2026-03-02
+      Tried 2A: nothing found 2026-03-04
+
+  If all are passed over, it says `No apartment left to try`.
 - A stain, peeling paint or mold that's reported up to 30 days after a repair of its problem may
   have come through before it. So it's the same problem until it's fixed, and fails no job.
 - If a tenant rings again after every fault that could cause a problem was ruled out, and it has had
@@ -121,9 +137,10 @@ NOTES.md has the finer rules.
 
 Proved, for every run that finishes:
 - **Blame.** Each problem that's held against a part is one that its fault could cause, in an
-  apartment that the part serves, or for a pipe's water damage, directly below one. The apartment to
-  inspect is one that the part serves. "Could cause" is by the program's table, and a test compares
-  every entry of that with the table above. Reading who's above whom from the file is only tested.
+  apartment that the part serves, or for a pipe's water damage, directly below one. If an apartment is
+  named to inspect, it's one that the part serves. "Could cause" is by the program's table, and a
+  test compares every entry of that with the table above. Reading who's above whom from the file is
+  only tested.
 - **Calls.** No call up to the briefing's day is lost, and each suspect takes note of every problem
   that it could cause, once. Another call within a year of the last changes no suspect's number of
   problems, unless a job should have ended the symptom by then. If one should have, the call is a
@@ -142,17 +159,25 @@ Proved, for every run that finishes:
   are held against it again after a failed repair, and whether its case reopens, are only tested.
 - **Closing.** No `fixed` or `reported` row closes a case. Its own fault's repair or ruling out
   always does, and so does the repair of a fault that explains each of its problems at least as
-  well. No other row can.
+  well. An `own-cause` row does just if it leaves the case fewer than three problems. No other row
+  can.
+- **Own causes.** A problem that's aside is held against no part, and no part's repair is put down
+  to it. It stops being aside when a new problem of that apartment and trouble makes an own-cause
+  job fail, and no other call or fix ends that. Which problems get the job, and that a row's
+  apartment and symptom pick the ones that go aside, are only tested.
+- **Wasted visits.** A `no-access` or `nothing-found` row changes no problem, no evidence and no
+  case. Which apartments are passed over, and the order of the line, are only tested.
 - **The briefing.** Every open case, however old, is among the cases that the briefing is written
   from, as a likeliest suspect or as a rival, with its number of problems.
 
 The proofs start from the rows as they were read and the list of suspects, and stop before the
 briefing is turned into text.
 
-Tested against an independent model, on generated buildings and histories that have every symptom
-and fault, and rows that share a day: each fault's reach, each problem and its jobs, the days on
-which cases open, close and reopen, and every line of the briefing apart from its spacing. That
+Tested against an independent model, on generated buildings and histories that have every symptom,
+fault and event, and rows that share a day: each fault's reach, each problem and its jobs, the days
+on which cases open, close and reopen, and every line of the briefing apart from its spacing. That
 includes the ranking, the choice of apartment and the problems that have no suspect left. Other
 generated histories test that the order of rows and their repeats change nothing. Examples test the
 file formats, the layout, the time zone and the exit codes. A script runs 100,000 rows for 1,000
-apartments, which takes about 5 seconds and 110 MB. Indexes and arithmetic are checked at run time.
+apartments, which takes about 2 seconds and 110 MB, and twice as long with 20,000 visits added.
+Indexes and arithmetic are checked at run time.
