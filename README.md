@@ -137,8 +137,8 @@ NOTES.md has the finer rules.
 
 Proved, for every run that finishes:
 - **Blame.** Each problem that's held against a part is one that its fault could cause, in an
-  apartment that the part serves, or for a pipe's water damage, directly below one. If an apartment is
-  named to inspect, it's one that the part serves. "Could cause" is by the program's table, and a
+  apartment that the part serves, or for a pipe's water damage, directly below one. If an apartment
+  is named to inspect, it's one that the part serves. "Could cause" is by the program's table, and a
   test compares every entry of that with the table above. Reading who's above whom from the file is
   only tested.
 - **Calls.** No call up to the briefing's day is lost, and each suspect takes note of every problem
