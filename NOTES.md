@@ -1,9 +1,13 @@
 # Notes
 
 ## Open questions for the owner
-- Should a part's repair put to rest a problem that's aside at the time? For now it does, as a
-  ruling out does, though it isn't put down to that problem. So if the own-cause job then fails, the
-  old problem doesn't count against the mended part, and the part's repair isn't listed as failed.
+- What should become of an open case once fewer than three of its problems have points? Waiting
+  never closes a case, so for now it stays under OPEN CASES, and shows 2, 1 or 0 problems. It's
+  still open on the three or more that it holds, which `--all` lists. With none left to show, it
+  says `No apartment left to try`, and stays until a row closes it.
+- Should cases whose problems have all faded be grouped? By the letter they all differ only in faded
+  problems, but `Could also be` would then offer a vent as the cause of a backup, against rule 1.
+  For now such a case is only a rival of another like it, with which it has a problem in common.
 
 ## Rules that must always hold
 1. A part is blamed only for symptoms it could cause, in apartments it can reach.
@@ -19,6 +23,8 @@
 9. Moving logs into subfolders that aren't hidden never changes the briefing.
 10. A problem that's set aside counts against no part.
 11. `no-access` and `nothing-found` change only where we're sent, and never any points or case.
+12. A problem that's still worth a point is never left out for its age.
+13. Leaving faded problems out changes no suspect's points.
 
 ## Other rules
 - After a job, damp has 30 days to dry, and a drip, a smell, rusty water or bad air has 2 days to
@@ -32,7 +38,7 @@
   problem, whatever else was tried. It fails no job and reopens no case, and the damage then waits
   for a new `fixed` row. Otherwise, damage that's reported after its fix is a new problem.
 - Any other call after a year with no call or job starts a new problem. The old one is worth
-  nothing by then, though a case that's still open lists both.
+  nothing by then, though a case that's still open holds both.
 - A `fixed` row that nobody called for is a problem too, unless it comes within 30 days of another
   job on the same problem. Such a follow-up can fail like any job, but doesn't start another 30
   days. Repainting after a drip or damp is part of that problem, until it has been dealt with and
@@ -43,6 +49,9 @@
   symptom's order in README.md's table, or leak first.
 - A part's repair is put down to each problem that its fault could cause and that isn't aside, if
   that was seen in the last year, has unfixed damage, or is held in a case that the repair closes.
+- A part's repair puts to rest a problem that's aside at the time, as a ruling out does, though it
+  isn't put down to that problem. So if the own-cause job then fails, the old problem doesn't count
+  against the mended part, and the part's repair isn't listed as failed.
 - An `own-cause` row is a repair to all of that apartment's problems of that trouble so far, however
   old, with the same time to work and the same rules for damage and for failing. With no such
   problem, it does nothing. Several in a day for one trouble are one job.
@@ -63,7 +72,13 @@
   problems, counting the returning one. That's so for each fault that could cause the returning
   problem, and hasn't been ruled out since.
 - Trouble in another apartment, which a repair wasn't put down to, doesn't fail that repair.
-- An open case keeps its problems, and stays in the briefing, after they've faded to 0 points.
+- An open case holds its problems, and stays in the briefing, after they've faded to 0 points. They
+  still count for which apartments are passed over, which problems a repair is put down to, which
+  jobs fail, and whether a row closes, withdraws or reopens the case.
+- A problem has faded from 365 days after it was last seen, until a later call belongs to it. It has
+  no row in its case's table, and no part in a number of problems, a line of apartments, the reason
+  for a visit, the ranking or the grouping of rivals. `--all` gives it its row and nothing more. A
+  rival has no table, so a faded problem that only a rival holds has no row even then.
 - Suspects with a case come first. Then they're ranked by points, then by problems, then by fewest
   apartments served, then by their order in the building's file. One with no case is shown once it
   explains two problems, unless a likelier one explains those and more.
