@@ -120,3 +120,34 @@ test "an own-cause job is shown as a last job, and as a failure" {
   expect briefing_on(23, steps).contains("2A     drip   2026-01-06  own cause mended 2026-01-21\n")
   expect briefing_on(23, steps).contains("2A  drip, 3 days after its own cause was mended\n")
 }
+
+const cleared_long_ago: List<Str> = [
+  "0 reported 1A backup",
+  "9 reported 2A backup",
+  "9 reported 3A backup",
+]
+
+test "a problem picks the visit while it has a point, and not once it has faded" {
+  shows_all = each(false, true)
+  expect briefing_on(364, cleared_long_ago, shows_all).contains("Inspect 1A first: the lowest")
+  expect briefing_on(365, cleared_long_ago + ["365 no-access 1A "], shows_all)
+    .contains("Inspect 2A first: the lowest affected, so nearest the blockage\n      points")
+  expect briefing_on(374, cleared_long_ago, shows_all).contains("No apartment left to try")
+}
+
+test "faded water damage is no reason for a visit" {
+  expect briefing_on(400, wet_column + ["300 reported 1C low-pressure"])
+    .contains("Inspect 1C first: it has the most evidence\n")
+}
+
+test "a problem that began after nothing was found still undoes that once it has faded" {
+  steps: List<Str> = [
+    "0 reported 1A backup",
+    "1 nothing-found 1A stack-a",
+    "9 reported 2A backup",
+    "9 reported 3A backup",
+    "300 reported 1A backup",
+  ]
+
+  expect briefing_on(400, steps).contains("Inspect 1A first: the lowest")
+}

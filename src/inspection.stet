@@ -8,6 +8,11 @@ import ./symptoms { Points }
 // A problem, with what it counts against a suspect today.
 pub data Exhibit { problem: read Problem, points: Points }
 
+// Those that are still worth a point. An open case also holds the problems that have faded.
+pub fn unfaded(exhibits: [Exhibit]) -> List<Exhibit> {
+  exhibits.filter(exhibit => exhibit.points > 0)
+}
+
 pub data Visit { apartment: Text, reason: Text }
 
 // `skipped` has those that were ahead of the visit in the line, or all if there's none left to try.
@@ -33,7 +38,9 @@ pub fn route(suspect: Suspect, exhibits: [Exhibit], attempts: Attempts, today: D
     suspect.part.serves.has(visit.apartment)
   }
 
-  line = line_for(suspect, exhibits)
+  line = line_for(suspect, unfaded(exhibits))
+
+  // A problem that has faded is in no line, but is still held against the fault.
   newest_began =
     exhibits.map(exhibit => exhibit.problem.first_seen).max() else panic("there's some evidence")
   var skipped = List<Attempt>()

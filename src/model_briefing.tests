@@ -9,6 +9,8 @@ data Entry { verdict: Verdict, held: List<Int>, marks: List<Mark> }
 
 fn Entry.points(self) -> Int { @marks.sum(mark => mark.points) }
 
+fn Entry.fresh_marks(self) -> List<Mark> { @marks.filter(mark => mark.points != 0) }
+
 fn Entry.has_case(self) -> Bool { @verdict.opened is not none }
 
 fn counted(number: Int, noun: Str) -> Text {
@@ -80,7 +82,8 @@ fn best_flat(marks: [Mark], order: fn(Str) -> Int) -> Text {
 // Returns the apartment and the reason, if none is passed over.
 fn Entry.visit(self, plan: Plan) -> (Text, Text) {
   cause = @verdict.cause
-  damage = @marks.filter(mark => mark.spell.trouble() is "wet" | "mold")
+  marks = @fresh_marks()
+  damage = marks.filter(mark => mark.spell.trouble() is "wet" | "mold")
   if cause.defect.is_pipe_leak() and not damage.is_empty() {
     top = best_flat(damage, flat => -plan.floors_of(flat).reversed()[0])
     over = plan.over(top).filter(flat => cause.part.serves.has(flat))
@@ -88,13 +91,13 @@ fn Entry.visit(self, plan: Plan) -> (Text, Text) {
     return (over[0], "it's over {top}, which has the highest water damage")
   }
 
-  lowest = best_flat(@marks, flat => plan.floors_of(flat)[0])
-  highest = best_flat(@marks, flat => -plan.floors_of(flat).reversed()[0])
+  lowest = best_flat(marks, flat => plan.floors_of(flat)[0])
+  highest = best_flat(marks, flat => -plan.floors_of(flat).reversed()[0])
   match cause.defect {
     :blocked_drain => (lowest, "the lowest affected, so nearest the blockage")
     :corroded => (lowest, "the lowest affected, so first on the supply")
     :blocked_vent => (highest, "the highest affected, so nearest the blockage")
-    else => (best_flat(@marks, _ => 0), "it has the most evidence")
+    else => (best_flat(marks, _ => 0), "it has the most evidence")
   }
 }
 
@@ -112,22 +115,23 @@ fn flats_by(marks: [Mark], order: fn(Str) -> Int) -> List<Text> {
 
 fn Entry.queue(self, plan: Plan) -> List<Text> {
   cause = @verdict.cause
+  marks = @fresh_marks()
   if not cause.defect.is_pipe_leak() {
-    return flats_by(@marks, flat => match cause.defect {
+    return flats_by(marks, flat => match cause.defect {
       :blocked_drain | :corroded => plan.floors_of(flat)[0]
       :blocked_vent => -plan.floors_of(flat).reversed()[0]
       else => 0
     })
   }
 
-  damage = @marks.filter(mark => mark.spell.trouble() is "wet" | "mold")
+  damage = marks.filter(mark => mark.spell.trouble() is "wet" | "mold")
   var listed = List<Text>(), queue = List<Text>()
   for wet in flats_by(damage, flat => -plan.floors_of(flat).reversed()[0]) {
     listed += plan.over(wet)
     listed.push(wet)
   }
 
-  for flat in listed + flats_by(@marks, _ => 0) {
+  for flat in listed + flats_by(marks, _ => 0) {
     if cause.part.serves.has(flat) and not queue.has(flat) { queue.push(flat) }
   }
 
@@ -158,10 +162,12 @@ fn Entry.visit_lines(self, model: Model, today: Int) -> List<Text> {
     tried.push("Tried {flat}: {why}")
   }
 
-  (first, reason) = @visit(model.plan)
   tried.insert(0, match @next_flat(model, today) {
     none => "No apartment left to try"
-    some(_) if tried.is_empty() => "Inspect {first} first: {reason}"
+    some(_) if tried.is_empty() => {
+      (first, reason) = @visit(model.plan)
+      "Inspect {first} first: {reason}"
+    }
     some(flat) => "Inspect {flat} first: next in line"
   })
 

@@ -15,7 +15,8 @@ done
 
 "$PROGRAM" building.txt logs > out
 grep -F 'Suspected: leaking supply pipe branch (3 problems, 0 points)' out
-grep -F 'Inspect 2A first' out
+grep -F 'No apartment left to try' out
+"$PROGRAM" building.txt logs --on 2020-12-30 | grep -F 'Inspect 2A first'
 
 # Logs count at any depth, and so does a link to one. A link to a folder isn't followed.
 "$PROGRAM" building.txt logs --on 2030-01-01 > before
