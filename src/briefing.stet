@@ -11,14 +11,14 @@ import ./problems { Job, Problem }
 // How long a failed repair or a closed case stays in the briefing.
 const recent_days = 90
 
-// `shows_all` adds weak suspects and old news.
+// `shows_all` adds weak suspects, old news and the rows of faded problems.
 pub data Scope { today: Date, shows_all: Bool = false }
 
 pub fn write(book: Casebook, scope: Scope) -> Text {
   groups = scope.groups(book)
   [
     "Briefing for {scope.today}\n",
-    section("OPEN CASES", open_cases(groups, book.attempts, scope.today)),
+    section("OPEN CASES", open_cases(groups, book.attempts, scope)),
     section("REPAIRS THAT DIDN'T LAST", failed_repairs(book.history.problems, scope)),
     section("WATCHING", watched(groups, scope) + unexplained(book, scope.today)),
     section("CLOSED CASES", closed_cases(book.dossiers, scope)),
@@ -48,24 +48,29 @@ fn Scope.groups(self, book: Casebook) -> List<Group> {
   groups
 }
 
-fn open_cases(groups: [Group], attempts: Attempts, today: Date) -> Text {
+// The problems that get a row in the table of the lead's case.
+fn Scope.rows(self, lead: Lead) -> List<Exhibit> {
+  if @shows_all { lead.exhibits } else { inspection.unfaded(lead.exhibits) }
+}
+
+fn open_cases(groups: [Group], attempts: Attempts, scope: Scope) -> Text {
   groups
-    .filter_map(group => group.likeliest.case.map(case => open_case(group, case, attempts, today)))
+    .filter_map(group => group.likeliest.case.map(case => open_case(group, case, attempts, scope)))
     .join("\n")
 }
 
-fn open_case(group: Group, case: Case, attempts: Attempts, today: Date) -> Text {
+fn open_case(group: Group, case: Case, attempts: Attempts, scope: Scope) -> Text {
   lead = group.likeliest
   var details = "Opened {case.opened}"
   if case.reopened is some(date) { details += ", and reopened {date} when a repair didn't last" }
-  details += "\n{directions(lead.route(attempts, today))}"
+  details += "\n{directions(lead.route(attempts, scope.today))}"
   for rival in group.rivals {
-    advice = rival.route(attempts, today).visit.map(visit => "try {visit.apartment}")
+    advice = rival.route(attempts, scope.today).visit.map(visit => "try {visit.apartment}")
       else "no apartment left to try"
     details += "Could also be {rival.suspect} ({strength(rival)}): {advice}\n"
   }
 
-  details += indented(evidence_table(lead.exhibits))
+  details += indented(evidence_table(scope.rows(lead)))
   "Suspected: {lead.suspect} ({strength(lead)})\n{indented(details)}"
 }
 

@@ -151,3 +151,10 @@ test "a problem that began after nothing was found still undoes that once it has
 
   expect briefing_on(400, steps).contains("Inspect 1A first: the lowest")
 }
+
+test "a problem has a row for 364 days, and then only on request" {
+  expect briefing_on(364, cleared_long_ago).contains(" 1  1A     backup  2026-01-01\n")
+  expect not briefing_on(365, cleared_long_ago).contains("1A")
+  expect briefing_on(365, cleared_long_ago, shows_all: true)
+    .contains("last job\n           0  1A     backup  2026-01-01\n")
+}

@@ -19,7 +19,7 @@ data Options {
   building: cli.File,  // the apartments, and the parts that they share
   logs: Logs,          // a CSV file of reports and jobs, or a folder of them
   on: Date?,           // give the briefing for this day instead of today
-  all: Bool,           // also show weak suspects, and older failed repairs and closed cases
+  all: Bool,           // also show weak suspects, faded problems, and older failures and closures
 }
 
 type Logs = List<cli.File> where it.size > 0

@@ -203,7 +203,7 @@ fn case_lines(group: [Entry], model: Model, today: Int, shows_all: Bool) -> List
   }
 
   lines.push("points where what seen last job")
-  lines + group[0].marks.map(mark => mark.line())
+  lines + group[0].marks.filter(mark => shows_all or mark.points != 0).map(mark => mark.line())
 }
 
 fn Entry.watched_line(self) -> Text {
