@@ -71,7 +71,11 @@ fn expect_same_cases(book: Casebook, model: Model, today: Int) {
     expect lead?.case?.opened == verdict.opened.map(day)
     expect lead?.case?.reopened == verdict.reopened.map(day)
     expect (lead?.points() else 0) == verdict.points(model.spells, today)
-    expect (lead?.ids.keys() else []).map(id => Int(id)) == verdict.held(model.spells, today)
+    held = verdict.held(model.spells, today)
+    expect (lead?.ids.keys() else []).map(id => Int(id))
+      == held.filter(at => verdict.points_of(at, model.spells, today) > 0)
+    expect (lead?.faded_ids.keys() else []).map(id => Int(id))
+      == held.filter(at => verdict.points_of(at, model.spells, today) == 0)
     expect verdict.closed_by.map(brief_step) == dossier.closures.map(closure => {
       match closure.outcome {
         :ruled_out => "{number_of(closure.date)} ruled-out {name_of(dossier.suspect)}"

@@ -9,7 +9,13 @@ import ./evidence
 import ./inspection { Exhibit, Route }
 import ./problems { History, ProblemId }
 
-pub data Lead { suspect: Suspect, case: Case?, ids: Set<ProblemId>, exhibits: List<Exhibit> }
+pub data Lead {
+  suspect: Suspect,
+  case: Case?,
+  exhibits: List<Exhibit>,    // Every problem that's held against it, faded or not.
+  ids: Set<ProblemId>,        // Those that are still worth a point, which are all that's counted.
+  faded_ids: Set<ProblemId>,  // The rest.
+}
 
 // The rivals explain no problem that the likeliest suspect doesn't.
 pub data Group { likeliest: Lead, rivals: List<Lead> = [] }
@@ -18,6 +24,16 @@ pub fn Lead.points(self) -> Int { @exhibits.sum(exhibit => exhibit.points) }
 
 pub fn Lead.route(self, attempts: Attempts, today: Date) -> Route {
   inspection.route(@suspect, @exhibits, attempts, today)
+}
+
+// A case whose problems have all faded explains nothing, and so would fit under any other. But a
+// part mustn't be offered as the cause of trouble that it has nothing to do with.
+fn Lead.is_rival_of(self, likelier: Lead) -> Bool {
+  if @ids.is_empty() {
+    return likelier.ids.is_empty() and likelier.faded_ids.has_any(@faded_ids)
+  }
+
+  likelier.ids.has_all(@ids)
 }
 
 // It has the dossier's case, and lists each of its problems once.
@@ -79,7 +95,7 @@ pub fn groups(book: Casebook, today: Date) -> List<Group> {
       }
     }
 
-    match grouped.find_where(group => group.likeliest.ids.has_all(lead.ids)) {
+    match grouped.find_where(group => lead.is_rival_of(group.likeliest)) {
       some(position) => grouped[position].rivals.push(lead)
       none => grouped.push(Group { likeliest: lead })
     }
@@ -101,7 +117,7 @@ fn ranked(book: Casebook, today: Date) -> List<Lead> {
 
   book.dossiers
     .map(dossier => lead_from(dossier, book.history, today))
-    .filter(lead => not lead.ids.is_empty())
+    .filter(lead => not lead.exhibits.is_empty())
     .sorted_by(
       lead => (lead.case is none, -lead.points(), -lead.ids.size, lead.suspect.part.serves.size)
     )
@@ -117,5 +133,11 @@ fn lead_from(dossier: Dossier, history: History, today: Date) -> Lead {
     Exhibit { problem, points: evidence.points(dossier.suspect, problem, today) }
   })
 
-  Lead { suspect: dossier.suspect, case: dossier.open_case, ids: Set.of(ids), exhibits }
+  Lead {
+    suspect: dossier.suspect,
+    case: dossier.open_case,
+    exhibits,
+    ids: Set.of(ids.filter(id => not history.problems[id].has_faded(today))),
+    faded_ids: Set.of(ids.filter(id => history.problems[id].has_faded(today))),
+  }
 }

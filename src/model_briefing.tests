@@ -5,7 +5,7 @@ import ./model { Model, Row, Spell, Verdict }
 import ./plan { Cause, Plan }
 
 data Mark { spell: Spell, points: Int }
-data Entry { verdict: Verdict, held: List<Int>, marks: List<Mark> }
+data Entry { verdict: Verdict, held: List<Int>, fresh: List<Int>, marks: List<Mark> }
 
 fn Entry.points(self) -> Int { @marks.sum(mark => mark.points) }
 
@@ -31,14 +31,19 @@ fn title(cause: Cause) -> Text {
 }
 
 fn Entry.heading(self) -> Text {
-  "{title(@verdict.cause)} ({counted(@held.size, "problem")}, {counted(@points(), "point")})"
+  "{title(@verdict.cause)} ({counted(@fresh.size, "problem")}, {counted(@points(), "point")})"
 }
 
 fn Entry.beats(self, other: Entry) -> Bool {
   if @has_case() != other.has_case() { return @has_case() }
   if @points() != other.points() { return @points() > other.points() }
-  if @held.size != other.held.size { return @held.size > other.held.size }
+  if @fresh.size != other.fresh.size { return @fresh.size > other.fresh.size }
   @verdict.cause.part.serves.size < other.verdict.cause.part.serves.size
+}
+
+fn Entry.goes_under(self, first: Entry) -> Bool {
+  if @points() > 0 { return @fresh.all(i => first.fresh.has(i)) }
+  first.points() == 0 and @held.any(i => first.held.has(i))
 }
 
 // Each group has its likeliest suspect first.
@@ -51,12 +56,13 @@ fn grouped(model: Model, today: Int) -> List<List<Entry>> {
       Mark { spell: model.spells[i], points: verdict.points_of(i, model.spells, today) }
     })
 
-    entry = Entry { verdict, held, marks }
+    fresh = held.filter(i => verdict.points_of(i, model.spells, today) != 0)
+    entry = Entry { verdict, held, fresh, marks }
     ranking.insert(ranking.count(other => not entry.beats(other)), entry)
   }
 
   for entry in ranking {
-    match groups.find_where(group => entry.held.all(i => group[0].held.has(i))) {
+    match groups.find_where(group => entry.goes_under(group[0])) {
       some(at) => groups[at].push(entry)
       none => groups.push([entry])
     }
@@ -175,7 +181,7 @@ fn Entry.visit_lines(self, model: Model, today: Int) -> List<Text> {
 }
 
 fn named_rivals(group: [Entry], shows_all: Bool) -> List<Entry> {
-  group[1..].filter(rival => shows_all or rival.has_case() or rival.held == group[0].held)
+  group[1..].filter(rival => shows_all or rival.has_case() or rival.fresh == group[0].fresh)
 }
 
 fn Mark.line(self) -> Text {
@@ -211,7 +217,7 @@ fn Entry.watched_line(self) -> Text {
 }
 
 fn watched_lines(group: [Entry], shows_all: Bool) -> List<Text> {
-  if group[0].has_case() or (group[0].held.size < 2 and not shows_all) { return [] }
+  if group[0].has_case() or (group[0].fresh.size < 2 and not shows_all) { return [] }
   [group[0].watched_line()]
     + named_rivals(group, shows_all).map(rival => "or {rival.watched_line()}")
 }

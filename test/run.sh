@@ -14,7 +14,7 @@ for apartment in 1A 1B 1C; do
 done
 
 "$PROGRAM" building.txt logs > out
-grep -F 'Suspected: leaking supply pipe branch (3 problems, 0 points)' out
+grep -F 'Suspected: leaking supply pipe branch (0 problems, 0 points)' out
 grep -F 'No apartment left to try' out
 "$PROGRAM" building.txt logs --on 2020-12-30 | grep -F 'Inspect 2A first'
 
