@@ -410,3 +410,48 @@ test "those stories do reach withdrawn and reopened cases, and own causes that a
     spell.undid_own_cause() and spell.jobs.any(job => job.deed is :own_cause(_, _))
   })
 }
+
+// The day in question is on either side of the one on which some row's problem may fade.
+fn fading_stories(seed: u32) -> List<Story> {
+  var rng = random.new(seed), stories = List<Story>()
+  for _ in 0..3 {
+    story = random_story(edit rng).with_own_causes(edit rng)
+    today = pick(edit rng, story.rows).on + rng.between(364, 365)
+    stories.push(Story { ..story, today }.with_wasted_visits(edit rng))
+  }
+
+  stories
+}
+
+test "cases whose problems are fading match the model" (seed: u32) {
+  set_time_limit(120s)
+  for story in fading_stories(seed) { story.expect_match() }
+}
+
+// It also names weaker rivals, so those lines aren't compared.
+test "--all changes a case's table only by rows at 0 points" (seed: u32) {
+  set_time_limit(120s)
+  for story in fading_stories(seed) {
+    book = story.book()
+    [usual, full] = [false, true].map(shows_all => {
+      plain_lines(story.briefing(book, shows_all))
+        .split_where(line => line == "REPAIRS THAT DIDN'T LAST")[0]
+        .filter(line => not line.starts_with("Could also be"))
+    }) else panic("there are two")
+
+    expect usual == full.filter(line => not line.starts_with("0 "))
+  }
+}
+
+test "the fading stories do reach rivals that differ in faded problems, and cases with no other" {
+  groups = [u32(1), 2, 3, 4, 5, 6, 7, 8, 9, 10].flat_map(fading_stories).flat_map(story => {
+    book = story.book()
+    leads.groups(book, day(story.today)).map(group => {
+      lead = group.likeliest
+      (lead.ids.size, group.rivals.any(rival => not lead.faded_ids.has_all(rival.faded_ids)))
+    })
+  })
+
+  expect groups.any(((shown, differs)) => shown > 0 and differs)
+  expect groups.any(((shown, _)) => shown == 0)
+}
