@@ -50,6 +50,15 @@ fn Scope.groups(self, book: Casebook) -> List<Group> {
 
 // The problems that get a row in the table of the lead's case.
 fn Scope.rows(self, lead: Lead) -> List<Exhibit> {
+  // A problem that's still worth a point is never left out, and one that isn't is, unless asked
+  // for.
+  claim every exhibit in lead.exhibits {
+    (any row in result { identical(row, exhibit) }) == (exhibit.points > 0 or @shows_all)
+  }
+
+  // Leaving problems out changes no suspect's points.
+  claim result.sum(row => row.points) == lead.exhibits.sum(exhibit => exhibit.points)
+
   if @shows_all { lead.exhibits } else { inspection.unfaded(lead.exhibits) }
 }
 

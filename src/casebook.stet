@@ -23,6 +23,7 @@ pub type Casebook {
 pub fn replay(building: Building, take log: List<Event>, today: Date) -> Casebook {
   // Whatever the log, every suspect with three problems and 200 points has an open case.
   claim not result.misses_a_case(today)
+  claim result.is_as_of(today)
 
   // No call up to today is lost.
   claim every event in old log {
@@ -40,6 +41,7 @@ pub fn replay(building: Building, take log: List<Event>, today: Date) -> Caseboo
 
     invariant if at < ordered.size { not book.misses_a_case(ordered[at].date) }
     invariant not book.misses_a_case(today)
+    invariant book.is_as_of(today)
     invariant every done in ordered[..at] {
       if done.date <= today { has_heard(book.history, done) }
     }

@@ -47,6 +47,14 @@ pub fn Dossier.evidence(self, history: History, date: Date) -> List<ProblemId> {
   claim every i in 1..result.size { result[i - 1] < result[i] }
   claim result.size == @evidence_count(history, date)
   claim result == @held(history, date)
+
+  // However old the case, no problem that was seen in the last year is dropped for its age.
+  claim if @is_as_of(date) {
+    every id in @clues[@answered..] {
+      if history.counts(id, date) { result.has(id) }
+    }
+  }
+
   claim if @open_case is not none and @has_grounds(history) { result.size >= 3 }
 
   @clues[@answered..].filter(id => @is_current(history, id, date))

@@ -38,6 +38,11 @@ pub fn route(suspect: Suspect, exhibits: [Exhibit], attempts: Attempts, today: D
     suspect.part.serves.has(visit.apartment)
   }
 
+  // Nor is anybody sent anywhere on faded problems alone.
+  claim if every exhibit in exhibits { exhibit.points == 0 } {
+    result.visit is none and result.skipped.is_empty()
+  }
+
   line = line_for(suspect, unfaded(exhibits))
 
   // A problem that has faded is in no line, but is still held against the fault.

@@ -36,12 +36,13 @@ fn Lead.is_rival_of(self, likelier: Lead) -> Bool {
   likelier.ids.has_all(@ids)
 }
 
-// It has the dossier's case, and lists each of its problems once.
+// It has the dossier's case, lists each of its problems once, and counts those that have points.
 spec fn Lead.presents(self, dossier: Dossier, history: History, today: Date) -> Bool {
   identical(@suspect, dossier.suspect)
     and @case == dossier.open_case
     and @exhibits.size == dossier.evidence_count(history, today)
-    and @ids.size == @exhibits.size
+    and @ids.size + @faded_ids.size == @exhibits.size
+    and @ids.size == @exhibits.count(exhibit => exhibit.points > 0)
 }
 
 // The suspect could have caused each problem that's shown against it, and none of them is aside.
@@ -68,6 +69,10 @@ pub spec fn is_among_cases(
   }
 }
 
+spec fn Lead.shares_a_problem_with(self, other: Lead) -> Bool {
+  (any id in @ids { other.ids.has(id) }) or any id in @faded_ids { other.faded_ids.has(id) }
+}
+
 spec fn Group.has(self, lead: Lead) -> Bool {
   identical(@likeliest, lead) or any rival in @rivals { identical(rival, lead) }
 }
@@ -80,6 +85,11 @@ pub fn groups(book: Casebook, today: Date) -> List<Group> {
   }
 
   claim every group in result { group.is_fair() }
+
+  // No part is offered as another cause of problems that it has nothing to do with.
+  claim every group in result {
+    every rival in group.rivals { rival.shares_a_problem_with(group.likeliest) }
+  }
 
   var grouped = List<Group>()
   leads = ranked(book, today)
@@ -127,17 +137,45 @@ fn lead_from(dossier: Dossier, history: History, today: Date) -> Lead {
   claim result.presents(dossier, history, today)
   claim if dossier.is_fair(history) { result.is_fair() }
 
+  // Each problem that's held is there with its points, and is counted just if it has any.
+  spec held = dossier.held(history, today)
+  claim result.exhibits.size == held.size and every at, id in held {
+    identical(result.exhibits[at].problem, history.problems[id])
+      and result.exhibits[at].points == evidence.worth(dossier.suspect, history.problems[id], today)
+      and result.ids.has(id) == (result.exhibits[at].points > 0)
+  }
+
   ids = dossier.evidence(history, today)
   exhibits = ids.map(id => {
     problem = history.problems[id]
     Exhibit { problem, points: evidence.points(dossier.suspect, problem, today) }
   })
 
-  Lead {
-    suspect: dossier.suspect,
-    case: dossier.open_case,
-    exhibits,
-    ids: Set.of(ids.filter(id => not history.problems[id].has_faded(today))),
-    faded_ids: Set.of(ids.filter(id => history.problems[id].has_faded(today))),
+  (unfaded_ids, faded_ids) = split_by_points(ids, exhibits)
+  Lead { suspect: dossier.suspect, case: dossier.open_case, exhibits, ids: unfaded_ids, faded_ids }
+}
+
+// The problems that are still worth a point, and the rest. Each id has an exhibit at its position.
+fn split_by_points(ids: [ProblemId], exhibits: [Exhibit]) -> (Set<ProblemId>, Set<ProblemId>) {
+  proved require ids.size == exhibits.size and every j in 0..ids.size {
+    every i in 0..j { ids[i] < ids[j] }
   }
+
+  claim result.0.size + result.1.size == exhibits.size
+  claim result.0.size == exhibits.count(exhibit => exhibit.points > 0)
+  claim every at, id in ids { result.0.has(id) == (exhibits[at].points > 0) }
+
+  var unfaded = Set<ProblemId>(), faded = Set<ProblemId>()
+  for at, id in ids {
+    invariant unfaded.size + faded.size == at
+    invariant unfaded.size == exhibits[..at].count(exhibit => exhibit.points > 0)
+    invariant every i, other in ids {
+      unfaded.has(other) == (i < at and exhibits[i].points > 0)
+        and faded.has(other) == (i < at and exhibits[i].points == 0)
+    }
+
+    if exhibits[at].points > 0 { unfaded.add(id) } else { faded.add(id) }
+  }
+
+  (unfaded, faded)
 }
