@@ -29,6 +29,8 @@ pub fn Lead.route(self, attempts: Attempts, today: Date) -> Route {
 // A case whose problems have all faded explains nothing, and so would fit under any other. But a
 // part mustn't be offered as the cause of trouble that it has nothing to do with.
 fn Lead.is_rival_of(self, likelier: Lead) -> Bool {
+  claim if result { @shares_a_problem_with(likelier) }
+
   if @ids.is_empty() {
     return likelier.ids.is_empty() and likelier.faded_ids.has_any(@faded_ids)
   }
@@ -167,7 +169,6 @@ fn split_by_points(ids: [ProblemId], exhibits: [Exhibit]) -> (Set<ProblemId>, Se
 
   var unfaded = Set<ProblemId>(), faded = Set<ProblemId>()
   for at, id in ids {
-    invariant unfaded.size + faded.size == at
     invariant unfaded.size == exhibits[..at].count(exhibit => exhibit.points > 0)
     invariant every i, other in ids {
       unfaded.has(other) == (i < at and exhibits[i].points > 0)
