@@ -44,7 +44,8 @@ That prints:
 Name the building's file, and then any number of logs or folders of `.csv` logs. Add each day's log
 to the folder and run it again. It saves nothing, so keep the old logs, and mend a wrong row by
 editing it. Without `--on`, the briefing is for today. `--all` shows every suspect that has any
-evidence against it, and failed repairs and closed cases from more than 90 days ago.
+evidence against it, the rows of problems that have faded to 0 points, and failed repairs and closed
+cases from more than 90 days ago.
 
 Old logs can be filed in subfolders, such as logs/2025/, which are read at any depth. Hidden files
 and folders are skipped, and a link to a folder that's found inside one isn't followed.
@@ -108,6 +109,9 @@ job should have cleared it.
 - A problem's points fade evenly to nothing in the year after it was last seen.
 - A case opens when one fault explains at least three problems, worth 200 points together. Suspects
   that explain the same problems are shown as one case, with the likeliest first.
+- A problem at 0 points is left out of how its case is shown: the table, the number of problems, the
+  line of apartments, the ranking and the grouping. `--all` gives it its row and nothing more. The
+  case still holds it, so an open case may show fewer than three problems, or none.
 - A case closes when its fault is repaired or ruled out, or when another fault is repaired that
   explains all of its problems at least as well.
 - A job didn't last if it has had time to work and its problem is back within 180 days. If it closed
@@ -124,7 +128,8 @@ job should have cleared it.
       Tried 1A: no access 2026-03-02
       Tried 2A: nothing found 2026-03-04
 
-  If all are passed over, it says `No apartment left to try`.
+  If all are passed over, or all of the case's problems have faded, it says
+  `No apartment left to try`.
 - A stain, peeling paint or mold that's reported up to 30 days after a repair of its problem may
   have come through before it. So it's the same problem until it's fixed, and fails no job.
 - If a tenant rings again after every fault that could cause a problem was ruled out, and it has had
@@ -155,8 +160,9 @@ Proved, for every run that finishes:
 - **Fading.** A problem's points fade evenly, never grow as it ages, and reach zero at exactly a
   year.
 - **Opening.** A suspect that has three problems and 200 points held against it has an open case.
-  No new case opens on less, and no case is ever open on fewer than three problems. Which problems
-  are held against it again after a failed repair, and whether its case reopens, are only tested.
+  No new case opens on less, and no case is ever open on fewer than three problems, counting those
+  that have faded since. Which problems are held against it again after a failed repair, and whether
+  its case reopens, are only tested.
 - **Closing.** No `fixed` or `reported` row closes a case. Its own fault's repair or ruling out
   always does, and so does the repair of a fault that explains each of its problems at least as
   well. An `own-cause` row does just if it leaves the case fewer than three problems. No other row
@@ -168,7 +174,12 @@ Proved, for every run that finishes:
 - **Wasted visits.** A `no-access` or `nothing-found` row changes no problem, no evidence and no
   case. Which apartments are passed over, and the order of the line, are only tested.
 - **The briefing.** Every open case, however old, is among the cases that the briefing is written
-  from, as a likeliest suspect or as a rival, with its number of problems.
+  from, as a likeliest suspect or as a rival. Its number of problems is the number that still have
+  points. A rival has a problem in common with its likeliest suspect, though that may have faded.
+- **Faded problems.** No problem that was seen in the last year is dropped from a case for its age.
+  A problem of the likeliest suspect gets a row just if it has points or `--all` is given, and the
+  rows add up to the same points either way. A case whose problems have all faded names no
+  apartment. Otherwise, leaving them out of the line, the ranking and the grouping is only tested.
 
 The proofs start from the rows as they were read and the list of suspects, and stop before the
 briefing is turned into text.
@@ -179,5 +190,5 @@ on which cases open, close and reopen, and every line of the briefing apart from
 includes the ranking, the choice of apartment and the problems that have no suspect left. Other
 generated histories test that the order of rows and their repeats change nothing. Examples test the
 file formats, the layout, the time zone and the exit codes. A script runs 100,000 rows for 1,000
-apartments, which takes about 2 seconds and 110 MB, and twice as long with 20,000 visits added.
+apartments, which takes 2 to 4 seconds and 85 MB, and twice as long with 20,000 visits added.
 Indexes and arithmetic are checked at run time.
