@@ -141,48 +141,51 @@ NOTES.md has the finer rules.
 ## What's proved, and what's only tested
 
 Proved, for every run that finishes:
-- **Blame.** Each problem that's held against a part is one that its fault could cause, in an
-  apartment that the part serves, or for a pipe's water damage, directly below one. If an apartment
-  is named to inspect, it's one that the part serves. "Could cause" is by the program's table, and a
-  test compares every entry of that with the table above. Reading who's above whom from the file is
-  only tested.
-- **Calls.** No call up to the briefing's day is lost, and each suspect takes note of every problem
-  that it could cause, once. Another call within a year of the last changes no suspect's number of
-  problems, unless a job should have ended the symptom by then. If one should have, the call is a
-  new problem, except as follows.
-- **Damage.** A stain, peeling paint or mold that's reported waits until a `fixed` row names such
-  damage. A call about it during that wait, however late, or up to 30 days after a repair that was
-  put down to its problem, is no new problem, fails no job and reopens no case.
-- **Failed jobs.** When a call is a new problem, the old one's jobs of the last 180 days have
+- **Blame.** A problem is held against a part only if the fault could cause it, and the part serves
+  that apartment or, for a pipe's water damage, one directly above. An apartment that's named to
+  inspect is one that the part serves. "Could cause" is by the program's table, which a test
+  compares with the one above. Reading who's above whom from the file is only tested.
+- **Calls.** Every call up to the briefing's day belongs to a problem, and no problem counts twice
+  against a suspect. Another call within a year of the last changes no suspect's number of problems,
+  unless a job should have ended the symptom by then. If one should have, the call is a new problem,
+  except as follows.
+- **Damage.** A stain, peeling paint or mold that's reported waits for a `fixed` row. A call about
+  it during that wait, however late, or up to 30 days after a repair of its problem, is no new
+  problem, fails no job and reopens no case. A fix of either a stain or peeling paint ends the wait
+  for both, so a later call or `fixed` row about the other can still fail a repair.
+- **Failed jobs.** When a call is a new problem, the old problem's jobs of the last 180 days have
   failed, if they've had time to work. No job fails sooner, and no call makes the program forget a
-  repair that could still fail. Each `fixed` row is put down to a problem. When that's a new one,
-  and which problems a repair is put down to, are only tested.
-- **Fading.** A problem's points fade evenly, never grow as it ages, and reach zero at exactly a
-  year.
+  repair that could still fail. Every `fixed` row is recorded as a job. When such a row is a new
+  problem, which jobs it then fails, and which problems a repair is recorded on, are only tested.
+- **Fading.** A problem's points fade evenly, and reach zero 365 days after it was last seen.
 - **Opening.** A suspect that has three problems and 200 points held against it has an open case.
-  No new case opens on less, and no case is ever open on fewer than three problems, counting those
-  that have faded since. Which problems are held against it again after a failed repair, and whether
-  its case reopens, are only tested.
-- **Closing.** No `fixed` or `reported` row closes a case. Its own fault's repair or ruling out
-  always does, and so does the repair of a fault that explains each of its problems at least as
-  well. An `own-cause` row does just if it leaves the case fewer than three problems. No other row
-  can.
-- **Own causes.** A problem that's aside is held against no part, and no part's repair is put down
-  to it. It stops being aside when a new problem of that apartment and trouble makes an own-cause
-  job fail, and no other call or fix ends that. Which problems get the job, and that a row's
-  apartment and symptom pick the ones that go aside, are only tested.
+  No new case opens on less, and no case is ever open on fewer than three problems. Reopening needs
+  no points, and which case reopens after a failed repair is only tested.
+- **Closing.** A case always closes when its fault is repaired or ruled out, when another fault is
+  repaired that explains each of its problems at least as well, or when an `own-cause` row leaves it
+  fewer than three problems. Nothing else closes it, not even fixing the symptoms.
+- **Own causes.** A problem that's aside is held against no part, and no part's repair is recorded
+  on it. It stops being aside when a new problem of that apartment and trouble makes an own-cause
+  job fail, and no other call or fix ends that. Which problems an `own-cause` row applies to is only
+  tested.
 - **Wasted visits.** A `no-access` or `nothing-found` row changes no problem, no evidence and no
   case. Which apartments are passed over, and the order of the line, are only tested.
-- **The briefing.** Every open case, however old, is among the cases that the briefing is written
-  from, as a likeliest suspect or as a rival. Its number of problems is the number that still have
+- **The briefing.** Every open case, however old, reaches the briefing, as a likeliest suspect or as
+  a rival (`Could also be`). The number of problems that's shown is the number that still have
   points. A rival has a problem in common with its likeliest suspect, though that may have faded.
 - **Faded problems.** No problem that was seen in the last year is dropped from a case for its age.
-  A problem of the likeliest suspect gets a row just if it has points or `--all` is given, and the
-  rows add up to the same points either way. A case whose problems have all faded names no
-  apartment. Otherwise, leaving them out of the line, the ranking and the grouping is only tested.
+  The table has each of the likeliest suspect's problems that has points, and its faded ones only
+  with `--all`. The rows add up to the same points either way. A case whose problems have all faded
+  names no apartment. It's only tested that the table also has each problem of a rival that has
+  points, and that faded problems are left out of the line, the ranking and the grouping.
 
-The proofs start from the rows as they were read and the list of suspects, and stop before the
-briefing is turned into text.
+In Opening and Closing, an open case's problems include those that have faded and aren't shown.
+
+These rules share two gaps:
+- No suspect overlooks a problem that it could cause. But it's only tested that nothing except a
+  repair or a ruling out puts that problem to rest, and that it comes back if the repair fails.
+- Reading the files, listing the suspects and writing the briefing's text are only tested. That
+  includes which failed repairs, watched suspects and closed cases are listed.
 
 Tested against an independent model, on generated buildings and histories that have every symptom,
 fault and event, and rows that share a day: each fault's reach, each problem and its jobs, the days
