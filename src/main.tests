@@ -940,3 +940,77 @@ test "a faded problem that comes back still fails its repair" with scenarios {
     building: stack_a,
   )
 }
+
+test "a case whose problems have all faded still shows three, and a visit" with scenarios {
+  rows: List<Str> = [
+    "2025-01-01,reported,1A,backup",
+    "2025-01-10,reported,2A,backup",
+    "2025-01-10,reported,3A,backup",
+  ]
+
+  expect_briefing(
+    rows,
+    "--on 2026-01-10",
+    """
+      Briefing for 2026-01-10
+
+      OPEN CASES
+        Suspected: blocked drain stack-a (3 problems, 0 points)
+          Opened 2025-01-10
+          Inspect 1A first: the lowest affected, so nearest the blockage
+            points  where  what    seen        last job
+                 0  1A     backup  2025-01-01
+                 0  2A     backup  2025-01-10
+                 0  3A     backup  2025-01-10
+
+      REPAIRS THAT DIDN'T LAST
+        None.
+
+      WATCHING
+        None.
+
+      CLOSED CASES
+        None.
+
+      """,
+    building: stack_a,
+  )
+}
+
+test "the problems seen last make up three, but don't choose the visit" with scenarios {
+  rows: List<Str> = [
+    "2025-01-01,reported,1A,backup",
+    "2025-01-01,reported,2A,backup",
+    "2025-01-02,fixed,1A,backup",
+    "2025-01-10,reported,3A,backup",
+    "2026-02-01,reported,4A,gurgling",
+  ]
+
+  expect_briefing(
+    rows,
+    "--on 2026-03-01",
+    """
+      Briefing for 2026-03-01
+
+      OPEN CASES
+        Suspected: blocked drain stack-a (3 problems, 93 points)
+          Opened 2025-01-10
+          Inspect 4A first: the lowest affected, so nearest the blockage
+            points  where  what      seen        last job
+                 0  2A     backup    2025-01-01
+                 0  3A     backup    2025-01-10
+                93  4A     gurgling  2026-02-01
+
+      REPAIRS THAT DIDN'T LAST
+        None.
+
+      WATCHING
+        None.
+
+      CLOSED CASES
+        None.
+
+      """,
+    building: stack_a,
+  )
+}
