@@ -39,6 +39,9 @@ fn Scope.groups(self, book: Casebook) -> List<Group> {
 
   claim every group in result { group.is_fair() }
 
+  // An open case is never shown with fewer than three problems, even as a rival.
+  claim every group in result { group.shows_grounds() }
+
   var groups = leads.groups(book, @today)
   for edit group in groups {
     problems = group.likeliest.ids.size

@@ -428,6 +428,18 @@ test "cases whose problems are fading match the model" (seed: u32) {
   for story in fading_stories(seed) { story.expect_match() }
 }
 
+test "every open case has three rows, and names an apartment to try or that was tried" (seed: u32) {
+  set_time_limit(120s)
+  for story in fading_stories(seed) {
+    lines = plain_lines(story.briefing(story.book(), shows_all: false))
+      .split_where(line => line == "REPAIRS THAT DIDN'T LAST")[0]
+    for case in lines.split_where(line => line.starts_with("Opened "))[1..] {
+      expect case.count(line => line[0].is_digit()) >= 3
+      expect case.any(line => line.starts_with("Inspect ") or line.starts_with("Tried "))
+    }
+  }
+}
+
 // It also names weaker rivals, so those lines aren't compared.
 test "--all changes a case's table only by rows at 0 points" (seed: u32) {
   set_time_limit(120s)

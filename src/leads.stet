@@ -57,6 +57,13 @@ pub spec fn Group.is_fair(self) -> Bool {
   @likeliest.is_fair() and every rival in @rivals { rival.is_fair() }
 }
 
+// If it has a case, it's shown with at least three problems.
+spec fn Lead.shows_grounds(self) -> Bool { @case is none or @ids.size >= 3 }
+
+pub spec fn Group.shows_grounds(self) -> Bool {
+  @likeliest.shows_grounds() and every rival in @rivals { rival.shows_grounds() }
+}
+
 // Whether it's the likeliest suspect of a group that has a case, or one of that group's rivals.
 pub spec fn is_among_cases(
   groups: [Group],
