@@ -1,13 +1,7 @@
 # Notes
 
 ## Open questions for the owner
-- What should become of an open case once fewer than three of its problems have points? Waiting
-  never closes a case, so for now it stays under OPEN CASES, and shows 2, 1 or 0 problems. It's
-  still open on the three or more that it holds, which `--all` lists. With none left to show, it
-  says `No apartment left to try`, and stays until a row closes it.
-- Should cases whose problems have all faded be grouped? By the letter they all differ only in faded
-  problems, but `Could also be` would then offer a vent as the cause of a backup, against rule 1.
-  For now such a case is only a rival of another like it, with which it has a problem in common.
+None.
 
 ## Rules that must always hold
 1. A part is blamed only for symptoms it could cause, in apartments it can reach.
@@ -25,6 +19,7 @@
 11. `no-access` and `nothing-found` change only where we're sent, and never any points or case.
 12. A problem that's still worth a point is never left out for its age.
 13. Leaving faded problems out changes no suspect's points.
+14. An open case is never shown with fewer than three problems.
 
 ## Other rules
 - After a job, damp has 30 days to dry, and a drip, a smell, rusty water or bad air has 2 days to
@@ -75,10 +70,11 @@
 - An open case holds its problems, and stays in the briefing, after they've faded to 0 points. They
   still count for which apartments are passed over, which problems a repair is put down to, which
   jobs fail, and whether a row closes, withdraws or reopens the case.
-- A problem has faded from 365 days after it was last seen, until a later call belongs to it. It has
-  no row in its case's table, and no part in a number of problems, a line of apartments, the reason
-  for a visit, the ranking or the grouping of rivals. `--all` gives it its row and nothing more. A
-  rival has no table, so a faded problem that only a rival holds has no row even then.
+- A problem has faded from 365 days after it was last seen, until a later call belongs to it. Unless
+  it makes up its case's three, it has no row in the table, and no part in a number of problems, a
+  line of apartments, the reason for a visit, the ranking or the grouping of rivals. `--all` gives
+  it its row and nothing more. A rival has no table, so a faded problem that only a rival holds has
+  no row even then.
 - Suspects with a case come first. Then they're ranked by points, then by problems, then by fewest
   apartments served, then by their order in the building's file. One with no case is shown once it
   explains two problems, unless a likelier one explains those and more.

@@ -110,8 +110,12 @@ job should have cleared it.
 - A case opens when one fault explains at least three problems, worth 200 points together. Suspects
   that explain the same problems are shown as one case, with the likeliest first.
 - A problem at 0 points is left out of how its case is shown: the table, the number of problems, the
-  line of apartments, the ranking and the grouping. `--all` gives it its row and nothing more. The
-  case still holds it, so an open case may show fewer than three problems, or none.
+  line of apartments, the ranking and the grouping. The case still holds it, and `--all` gives it
+  its row and nothing more.
+- But if fewer than three of an open case's problems have points, faded ones make up three: those
+  last seen most recently, and on a tie the later in the table. They have their rows, and count in
+  the number, the ranking and the grouping. They choose the visit only if none has points. That goes
+  for rivals too.
 - A case closes when its fault is repaired or ruled out, or when another fault is repaired that
   explains all of its problems at least as well.
 - A job didn't last if it has had time to work and its problem is back within 180 days. If it closed
@@ -128,8 +132,7 @@ job should have cleared it.
       Tried 1A: no access 2026-03-02
       Tried 2A: nothing found 2026-03-04
 
-  If all are passed over, or all of the case's problems have faded, it says
-  `No apartment left to try`.
+  If all are passed over, it says `No apartment left to try`.
 - A stain, peeling paint or mold that's reported up to 30 days after a repair of its problem may
   have come through before it. So it's the same problem until it's fixed, and fails no job.
 - If a tenant rings again after every fault that could cause a problem was ruled out, and it has had

@@ -11,7 +11,7 @@ import ./problems { Job, Problem }
 // How long a failed repair or a closed case stays in the briefing.
 const recent_days = 90
 
-// `shows_all` adds weak suspects, old news and the rows of faded problems.
+// `shows_all` adds weak suspects, old news and the rows of all faded problems.
 pub data Scope { today: Date, shows_all: Bool = false }
 
 pub fn write(book: Casebook, scope: Scope) -> Text {
@@ -53,16 +53,19 @@ fn Scope.groups(self, book: Casebook) -> List<Group> {
 
 // The problems that get a row in the table of the lead's case.
 fn Scope.rows(self, lead: Lead) -> List<Exhibit> {
-  // A problem that's still worth a point is never left out, and one that isn't is, unless asked
-  // for.
+  // Each problem that's counted has a row, and no other has, unless it's asked for.
   claim every exhibit in lead.exhibits {
-    (any row in result { identical(row, exhibit) }) == (exhibit.points > 0 or @shows_all)
+    (any row in result { identical(row, exhibit) }) == (exhibit.is_shown or @shows_all)
   }
 
-  // Leaving problems out changes no suspect's points.
-  claim result.sum(row => row.points) == lead.exhibits.sum(exhibit => exhibit.points)
+  claim result.size >= lead.exhibits.count(exhibit => exhibit.is_shown)
 
-  if @shows_all { lead.exhibits } else { inspection.unfaded(lead.exhibits) }
+  // Leaving out problems that have no points changes no suspect's points.
+  claim if every exhibit in lead.exhibits { exhibit.is_shown or exhibit.points == 0 } {
+    result.sum(row => row.points) == lead.exhibits.sum(exhibit => exhibit.points)
+  }
+
+  if @shows_all { lead.exhibits } else { inspection.shown(lead.exhibits) }
 }
 
 fn open_cases(groups: [Group], attempts: Attempts, scope: Scope) -> Text {

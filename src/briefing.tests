@@ -44,7 +44,7 @@ test "a reopened case is shown with its rival, its evidence and the repair that 
 
 test "a case whose evidence has all faded is still shown" {
   expect briefing_on(1000, wet_column)
-    .contains("Suspected: leaking drain stack-a (0 problems, 0 points)")
+    .contains("Suspected: leaking drain stack-a (3 problems, 0 points)")
 }
 
 test "two problems are watched, and one is shown only on request" {
@@ -74,7 +74,7 @@ test "a faded case is shown, though a stronger suspect that's only watched expla
 
 test "a yearly call about one stain is one line of evidence" {
   expect briefing_on(800, wet_column + ["400 reported 1A stain", "800 reported 1A stain"])
-    .contains("Suspected: leaking drain stack-a (1 problem, 100 points)")
+    .contains("Suspected: leaking drain stack-a (3 problems, 100 points)")
 }
 
 test "a second coat of paint that doesn't last is listed" {
@@ -127,12 +127,14 @@ const cleared_long_ago: List<Str> = [
   "9 reported 3A backup",
 ]
 
-test "a problem picks the visit while it has a point, and not once it has faded" {
+test "a problem picks the visit while it has a point, and then only if no other has" {
   shows_all = each(false, true)
   expect briefing_on(364, cleared_long_ago, shows_all).contains("Inspect 1A first: the lowest")
   expect briefing_on(365, cleared_long_ago + ["365 no-access 1A "], shows_all)
     .contains("Inspect 2A first: the lowest affected, so nearest the blockage\n      points")
-  expect briefing_on(374, cleared_long_ago, shows_all).contains("No apartment left to try")
+  expect briefing_on(374, cleared_long_ago, shows_all).contains("Inspect 1A first: the lowest")
+  expect briefing_on(374, cleared_long_ago + ["9 reported 4A backup"], shows_all)
+    .contains("Inspect 2A first: the lowest")
 }
 
 test "faded water damage is no reason for a visit" {
@@ -152,16 +154,18 @@ test "a problem that began after nothing was found still undoes that once it has
   expect briefing_on(400, steps).contains("Inspect 1A first: the lowest")
 }
 
-test "a problem has a row for 364 days, and then only on request" {
-  expect briefing_on(364, cleared_long_ago).contains(" 1  1A     backup  2026-01-01\n")
-  expect not briefing_on(365, cleared_long_ago).contains("1A")
-  expect briefing_on(365, cleared_long_ago, shows_all: true)
+test "a problem has a row for 364 days, and then only on request or to make up three" {
+  four = cleared_long_ago + ["9 reported 4A backup"]
+  expect briefing_on(364, four).contains(" 1  1A     backup  2026-01-01\n")
+  expect not briefing_on(365, four).contains("1A")
+  expect briefing_on(365, cleared_long_ago).contains(" 0  1A     backup  2026-01-01\n")
+  expect briefing_on(365, four, shows_all: true)
     .contains("last job\n           0  1A     backup  2026-01-01\n")
 }
 
-test "a case stays open on the problems that it holds, however few are shown" {
+test "a case stays open on the problems that it holds, however few have points" {
   steps = cleared_long_ago + ["9 reported 4A backup", "370 own-cause 4A backup"]
-  expect briefing_on(370, steps).contains("Suspected: blocked drain stack-a (2 problems, 4 points)")
+  expect briefing_on(370, steps).contains("Suspected: blocked drain stack-a (3 problems, 4 points)")
   expect briefing_on(370, steps + ["370 own-cause 1A backup"]).contains("stack-a: withdrawn")
 }
 
@@ -171,14 +175,14 @@ test "a case that has all faded is no rival of one about other trouble" {
   text = briefing_on(each(370, 1000), steps, shows_all: each(false, true))
   expect text.contains("Suspected: blocked drain stack-a") and not text.contains("Could also be")
   expect text.contains(
-    "  Suspected: blocked vent bath-duct (0 problems, 0 points)\n"
+    "  Suspected: blocked vent bath-duct (3 problems, 0 points)\n"
       + "    Opened 2026-01-01\n"
-      + "    No apartment left to try\n"
+      + "    Inspect 4B first: the highest affected, so nearest the blockage\n"
   )
 }
 
 test "rivals are still one item when their problems have all faded" {
   text = briefing_on(1000, wet_column)
   expect text.count("Suspected:") == 1
-  expect text.contains("riser (0 problems, 0 points): no apartment left to try\n")
+  expect text.contains("riser (3 problems, 0 points): try 4A\n")
 }

@@ -72,10 +72,9 @@ fn expect_same_cases(book: Casebook, model: Model, today: Int) {
     expect lead?.case?.reopened == verdict.reopened.map(day)
     expect (lead?.points() else 0) == verdict.points(model.spells, today)
     held = verdict.held(model.spells, today)
-    expect (lead?.ids.keys() else []).map(id => Int(id))
-      == held.filter(at => verdict.points_of(at, model.spells, today) > 0)
-    expect (lead?.faded_ids.keys() else []).map(id => Int(id))
-      == held.filter(at => verdict.points_of(at, model.spells, today) == 0)
+    expect dossier.evidence(book.history, day(today)).map(id => Int(id)) == held
+    expect (lead?.exhibits.map(exhibit => Int(exhibit.points)) else [])
+      == held.map(at => verdict.points_of(at, model.spells, today))
     expect verdict.closed_by.map(brief_step) == dossier.closures.map(closure => {
       match closure.outcome {
         :ruled_out => "{number_of(closure.date)} ruled-out {name_of(dossier.suspect)}"
@@ -451,7 +450,14 @@ test "--all changes a case's table only by rows at 0 points" (seed: u32) {
         .filter(line => not line.starts_with("Could also be"))
     }) else panic("there are two")
 
-    expect usual == full.filter(line => not line.starts_with("0 "))
+    var rest = full[..]
+    for line in usual {
+      at = rest.find(line) else panic("--all has every line")
+      expect rest[..at].all(added => added.starts_with("0 "))
+      rest = rest[at + 1..]
+    }
+
+    expect rest.all(added => added.starts_with("0 "))
   }
 }
 
@@ -460,10 +466,17 @@ test "the fading stories do reach rivals that differ in faded problems, and case
     book = story.book()
     leads.groups(book, day(story.today)).map(group => {
       lead = group.likeliest
-      (lead.ids.size, group.rivals.any(rival => not lead.faded_ids.has_all(rival.faded_ids)))
+      (
+        lead.exhibits.count(exhibit => exhibit.points > 0),
+        lead.exhibits.size > lead.ids.size,
+        group.rivals.any(rival => rival.exhibits.any(exhibit => {
+          not lead.exhibits.any(other => other.problem == exhibit.problem)
+        })),
+      )
     })
   })
 
-  expect groups.any(((shown, differs)) => shown > 0 and differs)
-  expect groups.any(((shown, _)) => shown == 0)
+  expect groups.any(((unfaded, _, differs)) => unfaded > 0 and differs)
+  expect groups.any(((unfaded, _, _)) => unfaded == 0)
+  expect groups.any(((unfaded, has_hidden, _)) => unfaded is 1..=2 and has_hidden)
 }

@@ -5,12 +5,20 @@ import ./building { Apartment, Suspect }
 import ./problems { Problem }
 import ./symptoms { Points }
 
-// A problem, with what it counts against a suspect today.
-pub data Exhibit { problem: read Problem, points: Points }
+// A problem, with what it counts against a suspect today. An open case also holds the problems that
+// have faded, which are only shown to make up three.
+pub data Exhibit { problem: read Problem, points: Points, is_shown: Bool }
 
-// Those that are still worth a point. An open case also holds the problems that have faded.
-pub fn unfaded(exhibits: [Exhibit]) -> List<Exhibit> {
-  exhibits.filter(exhibit => exhibit.points > 0)
+pub fn shown(exhibits: [Exhibit]) -> List<Exhibit> { exhibits.filter(exhibit => exhibit.is_shown) }
+
+// The problems that choose the visit. Faded ones only do if none has points.
+fn guides(exhibits: [Exhibit]) -> List<Exhibit> {
+  claim if any exhibit in exhibits { exhibit.points > 0 } {
+    every guide in result { guide.points > 0 }
+  }
+
+  unfaded = exhibits.filter(exhibit => exhibit.points > 0)
+  if unfaded.is_empty() { shown(exhibits) } else { unfaded }
 }
 
 pub data Visit { apartment: Text, reason: Text }
@@ -38,14 +46,9 @@ pub fn route(suspect: Suspect, exhibits: [Exhibit], attempts: Attempts, today: D
     suspect.part.serves.has(visit.apartment)
   }
 
-  // Nor is anybody sent anywhere on faded problems alone.
-  claim if every exhibit in exhibits { exhibit.points == 0 } {
-    result.visit is none and result.skipped.is_empty()
-  }
+  line = line_for(suspect, guides(exhibits))
 
-  line = line_for(suspect, unfaded(exhibits))
-
-  // A problem that has faded is in no line, but is still held against the fault.
+  // A problem that's in no line is still held against the fault.
   newest_began =
     exhibits.map(exhibit => exhibit.problem.first_seen).max() else panic("there's some evidence")
   var skipped = List<Attempt>()

@@ -12,9 +12,8 @@ import ./problems { History, ProblemId }
 pub data Lead {
   suspect: Suspect,
   case: Case?,
-  exhibits: List<Exhibit>,    // Every problem that's held against it, faded or not.
-  ids: Set<ProblemId>,        // Those that are still worth a point, which are all that's counted.
-  faded_ids: Set<ProblemId>,  // The rest.
+  exhibits: List<Exhibit>,  // Every problem that's held against it, shown or not.
+  ids: Set<ProblemId>,      // Those that are shown, which are all that's counted.
 }
 
 // The rivals explain no problem that the likeliest suspect doesn't.
@@ -26,25 +25,15 @@ pub fn Lead.route(self, attempts: Attempts, today: Date) -> Route {
   inspection.route(@suspect, @exhibits, attempts, today)
 }
 
-// A case whose problems have all faded explains nothing, and so would fit under any other. But a
-// part mustn't be offered as the cause of trouble that it has nothing to do with.
-fn Lead.is_rival_of(self, likelier: Lead) -> Bool {
-  claim if result { @shares_a_problem_with(likelier) }
+fn Lead.is_rival_of(self, likelier: Lead) -> Bool { likelier.ids.has_all(@ids) }
 
-  if @ids.is_empty() {
-    return likelier.ids.is_empty() and likelier.faded_ids.has_any(@faded_ids)
-  }
-
-  likelier.ids.has_all(@ids)
-}
-
-// It has the dossier's case, lists each of its problems once, and counts those that have points.
+// It has the dossier's case, lists each of its problems once, and counts those that are shown.
 spec fn Lead.presents(self, dossier: Dossier, history: History, today: Date) -> Bool {
   identical(@suspect, dossier.suspect)
     and @case == dossier.open_case
     and @exhibits.size == dossier.evidence_count(history, today)
-    and @ids.size + @faded_ids.size == @exhibits.size
-    and @ids.size == @exhibits.count(exhibit => exhibit.points > 0)
+    and @ids.size == @exhibits.count(exhibit => exhibit.is_shown)
+    and @ids.size == max(@exhibits.count(exhibit => exhibit.points > 0), min(@exhibits.size, 3))
 }
 
 // The suspect could have caused each problem that's shown against it, and none of them is aside.
@@ -57,8 +46,11 @@ pub spec fn Group.is_fair(self) -> Bool {
   @likeliest.is_fair() and every rival in @rivals { rival.is_fair() }
 }
 
-// If it has a case, it's shown with at least three problems.
-spec fn Lead.shows_grounds(self) -> Bool { @case is none or @ids.size >= 3 }
+// Its number of problems is the number that are shown. That's at least three if it has a case.
+spec fn Lead.shows_grounds(self) -> Bool {
+  @ids.size == @exhibits.count(exhibit => exhibit.is_shown)
+    and @ids.size >= if @case is none { 1 } else { 3 }
+}
 
 pub spec fn Group.shows_grounds(self) -> Bool {
   @likeliest.shows_grounds() and every rival in @rivals { rival.shows_grounds() }
@@ -78,8 +70,8 @@ pub spec fn is_among_cases(
   }
 }
 
-spec fn Lead.shares_a_problem_with(self, other: Lead) -> Bool {
-  (any id in @ids { other.ids.has(id) }) or any id in @faded_ids { other.faded_ids.has(id) }
+spec fn Lead.shows_no_more_than(self, other: Lead) -> Bool {
+  every id in @ids { other.ids.has(id) }
 }
 
 spec fn Group.has(self, lead: Lead) -> Bool {
@@ -93,11 +85,11 @@ pub fn groups(book: Casebook, today: Date) -> List<Group> {
     if dossier.open_case is not none { is_among_cases(result, dossier, book.history, today) }
   }
 
-  claim every group in result { group.is_fair() }
+  claim every group in result { group.is_fair() and group.shows_grounds() }
 
   // No part is offered as another cause of problems that it has nothing to do with.
   claim every group in result {
-    every rival in group.rivals { rival.shares_a_problem_with(group.likeliest) }
+    every rival in group.rivals { rival.shows_no_more_than(group.likeliest) }
   }
 
   var grouped = List<Group>()
@@ -132,7 +124,7 @@ fn ranked(book: Casebook, today: Date) -> List<Lead> {
   }
 
   claim every i in 1..result.size { result[i].case is none or result[i - 1].case is not none }
-  claim every lead in result { lead.is_fair() }
+  claim every lead in result { lead.is_fair() and lead.shows_grounds() }
 
   book.dossiers
     .map(dossier => lead_from(dossier, book.history, today))
@@ -146,44 +138,79 @@ fn lead_from(dossier: Dossier, history: History, today: Date) -> Lead {
   claim result.presents(dossier, history, today)
   claim if dossier.is_fair(history) { result.is_fair() }
 
-  // Each problem that's held is there with its points, and is counted just if it has any.
+  // Each problem that's held is there with its points, and is counted just if it's shown.
   spec held = dossier.held(history, today)
   claim result.exhibits.size == held.size and every at, id in held {
     identical(result.exhibits[at].problem, history.problems[id])
       and result.exhibits[at].points == evidence.worth(dossier.suspect, history.problems[id], today)
-      and result.ids.has(id) == (result.exhibits[at].points > 0)
+      and result.ids.has(id) == result.exhibits[at].is_shown
   }
 
+  claim shows_latest(result.exhibits)
+
   ids = dossier.evidence(history, today)
-  exhibits = ids.map(id => {
+  var exhibits = ids.map(id => {
     problem = history.problems[id]
-    Exhibit { problem, points: evidence.points(dossier.suspect, problem, today) }
+    points = evidence.points(dossier.suspect, problem, today)
+    Exhibit { problem, points, is_shown: points > 0 }
   })
 
-  (unfaded_ids, faded_ids) = split_by_points(ids, exhibits)
-  Lead { suspect: dossier.suspect, case: dossier.open_case, exhibits, ids: unfaded_ids, faded_ids }
+  make_up_three(edit exhibits)
+  Lead {
+    suspect: dossier.suspect,
+    case: dossier.open_case,
+    ids: shown_ids(ids, exhibits),
+    exhibits,
+  }
 }
 
-// The problems that are still worth a point, and the rest. Each id has an exhibit at its position.
-fn split_by_points(ids: [ProblemId], exhibits: [Exhibit]) -> (Set<ProblemId>, Set<ProblemId>) {
+// Those that are left out have no points, and each faded one that's shown was seen after them, or
+// on the same day and is later in the table.
+spec fn shows_latest(exhibits: [Exhibit]) -> Bool {
+  every i, hidden in exhibits {
+    hidden.is_shown
+      or (hidden.points == 0 and every j, shown in exhibits {
+        if shown.is_shown and shown.points == 0 {
+          (hidden.problem.last_seen, i) < (shown.problem.last_seen, j)
+        }
+      })
+  }
+}
+
+// Shows the faded problems that were seen last, while there are fewer than a case needs. Only an
+// open case holds any.
+fn make_up_three(edit exhibits: List<Exhibit>) {
+  while exhibits.count(exhibit => exhibit.is_shown) < evidence.problems_for_case {
+    at = latest_hidden(exhibits) else return
+    exhibits[at].is_shown = true
+  }
+}
+
+// On a tie, it's the later in the table.
+fn latest_hidden(exhibits: [Exhibit]) -> Size? {
+  latest = try exhibits
+    .filter(exhibit => not exhibit.is_shown)
+    .map(exhibit => exhibit.problem.last_seen)
+    .max()
+  exhibits.find_last_where(exhibit => not exhibit.is_shown and exhibit.problem.last_seen == latest)
+}
+
+// Each id has an exhibit at its position.
+fn shown_ids(ids: [ProblemId], exhibits: [Exhibit]) -> Set<ProblemId> {
   proved require ids.size == exhibits.size and every j in 0..ids.size {
     every i in 0..j { ids[i] < ids[j] }
   }
 
-  claim result.0.size + result.1.size == exhibits.size
-  claim result.0.size == exhibits.count(exhibit => exhibit.points > 0)
-  claim every at, id in ids { result.0.has(id) == (exhibits[at].points > 0) }
+  claim result.size == exhibits.count(exhibit => exhibit.is_shown)
+  claim every at, id in ids { result.has(id) == exhibits[at].is_shown }
 
-  var unfaded = Set<ProblemId>(), faded = Set<ProblemId>()
+  var shown = Set<ProblemId>()
   for at, id in ids {
-    invariant unfaded.size == exhibits[..at].count(exhibit => exhibit.points > 0)
-    invariant every i, other in ids {
-      unfaded.has(other) == (i < at and exhibits[i].points > 0)
-        and faded.has(other) == (i < at and exhibits[i].points == 0)
-    }
+    invariant shown.size == exhibits[..at].count(exhibit => exhibit.is_shown)
+    invariant every i, other in ids { shown.has(other) == (i < at and exhibits[i].is_shown) }
 
-    if exhibits[at].points > 0 { unfaded.add(id) } else { faded.add(id) }
+    if exhibits[at].is_shown { shown.add(id) }
   }
 
-  (unfaded, faded)
+  shown
 }

@@ -4,12 +4,15 @@ import ./helpers { day }
 import ./model { Model, Row, Spell, Verdict }
 import ./plan { Cause, Plan }
 
-data Mark { spell: Spell, points: Int }
-data Entry { verdict: Verdict, held: List<Int>, fresh: List<Int>, marks: List<Mark> }
+data Mark { spell: Spell, points: Int, is_shown: Bool }
+data Entry { verdict: Verdict, shown: List<Int>, marks: List<Mark> }
 
 fn Entry.points(self) -> Int { @marks.sum(mark => mark.points) }
 
-fn Entry.fresh_marks(self) -> List<Mark> { @marks.filter(mark => mark.points != 0) }
+// Those that choose the visit.
+fn Entry.leading_marks(self) -> List<Mark> {
+  @marks.filter(mark => if @points() > 0 { mark.points != 0 } else { mark.is_shown })
+}
 
 fn Entry.has_case(self) -> Bool { @verdict.opened is not none }
 
@@ -31,20 +34,17 @@ fn title(cause: Cause) -> Text {
 }
 
 fn Entry.heading(self) -> Text {
-  "{title(@verdict.cause)} ({counted(@fresh.size, "problem")}, {counted(@points(), "point")})"
+  "{title(@verdict.cause)} ({counted(@shown.size, "problem")}, {counted(@points(), "point")})"
 }
 
 fn Entry.beats(self, other: Entry) -> Bool {
   if @has_case() != other.has_case() { return @has_case() }
   if @points() != other.points() { return @points() > other.points() }
-  if @fresh.size != other.fresh.size { return @fresh.size > other.fresh.size }
+  if @shown.size != other.shown.size { return @shown.size > other.shown.size }
   @verdict.cause.part.serves.size < other.verdict.cause.part.serves.size
 }
 
-fn Entry.goes_under(self, first: Entry) -> Bool {
-  if @points() > 0 { return @fresh.all(i => first.fresh.has(i)) }
-  first.points() == 0 and @held.any(i => first.held.has(i))
-}
+fn Entry.goes_under(self, first: Entry) -> Bool { @shown.all(i => first.shown.has(i)) }
 
 // Each group has its likeliest suspect first.
 fn grouped(model: Model, today: Int) -> List<List<Entry>> {
@@ -52,12 +52,15 @@ fn grouped(model: Model, today: Int) -> List<List<Entry>> {
   for verdict in model.verdicts {
     held = verdict.held(model.spells, today)
     if held.is_empty() and verdict.opened is none { continue }
+    fresh = held.filter(i => verdict.points_of(i, model.spells, today) != 0)
+    faded = held.filter(i => not fresh.has(i)).sorted_by(i => (model.spells[i].last, i))
+    shown = (fresh + faded.last_items(max(3 - fresh.size, 0))).sorted()
     marks = held.map(i => {
-      Mark { spell: model.spells[i], points: verdict.points_of(i, model.spells, today) }
+      points = verdict.points_of(i, model.spells, today)
+      Mark { spell: model.spells[i], points, is_shown: shown.has(i) }
     })
 
-    fresh = held.filter(i => verdict.points_of(i, model.spells, today) != 0)
-    entry = Entry { verdict, held, fresh, marks }
+    entry = Entry { verdict, shown, marks }
     ranking.insert(ranking.count(other => not entry.beats(other)), entry)
   }
 
@@ -88,7 +91,7 @@ fn best_flat(marks: [Mark], order: fn(Str) -> Int) -> Text {
 // Returns the apartment and the reason, if none is passed over.
 fn Entry.visit(self, plan: Plan) -> (Text, Text) {
   cause = @verdict.cause
-  marks = @fresh_marks()
+  marks = @leading_marks()
   damage = marks.filter(mark => mark.spell.trouble() is "wet" | "mold")
   if cause.defect.is_pipe_leak() and not damage.is_empty() {
     top = best_flat(damage, flat => -plan.floors_of(flat).reversed()[0])
@@ -121,7 +124,7 @@ fn flats_by(marks: [Mark], order: fn(Str) -> Int) -> List<Text> {
 
 fn Entry.queue(self, plan: Plan) -> List<Text> {
   cause = @verdict.cause
-  marks = @fresh_marks()
+  marks = @leading_marks()
   if not cause.defect.is_pipe_leak() {
     return flats_by(marks, flat => match cause.defect {
       :blocked_drain | :corroded => plan.floors_of(flat)[0]
@@ -181,7 +184,7 @@ fn Entry.visit_lines(self, model: Model, today: Int) -> List<Text> {
 }
 
 fn named_rivals(group: [Entry], shows_all: Bool) -> List<Entry> {
-  group[1..].filter(rival => shows_all or rival.has_case() or rival.fresh == group[0].fresh)
+  group[1..].filter(rival => shows_all or rival.has_case() or rival.shown == group[0].shown)
 }
 
 fn Mark.line(self) -> Text {
@@ -209,7 +212,7 @@ fn case_lines(group: [Entry], model: Model, today: Int, shows_all: Bool) -> List
   }
 
   lines.push("points where what seen last job")
-  lines + group[0].marks.filter(mark => shows_all or mark.points != 0).map(mark => mark.line())
+  lines + group[0].marks.filter(mark => shows_all or mark.is_shown).map(mark => mark.line())
 }
 
 fn Entry.watched_line(self) -> Text {
@@ -217,7 +220,7 @@ fn Entry.watched_line(self) -> Text {
 }
 
 fn watched_lines(group: [Entry], shows_all: Bool) -> List<Text> {
-  if group[0].has_case() or (group[0].fresh.size < 2 and not shows_all) { return [] }
+  if group[0].has_case() or (group[0].shown.size < 2 and not shows_all) { return [] }
   [group[0].watched_line()]
     + named_rivals(group, shows_all).map(rival => "or {rival.watched_line()}")
 }

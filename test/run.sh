@@ -14,8 +14,8 @@ for apartment in 1A 1B 1C; do
 done
 
 "$PROGRAM" building.txt logs > out
-grep -F 'Suspected: leaking supply pipe branch (0 problems, 0 points)' out
-grep -F 'No apartment left to try' out
+grep -F 'Suspected: leaking supply pipe branch (3 problems, 0 points)' out
+grep -F 'Inspect 2A first' out
 "$PROGRAM" building.txt logs --on 2020-12-30 | grep -F 'Inspect 2A first'
 
 # Logs count at any depth, and so does a link to one. A link to a folder isn't followed.
