@@ -1014,3 +1014,86 @@ test "the problems seen last make up three, but don't choose the visit" with sce
     building: stack_a,
   )
 }
+
+test "first stains that show months after a repair reopen its case" with scenarios {
+  rows: List<Str> = [
+    "2026-01-05,reported,1A,drip",
+    "2026-01-06,reported,2A,drip",
+    "2026-01-07,reported,3A,drip",
+    "2026-01-10,repaired,stack-a,leak",
+    "2026-05-05,reported,1A,stain",
+    "2026-05-06,reported,2A,stain",
+    "2026-05-07,reported,3A,stain",
+  ]
+
+  expect_briefing(
+    rows,
+    "--on 2026-05-07",
+    """
+      Briefing for 2026-05-07
+
+      OPEN CASES
+        Suspected: leaking drain stack-a (6 problems, 502 points)
+          Opened 2026-01-07, and reopened 2026-05-05 when a repair didn't last
+          Inspect 4A first: it's over 3A, which has the highest water damage
+            points  where  what   seen        last job
+                67  1A     drip   2026-01-05  stack-a repaired 2026-01-10
+                67  2A     drip   2026-01-06  stack-a repaired 2026-01-10
+                68  3A     drip   2026-01-07  stack-a repaired 2026-01-10
+               100  1A     stain  2026-05-05
+               100  2A     stain  2026-05-06
+               100  3A     stain  2026-05-07
+
+      REPAIRS THAT DIDN'T LAST
+        2026-05-07  3A  stain, 117 days after leaking drain stack-a was repaired
+        2026-05-06  2A  stain, 116 days after leaking drain stack-a was repaired
+        2026-05-05  1A  stain, 115 days after leaking drain stack-a was repaired
+
+      WATCHING
+        None.
+
+      CLOSED CASES
+        None.
+
+      """,
+    building: stack_a,
+  )
+}
+
+test "a first stain fails an own-cause job on day 31, and a repaint with no call fails none"
+    with scenarios {
+  rows: List<Str> = [
+    "2026-01-05,reported,1A,drip",
+    "2026-01-06,reported,2A,drip",
+    "2026-01-07,reported,3A,drip",
+    "2026-01-10,repaired,stack-a,leak",
+    "2026-01-20,reported,4A,drip",
+    "2026-01-21,own-cause,4A,drip",
+    "2026-02-09,reported,1A,stain",
+    "2026-02-21,reported,4A,peeling-paint",
+    "2026-03-01,reported,1A,stain",
+    "2026-03-10,fixed,2A,stain",
+  ]
+
+  expect_briefing(
+    rows,
+    "--on 2026-03-10",
+    """
+      Briefing for 2026-03-10
+
+      OPEN CASES
+        None.
+
+      REPAIRS THAT DIDN'T LAST
+        2026-02-21  4A  peeling-paint, 31 days after its own cause was mended
+
+      WATCHING
+        leaking drain stack-a (2 problems, 183 points) in 4A
+
+      CLOSED CASES
+        2026-01-10  leaking drain stack-a: repaired
+
+      """,
+    building: stack_a,
+  )
+}
