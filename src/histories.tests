@@ -332,6 +332,41 @@ test "ringing again about damage that nobody has fixed adds no problem, however 
     == story.book().history.problems.size
 }
 
+// The story as far as its day in question, and then one more row.
+fn Story.then(self, days_later: Int, deed: Deed) -> Story {
+  today = @today + days_later
+  Story { ..self, rows: @rows.filter(row => row.on <= @today) + [Row { on: today, deed }], today }
+}
+
+// Whether a call about this sign could be about damage that's still there.
+fn Story.could_be_old_damage(self, flat: Str, sign: Sign) -> Bool {
+  sign.clears_after is none and @unanswered_damage().any(deed => {
+    deed is :call(place, seen) and place == flat and seen.trouble == sign.trouble
+  })
+}
+
+// After some history, a repair is put down to some problems, and then one of their tenants rings.
+fn Story.expect_relapse_is_noticed(self, edit rng: Rng) {
+  repair: Deed = :repair(pick(edit rng, @plan.causes()))
+  mended = @then(1, repair)
+  cured =
+    mended.book().history.problems.filter(problem => problem.jobs.last()?.date == day(mended.today))
+  for problem in rng.sample(cured, min(cured.size, 3)) {
+    flat = problem.apartment.name
+    trouble = Sign.from_name(problem.symptoms[0].name)?.trouble
+    sign = pick(edit rng, Sign.all.filter(other => other.trouble == trouble))
+    if @could_be_old_damage(flat, sign) { continue }
+    book = mended.then(pick(edit rng, [31, 100, 180]), :call(flat, sign)).book()
+    expect book.history.problems.last()?.undid.last()?.date == day(mended.today)
+  }
+}
+
+test "a repair that doesn't last is noticed, whatever came before it" (seed: u32) {
+  set_time_limit(120s)
+  var rng = random.new(seed)
+  for _ in 0..3 { random_story(edit rng).expect_relapse_is_noticed(edit rng) }
+}
+
 // Visits that came to nothing, most of them near the day in question.
 fn Story.with_wasted_visits(self, edit rng: Rng) -> Story {
   var story = copy self

@@ -185,6 +185,12 @@ pub spec fn Problem.excuses(self, symptom: Symptom, date: Date) -> Bool {
     })
 }
 
+// It has had a repair, and the latest was more than 30 days before this date.
+pub spec fn Problem.was_repaired_over_30_days_before(self, date: Date) -> Bool {
+  (any job in @jobs { job.work is :repair(_) | :own_cause })
+    and every job in @jobs { job.work is :fix(_) or days_between(job.date, date) > 30 }
+}
+
 pub spec fn Problem.should_have_ended(self, symptom: Symptom, date: Date) -> Bool {
   not @excuses(symptom, date)
     and (any job in @jobs { job.should_have_ended(symptom, date) })
@@ -295,6 +301,20 @@ pub fn History.note_call(
   // No job is said to have failed before it could have worked.
   claim if Int(result) >= old @problems.size {
     every job in @problems[result].undid { not job.needs_more_time(symptom, date) }
+  }
+
+  // Whatever the symptom, a call over 30 days after the latest repair shows that it didn't last,
+  // unless it's about damage that's waiting for a fix.
+  claim every position, problem in old @problems {
+    if (old self).is_latest(position, apartment, symptom.trouble)
+        and problem.was_repaired_over_30_days_before(date)
+        and not (problem.has_damage and (symptom is :stain | :peeling_paint | :mold)) {
+      Int(result) == old @problems.size and every job in problem.jobs {
+        if (job.work is :repair(_) | :own_cause) and days_between(job.date, date) <= 180 {
+          @problems[result].undid.has(job)
+        }
+      }
+    }
   }
 
   // Damage that's reported within 30 days after a repair, or that's still waiting for its fix, is
