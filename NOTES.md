@@ -20,6 +20,7 @@ None.
 12. A problem that's still worth a point is never left out for its age.
 13. Leaving faded problems out changes no suspect's points.
 14. An open case is never shown with fewer than three problems.
+15. A repair that doesn't last is noticed, whatever old damage the apartment has.
 
 ## Other rules
 - After a job, damp has 30 days to dry, and a drip, a smell, rusty water or bad air has 2 days to
@@ -31,7 +32,8 @@ None.
   however late, is still the same problem, and doesn't count against the repair of the pipe.
 - A call about such damage up to 30 days after a repair that was put down to its problem is the same
   problem, whatever else was tried. It fails no job and reopens no case, and the damage then waits
-  for a new `fixed` row. Otherwise, damage that's reported after its fix is a new problem.
+  for a new `fixed` row. Otherwise, damage that's reported after its fix is a new problem. A job on
+  a drip or damp alone is no repair, so a first stain after one is still part of that problem.
 - Any other call after a year with no call or job starts a new problem. The old one is worth
   nothing by then, though a case that's still open holds both.
 - A `fixed` row that nobody called for is a problem too, unless it comes within 30 days of another

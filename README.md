@@ -135,11 +135,23 @@ job should have cleared it.
   If all are passed over, it says `No apartment left to try`.
 - A stain, peeling paint or mold that's reported up to 30 days after a repair of its problem may
   have come through before it. So it's the same problem until it's fixed, and fails no job.
+- If no such damage is waiting for a fix, a call about it more than 30 days after its problem's
+  latest repair is a new problem, and fails jobs as any other does. An `own-cause` row is such a
+  repair. A repaint that nobody called for is still part of the drip or damp before it.
 - If a tenant rings again after every fault that could cause a problem was ruled out, and it has had
   no job, it's listed under WATCHING, as in
   `no suspect left for 1A: gurgling, backup (seen 2026-01-09 to 2026-07-01)`.
 
 NOTES.md has the finer rules.
+
+### What a log can't tell
+
+A log doesn't say whether damage is new, so the program goes by dates and `fixed` rows.
+- An old stain that's first reported more than 30 days after a repair is taken for a new one, and
+  can fail a good repair. So log the damage that's there when the repair is made.
+- New damage is taken for old if it's reported within those 30 days, or is painted with no call, or
+  while a stain or peeling paint there is still waiting for its fix. Then it takes a drip, damp, or
+  damage that's back after its fix to show that the repair failed.
 
 ## What's proved, and what's only tested
 

@@ -63,6 +63,15 @@ pub fn Spell.undid_own_cause(self) -> Bool { @undid.any(job => job.deed is :own_
 
 fn Spell.latest_news(self) -> Int { max(@last, @jobs.last()?.on else @last) }
 
+// Whether a call about this sign belongs to it, if no damage is waiting for a fix.
+fn Spell.goes_on(self, sign: Sign, today: Int) -> Bool {
+  if sign.clears_after is none and @jobs.last_where(job => job.is_repair()) is some(mended) {
+    return today <= mended.on + 30
+  }
+
+  not @is_over(sign, today) and today < @latest_news() + 365
+}
+
 // The spells that some repairs put to rest, and the opening day of the case that they closed.
 pub data Rest { by: List<Row>, spells: List<Int>, opened: Int? }
 
@@ -190,16 +199,9 @@ fn Model.is_marked(self, at: Int) -> Bool {
   @marked.has((spell.flat, spell.trouble())) and @latest(spell.flat, spell.signs[0]) == at
 }
 
-// Whether a call about this sign is about damage that was there already.
-fn Model.is_old_damage(self, at: Int, sign: Sign, today: Int) -> Bool {
-  mended = @spells[at].jobs.last_where(job => job.is_repair())
-  sign.clears_after is none and (@is_marked(at) or (mended is some(job) and today <= job.on + 30))
-}
-
 fn Model.call(edit self, flat: Str, sign: Sign, today: Int) {
   if @latest(flat, sign) is some(at)
-      and (@is_old_damage(at, sign, today)
-        or (not @spells[at].is_over(sign, today) and today < @spells[at].latest_news() + 365)) {
+      and ((sign.clears_after is none and @is_marked(at)) or @spells[at].goes_on(sign, today)) {
     @spells[at].last = today
     _ = @spells[at].signs.push_unique(sign)
   } else {
@@ -227,7 +229,7 @@ fn Model.fix(edit self, flat: Str, sign: Sign, row: Row) {
 
 fn Model.begin(edit self, flat: Str, sign: Sign, today: Int) {
   var spell = Spell { flat, signs: [sign], first: today, last: today }
-  if @latest(flat, sign) is some(at) and @spells[at].is_over(sign, today) {
+  if @latest(flat, sign) is some(at) {
     spell.undid =
       @spells[at].jobs.filter(job => (sign.clears_after else -1) < today - job.on <= 180)
   }

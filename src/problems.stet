@@ -70,6 +70,15 @@ fn Problem.accounts_for_damage(self, date: Date) -> Bool {
   @has_damage or @jobs.any(job => job.is_repair() and days_between(job.date, date) <= days_to_show)
 }
 
+// Whether a call about this symptom is too late to be about this problem. Damage that first shows
+// long after a repair is new, though nothing has been painted.
+fn Problem.is_over(self, symptom: Symptom, date: Date) -> Bool {
+  if symptom.is_damage() and @accounts_for_damage(date) { return false }
+  @was_cleared(symptom, date)
+    or @is_quiet(date)
+    or (symptom.is_damage() and @jobs.any(job => job.is_repair()))
+}
+
 // There's been no call or job for a year.
 fn Problem.is_quiet(self, date: Date) -> Bool {
   @has_faded(date) and @jobs.all(job => days_between(job.date, date) >= days_to_fade)
@@ -193,7 +202,8 @@ pub spec fn Problem.was_repaired_over_30_days_before(self, date: Date) -> Bool {
 
 pub spec fn Problem.should_have_ended(self, symptom: Symptom, date: Date) -> Bool {
   not @excuses(symptom, date)
-    and (any job in @jobs { job.should_have_ended(symptom, date) })
+    and (@was_repaired_over_30_days_before(date)
+      or any job in @jobs { job.should_have_ended(symptom, date) })
     and every job in @jobs {
       job.work is :fix(_) or not job.needs_more_time(symptom, date)
     }
@@ -342,9 +352,7 @@ pub fn History.note_call(
   }
 
   id = @latest(apartment, symptom.trouble) else return @begin(date, apartment, symptom)
-  is_same_damage = symptom.is_damage() and @problems[id].accounts_for_damage(date)
-  is_over = @problems[id].was_cleared(symptom, date) or @problems[id].is_quiet(date)
-  if is_over and not is_same_damage { return @begin(date, apartment, symptom, after: id) }
+  if @problems[id].is_over(symptom, date) { return @begin(date, apartment, symptom, after: id) }
 
   if symptom.is_damage() { @problems[id].has_damage = true }
   @problems[id].last_seen = date

@@ -78,17 +78,26 @@ test "a second visit is the same problem, but endless visits aren't" {
   expect count(["0 fixed 2A backup", "21 fixed 2A backup", "42 fixed 2A backup"]) == 2
 }
 
-test "after a repair, a drip should stop and damp should dry, but a stain stays" {
+test "after a repair, a drip should stop and damp should dry" {
   (call, problems) = each(
     ("12 reported 2A drip", 1),
     ("13 reported 2A drip", 2),
     ("40 reported 2A damp", 1),
     ("41 reported 2A damp", 2),
-    ("200 reported 2A stain", 1),
   )
 
   job = each("10 repaired stack-a leak", "10 own-cause 2A stain", "10 fixed 2A drip")
   expect count(["0 reported 2A drip", job, call]) == problems
+}
+
+test "first damage is new from 31 days after the latest repair, unless it's only repainted" {
+  word = each("stain", "peeling-paint")
+  repair = each("repaired stack-a leak", "own-cause 2A stain")
+  steps: List<Str> = ["0 reported 2A drip", "1 fixed 2A drip", "5 {repair}", "10 {repair}"]
+  expect count(steps + ["40 reported 2A {word}"]) == 1
+  expect problems_after(steps + ["41 reported 2A {word}"])[1].undid.size == 3
+  expect count(steps + ["200 fixed 2A {word}"]) == 1
+  expect count(steps[..2] + ["200 reported 2A {word}"]) == 1
 }
 
 test "each symptom has just so long to go after a job, and then shows that the job failed" {
