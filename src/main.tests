@@ -1097,3 +1097,90 @@ test "a first stain fails an own-cause job on day 31, and a repaint with no call
     building: stack_a,
   )
 }
+
+test "stains that a repair explained open no case against another pipe" with scenarios {
+  rows: List<Str> = [
+    "2026-01-05,reported,1A,stain",
+    "2026-01-06,reported,2A,stain",
+    "2026-01-10,repaired,stack-a,leak",
+    "2026-01-12,reported,3A,stain",
+  ]
+
+  expect_briefing(
+    rows,
+    "--on 2026-01-12 --all",
+    """
+      Briefing for 2026-01-12
+
+      OPEN CASES
+        None.
+
+      REPAIRS THAT DIDN'T LAST
+        None.
+
+      WATCHING
+        leaking drain stack-a (1 problem, 100 points) in 3A
+          or leaking supply pipe riser (1 problem, 100 points) in 3A
+
+      CLOSED CASES
+        None.
+
+      """,
+    building: "{stack_a}supply riser: 4A 3A 2A 1A\n",
+  )
+}
+
+test "a watched rival rests if a repair explains it all, until that repair fails" with scenarios {
+  building = """
+    floor 3: 3A 3B 3C
+    floor 2: 2A 2B 2C
+    floor 1: 1A 1B 1C
+    drain stack-a: 3A 2A 1A
+    supply riser-a: 3A 2A 1A
+    drain stack-b: 3B 2B 1B
+    supply riser-b: 3B 2B 1B
+    drain stack-c: 3C 2C 1C
+    supply riser-c: 3C 2C 1C
+    """
+  rows: List<Str> = [
+    "2026-01-05,reported,1A,drip",
+    "2026-01-06,reported,2A,drip",
+    "2026-01-10,repaired,stack-a,leak",
+    "2026-02-01,reported,1A,drip",
+    "2026-01-05,reported,1B,drip",
+    "2026-01-06,reported,2B,low-pressure",
+    "2026-01-10,repaired,stack-b,leak",
+    "2026-01-05,reported,1C,drip",
+    "2026-01-06,reported,2C,drip",
+    "2026-01-10,repaired,stack-c,leak",
+  ]
+
+  expect_briefing(
+    rows,
+    "--on 2026-02-01",
+    """
+      Briefing for 2026-02-01
+
+      OPEN CASES
+        Suspected: leaking drain stack-a (3 problems, 286 points)
+          Opened 2026-02-01
+          Inspect 3A first: it's over 2A, which has the highest water damage
+          Could also be leaking supply pipe riser-a (3 problems, 286 points): try 3A
+            points  where  what  seen        last job
+                93  1A     drip  2026-01-05  stack-a repaired 2026-01-10
+                93  2A     drip  2026-01-06  stack-a repaired 2026-01-10
+               100  1A     drip  2026-02-01
+
+      REPAIRS THAT DIDN'T LAST
+        2026-02-01  1A  drip, 22 days after leaking drain stack-a was repaired
+
+      WATCHING
+        leaking supply pipe riser-b (2 problems, 140 points) in 1B, 2B
+
+      CLOSED CASES
+        None.
+
+      """,
+    building,
+  )
+}
