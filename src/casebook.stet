@@ -246,6 +246,19 @@ fn Casebook.repair(edit self, suspect: Suspect, date: Date) {
   claim if not (old self).misses_a_case(date) { not @misses_a_case(date) }
   claim leaves_aside_alone(old @history, @history)
 
+  // No suspect is left under watch on nothing but problems that the repair explains.
+  claim every dossier in @dossiers { not dossier.is_watched_only_for(suspect, old @history, date) }
+
+  // Any other that's only watched keeps its evidence, and none gets a line in CLOSED CASES.
+  claim every i, dossier in old @dossiers {
+    if dossier.open_case is none {
+      identical(@dossiers[i].closures, dossier.closures)
+        and (identical(@dossiers[i], dossier)
+          or dossier.suspect == suspect
+          or dossier.is_watched_only_for(suspect, old @history, date))
+    }
+  }
+
   spec was = @dossiers
   own = @position_of(suspect)
   var cured = Set.of(@dossiers[own].cured_by_repair(@history, date))

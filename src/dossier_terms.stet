@@ -53,6 +53,32 @@ pub spec fn Dossier.is_explained_by(self, other: Suspect, history: History, date
   }
 }
 
+// It has no case, and has problems with points or unfixed damage. The other fault could have caused
+// each of those, at least as well.
+pub spec fn Dossier.is_watched_only_for(
+  self,
+  other: Suspect,
+  history: History,
+  date: Date,
+) -> Bool {
+  @open_case is none
+    and (any id in @clues[@answered..] { could_accuse(id, history, date) })
+    and every id in @clues[@answered..] {
+      if could_accuse(id, history, date) {
+        other.weight(history.problems[id].apartment, history.problems[id].trouble)
+          >= @suspect.weight(history.problems[id].apartment, history.problems[id].trouble)
+      }
+    }
+}
+
+// The problem has points, or has damage that a call could give points to.
+spec fn could_accuse(id: ProblemId, history: History, date: Date) -> Bool {
+  history.counts(id, date)
+    or (Int(id) < history.problems.size
+      and not history.problems[id].is_aside
+      and history.problems[id].has_damage)
+}
+
 pub spec fn Dossier.evidence_count(self, history: History, date: Date) -> Int {
   fresh_count(@clues, @answered, history, @open_case?.opened else date)
 }
