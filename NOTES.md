@@ -46,6 +46,8 @@ None.
   symptom's order in README.md's table, or leak first.
 - A part's repair is put down to each problem that its fault could cause and that isn't aside, if
   that was seen in the last year, has unfixed damage, or is held in a case that the repair closes.
+- A repair only clears a watched suspect that has at least one problem with points or unfixed damage.
+  It then puts all of that suspect's problems to rest, even those that are faded or aside.
 - A part's repair puts to rest a problem that's aside at the time, as a ruling out does, though it
   isn't put down to that problem. So if the own-cause job then fails, the old problem doesn't count
   against the mended part, and the part's repair isn't listed as failed.

@@ -118,6 +118,9 @@ job should have cleared it.
   for rivals too.
 - A case closes when its fault is repaired or ruled out, or when another fault is repaired that
   explains all of its problems at least as well.
+- A repair also puts a watched suspect's evidence to rest, if it explains, at least as well, all of
+  that suspect's problems that have points or unfixed damage. That adds no line to CLOSED CASES, and
+  the evidence comes back, as a rival case's does, if the repair fails.
 - A job didn't last if it has had time to work and its problem is back within 180 days. If it closed
   a case, that reopens, unless that case's fault has been ruled out or couldn't cause the problem,
   or the case would have fewer than three problems.

@@ -230,7 +230,7 @@ fn Casebook.set_aside(edit self, apartment: Apartment, trouble: Trouble, date: D
   for edit dossier in @dossiers { dossier.reconsider(@history, apartment, trouble, date) }
 }
 
-// Closes the suspect's case, and the rival cases that were about the same problems.
+// Puts the suspect's evidence to rest, and that of each rival that was about the same problems.
 fn Casebook.repair(edit self, suspect: Suspect, date: Date) {
   claim any dossier in @dossiers { dossier.suspect == suspect and dossier.open_case is none }
   claim @dossiers.size == old @dossiers.size and every i, dossier in old @dossiers {
@@ -267,7 +267,7 @@ fn Casebook.repair(edit self, suspect: Suspect, date: Date) {
     invariant every id in cured { not @history.problems[id].is_aside }
 
     prove identical(dossier, was[position])
-    if position == own {
+    if position == own or dossier.is_cleared_by(suspect, @history, date) {
       dossier.settle(date, :repaired(suspect))
     } else if dossier.is_closed_by(suspect, @history, date) {
       // It may hold problems that have faded for the repaired fault.

@@ -236,3 +236,28 @@ test "an own cause is believed again once one has lasted" {
   expect book_after(steps).history.problems.map(problem => problem.is_aside)
     == List.filled(3, is_believed)
 }
+
+// How many problems are held against the riser's leak on that day.
+fn against_riser(steps: [Str], today: Int) -> Int {
+  book = replay(alder_house(), story(steps), day(today))
+  riser = book.dossiers[book.position_of(helpers.suspect("riser", :supply_leak))]
+  riser.evidence(book.history, day(today)).size
+}
+
+test "a watched rival's faded problem only keeps it watched if it has unfixed damage" {
+  steps: List<Str> = ["400 reported 1A drip", "410 repaired stack-a leak"]
+  expect against_riser(steps + ["0 reported 1C drip"], 410) == 0
+  expect against_riser(steps + ["0 reported 1C stain", "5 fixed 1C stain"], 410) == 0
+  expect against_riser(steps + ["0 reported 1C stain"], 410) == 1
+}
+
+test "a late repair clears a rival of old stains, which a call would give points again" {
+  steps: List<Str> = ["0 reported 1A stain", "500 reported 1A stain"]
+  expect against_riser(steps, 500) == 1
+  expect against_riser(steps + ["400 repaired stack-a leak"], 500) == 0
+}
+
+test "a repair that explains nothing doesn't put a problem that's aside to rest" {
+  steps: List<Str> = ["0 reported 1A drip", "1 own-cause 1A drip", "20 reported 1A drip"]
+  expect against_riser(steps + ["10 repaired bath-duct blockage"], 20) == 2
+}

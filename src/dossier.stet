@@ -66,9 +66,30 @@ pub fn Dossier.is_closed_by(self, repaired: Suspect, history: History, date: Dat
   claim result == (@open_case is not none and @is_explained_by(repaired, history, date))
 
   @open_case is not none and @clues[@answered..].all(id => {
-    not @is_current(history, id, date)
-      or repaired.weight(id.apartment, id.trouble) >= @suspect.weight(id.apartment, id.trouble)
+    not @is_current(history, id, date) or @is_matched_by(repaired, history, id)
   })
+}
+
+// Whether it's only watched, and the repaired fault accounts at least as well for every problem
+// that has points or unfixed damage. With no such problem, the repair has nothing to do with it.
+pub fn Dossier.is_cleared_by(self, repaired: Suspect, history: History, date: Date) -> Bool {
+  claim result == @is_watched_only_for(repaired, history, date)
+
+  unanswered = @clues[@answered..]
+  @open_case is none
+    and unanswered.any(id => @is_live(history, id, date))
+    and unanswered.all(
+      id => not @is_live(history, id, date) or @is_matched_by(repaired, history, id)
+    )
+}
+
+fn Dossier.is_matched_by(self, other: Suspect, history: History, id: ProblemId) -> Bool {
+  other.weight(id.apartment, id.trouble) >= @suspect.weight(id.apartment, id.trouble)
+}
+
+// It's current, or has old damage, which a call could bring back.
+fn Dossier.is_live(self, history: History, id: ProblemId, date: Date) -> Bool {
+  @is_current(history, id, date) or (id.has_damage and not id.is_aside)
 }
 
 fn Dossier.is_current(self, history: History, id: ProblemId, date: Date) -> Bool {
@@ -184,11 +205,11 @@ fn Dossier.has_too_few(self, history: History, date: Date) -> Bool {
 }
 
 // The problems that repairing this fault should end. They include those that an earlier job
-// answered, since the fault was there after all, and old damage, which a call could bring back.
+// answered, since the fault was there after all.
 pub fn Dossier.cured_by_repair(self, history: History, date: Date) -> List<ProblemId> {
   claim every id in result { not history.problems[id].is_aside }
 
-  @clues.filter(id => @is_current(history, id, date) or (id.has_damage and not id.is_aside))
+  @clues.filter(id => @is_live(history, id, date))
 }
 
 // Whether it was last ruled out between two of the problem's calls. A day's calls come first.

@@ -273,13 +273,19 @@ fn Model.own_cause(edit self, flat: Str, sign: Sign, row: Row) {
 
 fn Model.repair(edit self, cause: Cause, row: Row) {
   own = copy @verdict(cause)
-  var cured = own.caused().filter(i => own.is_live(@spells[i], row.on) or @is_marked(i))
+  marked = List.filled_by(@spells.size, i => Int(i)).filter(i => @is_marked(i))
+  var cured = own.caused().filter(i => own.is_live(@spells[i], row.on) or marked.has(i))
   for edit verdict in @verdicts {
     held = verdict.held(@spells, row.on)
     is_explained =
       verdict.opened is not none and held.all(i => own.weights[i] >= verdict.weights[i])
     if is_explained { cured += held }
-    if verdict.cause == cause or is_explained { verdict.put_to_rest(row) }
+    watched =
+      verdict.unanswered().filter(i => not @spells[i].is_aside and (held.has(i) or marked.has(i)))
+    is_cleared = verdict.opened is none
+      and not watched.is_empty()
+      and watched.all(i => own.weights[i] >= verdict.weights[i])
+    if verdict.cause == cause or is_explained or is_cleared { verdict.put_to_rest(row) }
   }
 
   cured.retain(i => not @spells[i].is_aside)
