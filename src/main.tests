@@ -1184,3 +1184,37 @@ test "a watched rival rests if a repair explains it all, until that repair fails
     building,
   )
 }
+
+test "a call about an old stain doesn't revive a later drip" with scenarios {
+  rows: List<Str> = [
+    "2024-01-05,reported,1A,stain",
+    "2024-01-10,repaired,stack-a,leak",
+    "2024-09-01,reported,1A,drip",
+    "2024-09-02,fixed,1A,drip",
+    "2026-11-01,reported,2A,drip",
+    "2026-11-02,reported,3A,drip",
+    "2026-11-03,reported,1A,stain",
+  ]
+
+  expect_briefing(
+    rows,
+    "--on 2026-11-03",
+    """
+      Briefing for 2026-11-03
+
+      OPEN CASES
+        None.
+
+      REPAIRS THAT DIDN'T LAST
+        None.
+
+      WATCHING
+        leaking drain stack-a (2 problems, 200 points) in 2A, 3A
+
+      CLOSED CASES
+        None.
+
+      """,
+    building: stack_a,
+  )
+}
