@@ -308,18 +308,16 @@ test "neither the order of the rows nor their repeats change the briefing" (
 }
 
 // The calls about a stain, peeling paint or mold that no `fixed` row has answered.
-fn Story.unanswered_damage(self) -> List<Deed> {
+fn Story.unanswered_damage(self) -> List<Row> {
   rows = @rows.filter(row => row.on <= @today)
-  rows
-    .filter(called => {
-      called.deed is :call(flat, sign) and sign.clears_after is none and not rows.any(row => {
-        row.on >= called.on
-          and row.deed is :fix(fixed_flat, fixed)
-          and (fixed_flat, fixed.trouble) == (flat, sign.trouble)
-          and fixed.clears_after is none
-      })
+  rows.filter(called => {
+    called.deed is :call(flat, sign) and sign.clears_after is none and not rows.any(row => {
+      row.on >= called.on
+        and row.deed is :fix(fixed_flat, fixed)
+        and (fixed_flat, fixed.trouble) == (flat, sign.trouble)
+        and fixed.clears_after is none
     })
-    .map(row => row.deed)
+  })
 }
 
 test "ringing again about damage that nobody has fixed adds no problem, however late" (seed: u32) {
@@ -327,7 +325,7 @@ test "ringing again about damage that nobody has fixed adds no problem, however 
   story = random_story(edit rng)
   rows = story.rows.filter(row => row.on <= story.today)
   today = story.today + pick(edit rng, [1, 31, 364, 365, 3000])
-  calls = story.unanswered_damage().map(deed => Row { on: today, deed })
+  calls = story.unanswered_damage().map(row => Row { ..row, on: today })
   expect Story { ..story, rows: rows + calls, today }.book().history.problems.size
     == story.book().history.problems.size
 }
@@ -338,10 +336,30 @@ fn Story.then(self, days_later: Int, deed: Deed) -> Story {
   Story { ..self, rows: @rows.filter(row => row.on <= @today) + [Row { on: today, deed }], today }
 }
 
+test "a call about waiting damage freshens just the problem that had it, and fails no job" (
+  seed: u32,
+) {
+  set_time_limit(120s)
+  var rng = random.new(seed)
+  story = random_story(edit rng).with_own_causes(edit rng)
+  before = story.book().history.problems
+  for reported in story.unanswered_damage().first_items(4) {
+    rung = story.then(pick(edit rng, [1, 31, 365, 3000]), reported.deed)
+    after = rung.book().history.problems
+    expect after.size == before.size
+    expect after.count(problem => problem.last_seen == day(rung.today)) == 1
+    for i, problem in before {
+      if after[i] == problem { continue }
+      expect after[i] == Problem { ..problem, last_seen: day(rung.today) }
+      expect problem.first_seen <= day(reported.on) <= problem.last_seen
+    }
+  }
+}
+
 // Whether a call about this sign could be about damage that's still there.
 fn Story.could_be_old_damage(self, flat: Str, sign: Sign) -> Bool {
-  sign.clears_after is none and @unanswered_damage().any(deed => {
-    deed is :call(place, seen) and place == flat and seen.trouble == sign.trouble
+  sign.clears_after is none and @unanswered_damage().any(row => {
+    row.deed is :call(place, seen) and place == flat and seen.trouble == sign.trouble
   })
 }
 
