@@ -53,6 +53,8 @@ pub data Problem {
   is_aside: Bool = false,  // Its cause was found in the apartment, so it counts against no part.
 }
 
+fn Problem.place(self) -> (Text, Trouble) { (@apartment.name, @trouble) }
+
 pub fn Problem.has_faded(self, date: Date) -> Bool {
   days_between(@last_seen, date) >= days_to_fade
 }
@@ -108,7 +110,16 @@ fn Problem.is_being_worked_on(self, date: Date) -> Bool {
 }
 
 // Every problem so far, oldest first. It has to be told of events in order of date.
-pub type History { pub readonly problems: List<Problem> }
+pub type History {
+  pub readonly problems: List<Problem>,
+  newest: Map<(Text, Trouble), ProblemId> = Map(),  // By apartment and trouble.
+}
+  claim every (name, trouble), id in @newest {
+    Int(id) < @problems.size and @problems[id].place() == (name, trouble)
+  }
+  claim every position, problem in @problems {
+    @newest.get(problem.place()) is some(id) and position <= Int(id)
+  }
 
 pub fn History.new() -> History { History { problems: [] } }
 
@@ -490,11 +501,12 @@ fn Problem.is_spell_of(self, apartment: Apartment, trouble: Trouble) -> Bool {
 }
 
 fn History.latest(self, apartment: Apartment, trouble: Trouble) -> ProblemId? {
-  position = try @problems.find_last_where(problem => {
-    problem.trouble == trouble and problem.apartment.name == apartment.name
-  })
+  claim match result {
+    some(id) => @has(id, apartment, trouble) and @is_latest(Int(id), apartment, trouble)
+    none => every problem in @problems { not problem.is_about(apartment, trouble) }
+  }
 
-  ProblemId.at(@problems, position)
+  try @newest.get((apartment.name, trouble))
 }
 
 // `after` is the apartment's previous spell of this trouble.
@@ -514,8 +526,8 @@ fn History.begin(
     has_damage: symptom.is_damage(),
   }
 
-  if after is some(id) {
-    edit previous = @problems[id]
+  if after is some(latest) {
+    edit previous = @problems[latest]
     problem.undid = previous.jobs_undone_by(symptom, date)
     if previous.has_damage { problem.has_damage = true }
     previous.has_damage = false
@@ -523,7 +535,9 @@ fn History.begin(
 
   if problem.undid_own_cause() { @bring_back(apartment, symptom.trouble) }
   @problems.push(problem)
-  ProblemId.at(@problems, @problems.size - 1)
+  id = ProblemId.at(@problems, @problems.size - 1)
+  @newest[(apartment.name, symptom.trouble)] = id
+  id
 }
 
 fn History.bring_back(edit self, apartment: Apartment, trouble: Trouble) {
