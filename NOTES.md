@@ -21,6 +21,7 @@ None.
 13. Leaving faded problems out changes no suspect's points.
 14. An open case is never shown with fewer than three problems.
 15. A repair that doesn't last is noticed, whatever old damage the apartment has.
+16. A call about damage that's waiting for its fix adds no problem, and fails no job.
 
 ## Other rules
 - After a job, damp has 30 days to dry, and a drip, a smell, rusty water or bad air has 2 days to
@@ -30,6 +31,11 @@ None.
   two jobs on the wrong part opens a case by itself, and both jobs are listed as failed.
 - A stain, peeling paint or mold stays until a `fixed` row names such damage. A call about it,
   however late, is still the same problem, and doesn't count against the repair of the pipe.
+- A first call about peeling paint while a stain is waiting, or the other way round, is no new
+  problem. It belongs to the apartment's latest wet problem if that's unresolved and hasn't faded,
+  and otherwise to the problem with the waiting damage.
+- A `fixed` row is a job on the apartment's latest problem of that trouble. If it ends the wait of an
+  older one that the tenant has rung about since the latest began, it's a job on that one too.
 - A call about such damage up to 30 days after a repair that was put down to its problem is the same
   problem, whatever else was tried. It fails no job and reopens no case, and the damage then waits
   for a new `fixed` row. Otherwise, damage that's reported after its fix is a new problem. A job on
@@ -46,6 +52,8 @@ None.
   symptom's order in README.md's table, or leak first.
 - A part's repair is put down to each problem that its fault could cause and that isn't aside, if
   that was seen in the last year, has unfixed damage, or is held in a case that the repair closes.
+  With each, it's put down to that apartment's latest problem of that trouble, by whose jobs the
+  next new problem is judged.
 - A repair only clears a watched suspect that has at least one problem with points or unfixed damage.
   It then puts all of that suspect's problems to rest, even those that are faded or aside.
 - A part's repair puts to rest a problem that's aside at the time, as a ruling out does, though it

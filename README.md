@@ -138,7 +138,9 @@ job should have cleared it.
   If all are passed over, it says `No apartment left to try`.
 - A stain, peeling paint or mold that's reported up to 30 days after a repair of its problem may
   have come through before it. So it's the same problem until it's fixed, and fails no job.
-- If no such damage is waiting for a fix, a call about it more than 30 days after its problem's
+- A call about damage that's waiting for its fix belongs to the problem in which that damage was
+  first reported, and freshens no other.
+- If no stain or peeling paint is waiting for a fix, a call about one more than 30 days after its problem's
   latest repair is a new problem, and fails jobs as any other does. An `own-cause` row is such a
   repair. A repaint that nobody called for is still part of the drip or damp before it.
 - If a tenant rings again after every fault that could cause a problem was ruled out, and it has had

@@ -264,7 +264,6 @@ fn Casebook.repair(edit self, suspect: Suspect, date: Date) {
   var cured = Set.of(@dossiers[own].cured_by_repair(@history, date))
   for position, edit dossier in @dossiers {
     invariant own >= position or @dossiers[own].open_case is none
-    invariant every id in cured { not @history.problems[id].is_aside }
 
     prove identical(dossier, was[position])
     if position == own or dossier.is_cleared_by(suspect, @history, date) {

@@ -261,3 +261,37 @@ test "a repair that explains nothing doesn't put a problem that's aside to rest"
   steps: List<Str> = ["0 reported 1A drip", "1 own-cause 1A drip", "20 reported 1A drip"]
   expect against_riser(steps + ["10 repaired bath-duct blockage"], 20) == 2
 }
+
+// A stain that was never painted, and a later drip that came and went.
+const old_stain: List<Str> = [
+  "0 reported 1A stain",
+  "5 repaired stack-a leak",
+  "240 reported 1A drip",
+  "241 fixed 1A drip",
+]
+
+fn problems_after(steps: [Str]) -> List<Problem> { book_after(steps).history.problems }
+
+test "other words for an old stain don't revive a later drip, but can join one that goes on" {
+  found = problems_after(old_stain + ["1000 reported 1A peeling-paint"])
+  expect found.map(problem => problem.last_seen) == [day(1000), day(240)]
+  joined = problems_after(old_stain + ["999 reported 1A drip", "1000 reported 1A peeling-paint"])
+  expect joined.map(problem => problem.last_seen) == [day(0), day(240), day(1000)]
+}
+
+test "a repair that's put down to an old stain fails when the trouble is back" {
+  since: List<Str> = each([], ["1000 reported 1A stain", "1001 fixed 1A stain"])
+  found =
+    problems_after(old_stain + since + ["1010 repaired stack-a leak", "1050 reported 1A drip"])
+  expect found[2].undid.last()?.date == day(1010)
+}
+
+test "the painting of an old stain fails when the stain is back" {
+  found = problems_after(old_stain + ["1001 fixed 1A stain", "1050 reported 1A stain"])
+  expect found[2].undid.map(job => job.date) == [day(1001)]
+}
+
+test "an old stain that was rung about has had a job once it's painted" {
+  steps: List<Str> = ["0 reported 1A stain", "400 reported 1A drip", "900 reported 1A stain"]
+  expect problems_after(steps + ["901 fixed 1A stain"])[0].jobs.size == 1
+}

@@ -89,7 +89,7 @@ fn Dossier.is_matched_by(self, other: Suspect, history: History, id: ProblemId) 
 
 // It's current, or has old damage, which a call could bring back.
 fn Dossier.is_live(self, history: History, id: ProblemId, date: Date) -> Bool {
-  @is_current(history, id, date) or (id.has_damage and not id.is_aside)
+  @is_current(history, id, date) or (not id.is_aside and history.has_unfixed_damage(id))
 }
 
 fn Dossier.is_current(self, history: History, id: ProblemId, date: Date) -> Bool {

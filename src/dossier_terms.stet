@@ -76,7 +76,7 @@ spec fn could_accuse(id: ProblemId, history: History, date: Date) -> Bool {
   history.counts(id, date)
     or (Int(id) < history.problems.size
       and not history.problems[id].is_aside
-      and history.problems[id].has_damage)
+      and history.awaits_fix_for(id))
 }
 
 pub spec fn Dossier.evidence_count(self, history: History, date: Date) -> Int {

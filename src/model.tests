@@ -139,12 +139,15 @@ fn Verdict.wake(edit self, failed: [Row], spells: [Spell], today: Int) {
   if not was_open and @held(spells, today).size < 3 { (@opened, @reopened) = (none, none) }
 }
 
+// Some damage, and the spell in which it was first reported.
+pub data Mark { flat: Text, sign: Sign, spell: Int }
+
 pub data Model {
   plan: Plan,
   rows: List<Row> = [],  // Those that have taken effect, in order.
   spells: List<Spell> = [],
   verdicts: List<Verdict>,
-  marked: List<(Text, Text)> = [],  // The flats and troubles with damage that nobody has fixed.
+  marks: List<Mark> = [],  // The damage that nobody has fixed.
 }
 
 // What's known at the end of a day. The rows may be in any order, with repeats.
@@ -170,13 +173,6 @@ fn Model.apply(edit self, row: Row) {
     :repair(cause) => @repair(cause, row)
   }
 
-  match row.deed {
-    :call(flat, sign) if sign.clears_after is none => _ = @marked.push_unique((flat, sign.trouble))
-    :fix(flat, sign) if sign.clears_after is none =>
-      @marked.retain(mark => mark != (flat, sign.trouble))
-    else => {}
-  }
-
   for edit verdict in @verdicts {
     if verdict.opened is none
         and verdict.held(@spells, row.on).size >= 3
@@ -194,27 +190,46 @@ fn Model.latest(self, flat: Str, sign: Sign) -> Size? {
   @spells.find_last_where(spell => spell.flat == flat and spell.trouble() == sign.trouble)
 }
 
-fn Model.is_marked(self, at: Int) -> Bool {
-  spell = @spells[at]
-  @marked.has((spell.flat, spell.trouble())) and @latest(spell.flat, spell.signs[0]) == at
+fn Model.is_marked(self, at: Int) -> Bool { @marks.any(mark => mark.spell == at) }
+
+// The waiting damage that a row could mean, with the very one that it names first.
+fn Model.marks_like(self, flat: Str, sign: Sign) -> List<Mark> {
+  @marks
+    .filter(
+      mark => sign.clears_after is none and mark.flat == flat and mark.sign.trouble == sign.trouble
+    )
+    .sorted_by(mark => mark.sign != sign)
 }
 
 fn Model.call(edit self, flat: Str, sign: Sign, today: Int) {
-  if @latest(flat, sign) is some(at)
-      and ((sign.clears_after is none and @is_marked(at)) or @spells[at].goes_on(sign, today)) {
-    @spells[at].last = today
-    _ = @spells[at].signs.push_unique(sign)
-  } else {
-    @begin(flat, sign, today)
+  like = @marks_like(flat, sign)
+  is_waiting = like.any(mark => mark.sign == sign)
+  var at: Int = like.first()?.spell else @spells.size
+  if not is_waiting
+      and @latest(flat, sign) is some(latest)
+      and @spells[latest].goes_on(sign, today)
+      and (like.is_empty() or today < @spells[latest].last + 365) {
+    at = latest
   }
+
+  if at == @spells.size { @begin(flat, sign, today) }
+  @spells[at].last = today
+  _ = @spells[at].signs.push_unique(sign)
+  if sign.clears_after is none and not is_waiting { @marks.push(Mark { flat, sign, spell: at }) }
 }
 
 fn Model.fix(edit self, flat: Str, sign: Sign, row: Row) {
   if @latest(flat, sign) is some(at) {
-    if sign.clears_after is none and @is_marked(at) { return @spells[at].jobs.push(row) }
+    like = @marks_like(flat, sign)
+    if like.first() is some(ended) {
+      @marks.retain(mark => not like.has(mark))
+      has_rung_since = @spells[ended.spell].last > @spells[at].first
+      if ended.spell < at and has_rung_since { @spells[ended.spell].jobs.push(row) }
+      return @spells[at].jobs.push(row)
+    }
+
     spell = copy @spells[at]
     is_forgotten = spell.signs.all(seen => spell.is_over(seen, row.on))
-      and not @is_marked(at)
       and spell.jobs.all(job => row.on >= max(job.on, spell.last) + 365)
     if not spell.is_over(sign, row.on) and not is_forgotten { return @spells[at].jobs.push(row) }
     if spell.jobs.any(job => row.on <= job.on + 30 and not spell.follow_ups.has(job)) {
@@ -289,5 +304,6 @@ fn Model.repair(edit self, cause: Cause, row: Row) {
   }
 
   cured.retain(i => not @spells[i].is_aside)
+  cured += cured.flat_map(i => copy @spells_of(@spells[i].flat, @spells[i].signs[0]).last_items(1))
   for i in Set.of(cured) { @spells[i].jobs.push(row) }
 }

@@ -49,7 +49,6 @@ pub data Problem {
   last_seen: Date,
   jobs: List<Job> = [],
   undid: List<Job> = [],   // The jobs on the previous spell that this one shows didn't last.
-  has_damage: Bool,        // Damage is waiting for a fix. It passes from each spell to the next.
   is_aside: Bool = false,  // Its cause was found in the apartment, so it counts against no part.
 }
 
@@ -59,26 +58,22 @@ pub fn Problem.has_faded(self, date: Date) -> Bool {
   days_between(@last_seen, date) >= days_to_fade
 }
 
-// A repair gets its time to work, whatever was tried before it. Damage that was reported after its
-// last fix needs another.
+// A repair gets its time to work, whatever was tried before it.
 fn Problem.was_cleared(self, symptom: Symptom, date: Date) -> Bool {
-  not (@has_damage and symptom.is_damage())
-    and @jobs.any(job => job.has_cleared(symptom, date))
+  @jobs.any(job => job.has_cleared(symptom, date))
     and not @jobs.any(job => job.is_repair() and job.is_pending(symptom, date))
 }
 
-// Whether a call about damage is about this problem, whatever has been tried.
-fn Problem.accounts_for_damage(self, date: Date) -> Bool {
-  @has_damage or @jobs.any(job => job.is_repair() and days_between(job.date, date) <= days_to_show)
-}
-
-// Whether a call about this symptom is too late to be about this problem. Damage that first shows
-// long after a repair is new, though nothing has been painted.
+// Whether a call about this symptom is too late to be about this problem, if no damage is waiting.
+// Damage goes by the latest repair, if there has been one, whatever has been painted.
 fn Problem.is_over(self, symptom: Symptom, date: Date) -> Bool {
-  if symptom.is_damage() and @accounts_for_damage(date) { return false }
-  @was_cleared(symptom, date)
-    or @is_quiet(date)
-    or (symptom.is_damage() and @jobs.any(job => job.is_repair()))
+  claim result == not @is_unresolved(symptom, date)
+
+  if symptom.is_damage() and @jobs.any(job => job.is_repair()) {
+    return not @jobs.any(job => job.is_repair() and days_between(job.date, date) <= days_to_show)
+  }
+
+  @was_cleared(symptom, date) or @is_quiet(date)
 }
 
 // There's been no call or job for a year.
@@ -88,7 +83,7 @@ fn Problem.is_quiet(self, date: Date) -> Bool {
 
 // It's quiet, and all that anybody saw has been dealt with.
 fn Problem.is_long_over(self, date: Date) -> Bool {
-  @is_quiet(date) and not @has_damage and @symptoms.all(symptom => @was_cleared(symptom, date))
+  @is_quiet(date) and @symptoms.all(symptom => @was_cleared(symptom, date))
 }
 
 // The jobs that didn't last, if this symptom is back.
@@ -113,6 +108,10 @@ fn Problem.is_being_worked_on(self, date: Date) -> Bool {
 pub type History {
   pub readonly problems: List<Problem>,
   newest: Map<(Text, Trouble), ProblemId> = Map(),  // By apartment and trouble.
+
+  // The damage that's waiting for a fix in each apartment, and the problem it was first reported
+  // in.
+  waits: Map<(Text, Symptom), ProblemId> = Map(),
 }
   claim every (name, trouble), id in @newest {
     Int(id) < @problems.size and @problems[id].place() == (name, trouble)
@@ -120,8 +119,24 @@ pub type History {
   claim every position, problem in @problems {
     @newest.get(problem.place()) is some(id) and position <= Int(id)
   }
+  claim every (name, symptom), id in @waits {
+    symptom.is_damage()
+      and Int(id) < @problems.size
+      and @problems[id].place() == (name, symptom.trouble)
+      and @problems[id].symptoms.has(symptom)
+  }
 
 pub fn History.new() -> History { History { problems: [] } }
+
+// Whether damage that was first reported in this problem is still waiting for its fix.
+pub fn History.has_unfixed_damage(self, id: ProblemId) -> Bool {
+  claim result == @awaits_fix_for(id)
+
+  problem = @problems[id]
+  problem.symptoms.any(symptom => {
+    symptom.is_damage() and @waits.get((problem.apartment.name, symptom)) == id
+  })
+}
 
 pub spec fn Problem.is_about(self, apartment: Apartment, trouble: Trouble) -> Bool {
   @apartment.name == apartment.name and @trouble == trouble
@@ -197,12 +212,11 @@ pub spec fn Job.needs_more_time(self, symptom: Symptom, date: Date) -> Bool {
   (symptom is not :stain | :peeling_paint | :mold) and not @should_have_ended(symptom, date)
 }
 
-// The symptom is damage, and either that's waiting for a fix or a repair was in the last 30 days.
+// The symptom is damage, and a repair was in the last 30 days.
 pub spec fn Problem.excuses(self, symptom: Symptom, date: Date) -> Bool {
-  (symptom is :stain | :peeling_paint | :mold)
-    and (@has_damage or any job in @jobs {
-      (job.work is :repair(_) | :own_cause) and days_between(job.date, date) <= 30
-    })
+  (symptom is :stain | :peeling_paint | :mold) and any job in @jobs {
+    (job.work is :repair(_) | :own_cause) and days_between(job.date, date) <= 30
+  }
 }
 
 // It has had a repair, and the latest was more than 30 days before this date.
@@ -222,9 +236,58 @@ pub spec fn Problem.should_have_ended(self, symptom: Symptom, date: Date) -> Boo
 
 pub spec fn Problem.is_unresolved(self, symptom: Symptom, date: Date) -> Bool {
   is_remembered = days_between(@last_seen, date) < 365
-    or (@has_damage and (symptom is :stain | :peeling_paint | :mold))
     or any job in @jobs { days_between(job.date, date) < 365 }
   is_remembered and not @should_have_ended(symptom, date)
+}
+
+// The problem in which this damage was first reported, if it's waiting for its fix.
+pub spec fn History.wait_for(self, apartment: Apartment, symptom: Symptom) -> ProblemId? {
+  @waits.get((apartment.name, symptom))
+}
+
+pub spec fn History.awaits_fix_for(self, id: ProblemId) -> Bool {
+  any _, waiting in @waits { waiting == id }
+}
+
+// The problem whose waiting stain could be what's now called peeling paint, or the other way round.
+pub spec fn History.cover_for(self, apartment: Apartment, symptom: Symptom) -> ProblemId? {
+  match symptom {
+    :stain => @wait_for(apartment, :peeling_paint)
+    :peeling_paint => @wait_for(apartment, :stain)
+    else => none
+  }
+}
+
+// A call about this symptom is taken to be about damage that's waiting for a fix.
+pub spec fn History.is_old_damage(self, apartment: Apartment, symptom: Symptom) -> Bool {
+  @wait_for(apartment, symptom) is not none or @cover_for(apartment, symptom) is not none
+}
+
+// The apartment's latest problem of this trouble is unresolved, and still counts as evidence.
+spec fn History.is_ongoing(self, apartment: Apartment, symptom: Symptom, date: Date) -> Bool {
+  any position, problem in @problems {
+    @is_latest(position, apartment, symptom.trouble)
+      and problem.is_unresolved(symptom, date)
+      and days_between(problem.last_seen, date) < 365
+  }
+}
+
+// NOTES.md's rule for whether a call belongs to the problem at this position.
+pub spec fn History.takes_call(
+  self,
+  position: Int,
+  apartment: Apartment,
+  symptom: Symptom,
+  date: Date,
+) -> Bool {
+  if @wait_for(apartment, symptom) is some(id) { return Int(id) == position }
+  if @cover_for(apartment, symptom) is some(id) and not @is_ongoing(apartment, symptom, date) {
+    return Int(id) == position
+  }
+
+  0 <= position < @problems.size
+    and @is_latest(position, apartment, symptom.trouble)
+    and @problems[position].is_unresolved(symptom, date)
 }
 
 // The call is about an unresolved problem that still counts as evidence.
@@ -235,35 +298,14 @@ pub spec fn History.is_repeat_call(
   date: Date,
 ) -> Bool {
   any position, problem in @problems {
-    @is_latest(position, apartment, symptom.trouble)
-      and problem.is_unresolved(symptom, date)
-      and days_between(problem.last_seen, date) < 365
+    @takes_call(position, apartment, symptom, date) and days_between(problem.last_seen, date) < 365
   }
 }
 
 pub spec fn History.excuses(self, apartment: Apartment, symptom: Symptom, date: Date) -> Bool {
-  any position, problem in @problems {
+  @is_old_damage(apartment, symptom) or any position, problem in @problems {
     @is_latest(position, apartment, symptom.trouble) and problem.excuses(symptom, date)
   }
-}
-
-// The apartment has damage of this kind that's waiting for a fix.
-pub spec fn History.awaits_fix(self, apartment: Apartment, trouble: Trouble) -> Bool {
-  any position, problem in @problems {
-    @is_latest(position, apartment, trouble) and problem.has_damage
-  }
-}
-
-// Whether a row with this apartment and symptom is about that home's damage of that kind.
-pub spec fn names_damage(
-  apartment: Apartment,
-  symptom: Symptom,
-  home: Apartment,
-  trouble: Trouble,
-) -> Bool {
-  (symptom is :stain | :peeling_paint | :mold)
-    and apartment.name == home.name
-    and symptom.trouble == trouble
 }
 
 // Returns the problem that the call is about.
@@ -283,31 +325,28 @@ pub fn History.note_call(
     if (old self).is_latest(position, apartment, symptom.trouble)
         and problem.jobs.is_empty()
         and days_between(problem.last_seen, date) < 365 {
-      Int(result) == position and @problems.size == old @problems.size
+      @problems.size == old @problems.size
     }
   }
 
-  // Nor does it after a job, until that job should have worked. Then it's always a new problem.
-  claim every position, problem in old @problems {
-    if (old self).is_latest(position, apartment, symptom.trouble) {
-      if problem.is_unresolved(symptom, date) {
-        Int(result) == position and @problems.size == old @problems.size
-      } else {
-        Int(result) == old @problems.size
-      }
-    }
+  // Nor does it after a job, until that job should have worked, or while its damage is waiting for
+  // a fix. Then it's always a new problem.
+  claim every position, _ in old @problems {
+    (Int(result) == position) == (old self).takes_call(position, apartment, symptom, date)
   }
 
   // A new problem has had no job, so however often the tenant rings back, it stays just one.
-  claim @is_latest(Int(result), apartment, symptom.trouble) and @problems[result].last_seen == date
+  claim @problems[result].last_seen == date
+  claim @problems.size == old @problems.size + Int(Int(result) >= old @problems.size)
   claim if Int(result) >= old @problems.size {
-    @problems.size == old @problems.size + 1 and @problems[result].jobs.is_empty()
+    @is_latest(Int(result), apartment, symptom.trouble) and @problems[result].jobs.is_empty()
   }
 
   // If a job should have worked, those of the last 180 days have failed, if they've had their time.
   // Otherwise none has.
   claim every position, problem in old @problems {
-    if (old self).is_latest(position, apartment, symptom.trouble) and Int(result) != position {
+    if (old self).is_latest(position, apartment, symptom.trouble)
+        and Int(result) >= old @problems.size {
       @problems[result].undid
         == if problem.should_have_ended(symptom, date) {
           problem.jobs.filter(job => {
@@ -329,7 +368,7 @@ pub fn History.note_call(
   claim every position, problem in old @problems {
     if (old self).is_latest(position, apartment, symptom.trouble)
         and problem.was_repaired_over_30_days_before(date)
-        and not (problem.has_damage and (symptom is :stain | :peeling_paint | :mold)) {
+        and not (old self).is_old_damage(apartment, symptom) {
       Int(result) == old @problems.size and every job in problem.jobs {
         if (job.work is :repair(_) | :own_cause) and days_between(job.date, date) <= 180 {
           @problems[result].undid.has(job)
@@ -345,10 +384,13 @@ pub fn History.note_call(
       and every position, problem in old @problems { @problems[position].undid == problem.undid }
   }
 
-  // Damage waits for a fix once it's reported. A call starts no other wait, and ends none.
-  claim every home: Apartment, trouble: Trouble {
-    @awaits_fix(home, trouble)
-      == ((old self).awaits_fix(home, trouble) or names_damage(apartment, symptom, home, trouble))
+  // Damage waits for a fix, in the problem where it's first reported. A call starts no other wait,
+  // and moves or ends none.
+  claim every home: Apartment, damage: Symptom {
+    is_named = home.name == apartment.name
+      and damage == symptom
+      and (symptom is :stain | :peeling_paint | :mold)
+    @wait_for(home, damage) == if is_named { result } else { (old self).wait_for(home, damage) }
   }
 
   // No call loses sight of a repair that could still fail.
@@ -356,19 +398,37 @@ pub fn History.note_call(
     if (old self).is_latest(position, apartment, symptom.trouble) {
       every job in problem.jobs {
         if (job.work is :repair(_) | :own_cause) and days_between(job.date, date) <= 180 {
-          @problems[result].jobs.has(job) or @problems[result].undid.has(job)
+          if Int(result) >= old @problems.size {
+            @problems[result].undid.has(job)
+          } else {
+            @problems[position].jobs.has(job)
+          }
         }
       }
     }
   }
 
-  id = @latest(apartment, symptom.trouble) else return @begin(date, apartment, symptom)
-  if @problems[id].is_over(symptom, date) { return @begin(date, apartment, symptom, after: id) }
-
-  if symptom.is_damage() { @problems[id].has_damage = true }
+  id = @called_about(date, apartment, symptom) else @begin(date, apartment, symptom)
   @problems[id].last_seen = date
   _ = @problems[id].symptoms.push_unique(symptom)
+  if symptom.is_damage() { @waits[(apartment.name, symptom)] = id }
   id
+}
+
+// The problem that a call belongs to, or none if it's a new one.
+fn History.called_about(self, date: Date, apartment: Apartment, symptom: Symptom) -> ProblemId? {
+  if @waits.get((apartment.name, symptom)) is some(id) { return id }
+  latest = try @latest(apartment, symptom.trouble)
+  is_over = @problems[latest].is_over(symptom, date)
+
+  // Other words for old damage are no new problem, and mustn't revive one that came and went since.
+  if (is_over or @problems[latest].has_faded(date))
+      and symptom.twin() is some(twin)
+      and @waits.get((apartment.name, twin)) is some(id) {
+    return id
+  }
+
+  if is_over { none } else { latest }
 }
 
 // Returns the problem that the job was on. That's a new one if workers found it without a call.
@@ -389,16 +449,14 @@ pub fn History.note_fix(
   }
 
   // A fix of damage ends its wait and no other, and if it was waited for, it's no new problem.
-  claim every home: Apartment, trouble: Trouble {
-    @awaits_fix(home, trouble)
-      == ((old self).awaits_fix(home, trouble)
-        and not names_damage(apartment, symptom, home, trouble))
+  claim every home: Apartment, damage: Symptom {
+    is_named = home.name == apartment.name
+      and damage.trouble == symptom.trouble
+      and (symptom is :stain | :peeling_paint | :mold)
+    @wait_for(home, damage) == if is_named { none } else { (old self).wait_for(home, damage) }
   }
 
-  claim if (symptom is :stain | :peeling_paint | :mold)
-      and (old self).awaits_fix(apartment, symptom.trouble) {
-    @problems.size == old @problems.size
-  }
+  claim if (old self).is_old_damage(apartment, symptom) { @problems.size == old @problems.size }
 
   // No job is lost.
   claim @problems[result].jobs.last() is some(job)
@@ -406,41 +464,73 @@ pub fn History.note_fix(
     and job.work == :fix(symptom)
 
   var id = @latest(apartment, symptom.trouble) else @begin(date, apartment, symptom)
-  is_redone = @problems[id].was_cleared(symptom, date)
-  is_follow_up = is_redone and @problems[id].is_being_worked_on(date)
-  if (is_redone and not is_follow_up) or @problems[id].is_long_over(date) {
-    id = @begin(date, apartment, symptom, after: id)
+  var job = Job { date, work: :fix(symptom) }
+  if @end_wait(apartment, symptom) is some(waiting) {
+    // An older problem has the job too, if the tenant has rung about it since the latest began.
+    if waiting != id and @problems[waiting].last_seen > @problems[id].first_seen {
+      @problems[waiting].jobs.push(job)
+    }
+  } else {
+    is_redone = @problems[id].was_cleared(symptom, date)
+    job.is_follow_up = is_redone and @problems[id].is_being_worked_on(date)
+    if (is_redone and not job.is_follow_up) or @problems[id].is_long_over(date) {
+      id = @begin(date, apartment, symptom)
+    }
   }
 
-  if symptom.is_damage() { @problems[id].has_damage = false }
-  @problems[id].jobs.push(Job { date, work: :fix(symptom), is_follow_up })
+  @problems[id].jobs.push(job)
   id
 }
 
-// Records that a shared part's repair should put an end to these problems.
+// Returns the problem whose damage was waiting for this fix, if there is one.
+fn History.end_wait(edit self, apartment: Apartment, fixed: Symptom) -> ProblemId? {
+  named = @waits.swap_remove((apartment.name, fixed))
+  twin = fixed.twin() else return named
+  other = @waits.swap_remove((apartment.name, twin))
+  named else other
+}
+
+// Records that a shared part's repair should put an end to these problems. Whether it lasts is
+// judged by an apartment's latest problem of that trouble, so it's put down to those too.
 pub fn History.note_repair(edit self, ids: Set<ProblemId>, date: Date, suspect: Suspect) {
   claim @continues(old self) and @problems.size == old @problems.size
+  claim identical(@waits, old @waits)
   claim every position, problem in old @problems {
     @problems[position].last_seen == problem.last_seen
-      and @problems[position].has_damage == problem.has_damage
       and @problems[position].is_aside == problem.is_aside
   }
 
+  // It's put down to no problem that's aside, or is of another apartment or trouble.
   claim every position, problem in old @problems {
-    identical(@problems[position], problem) or any id in ids { Int(id) == position }
+    identical(@problems[position], problem)
+      or (not problem.is_aside and any id in ids { @problems[id].place() == problem.place() })
   }
 
-  for id in ids {
-    @problems[id].note_repair(Job { date, work: :repair(suspect) })
+  // However old the problem that it answers, the next call from there will find the repair.
+  claim every id in ids {
+    every position, problem in @problems {
+      if @is_latest(position, @problems[id].apartment, @problems[id].trouble)
+          and not problem.is_aside {
+        problem.jobs.last() is some(job) and job.date == date and job.work is :repair(_)
+      }
+    }
+  }
+
+  var cured = copy ids
+  for id in ids { cured.add(@newest[@problems[id].place()]) }
+  for id in cured {
+    if not @problems[id].is_aside {
+      @problems[id].note_repair(Job { date, work: :repair(suspect) })
+    }
   }
 }
 
 // Records that this trouble had a cause in the apartment itself, which has been mended.
 pub fn History.note_own_cause(edit self, date: Date, apartment: Apartment, trouble: Trouble) {
   claim @continues(old self) and @problems.size == old @problems.size
+  claim identical(@waits, old @waits)
   claim every position, problem in old @problems {
     @problems[position].last_seen == problem.last_seen
-      and @problems[position].has_damage == problem.has_damage
       and (@problems[position].is_aside or not problem.is_aside)
   }
 
@@ -509,28 +599,17 @@ fn History.latest(self, apartment: Apartment, trouble: Trouble) -> ProblemId? {
   try @newest.get((apartment.name, trouble))
 }
 
-// `after` is the apartment's previous spell of this trouble.
-fn History.begin(
-  edit self,
-  date: Date,
-  apartment: Apartment,
-  symptom: Symptom,
-  after: ProblemId? = none,
-) -> ProblemId {
+fn History.begin(edit self, date: Date, apartment: Apartment, symptom: Symptom) -> ProblemId {
   var problem = Problem {
     apartment,
     trouble: symptom.trouble,
     symptoms: [symptom],
     first_seen: date,
     last_seen: date,
-    has_damage: symptom.is_damage(),
   }
 
-  if after is some(latest) {
-    edit previous = @problems[latest]
-    problem.undid = previous.jobs_undone_by(symptom, date)
-    if previous.has_damage { problem.has_damage = true }
-    previous.has_damage = false
+  if @latest(apartment, symptom.trouble) is some(previous) {
+    problem.undid = @problems[previous].jobs_undone_by(symptom, date)
   }
 
   if problem.undid_own_cause() { @bring_back(apartment, symptom.trouble) }
