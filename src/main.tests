@@ -1218,3 +1218,40 @@ test "a call about an old stain doesn't revive a later drip" with scenarios {
     building: stack_a,
   )
 }
+
+test "finishing the painting, or asking for the painter, fails no job" with scenarios {
+  rows: List<Str> = [
+    "2026-03-20,reported,1A,stain",
+    "2026-03-21,reported,2A,stain",
+    "2026-03-22,reported,3A,stain",
+    "2026-03-25,reported,2A,peeling-paint",
+    "2026-04-01,repaired,stack-a,leak",
+    "2026-04-10,reported,1A,peeling-paint",
+    "2026-04-15,fixed,1A,stain",
+    "2026-04-15,fixed,2A,stain",
+    "2026-06-01,fixed,1A,peeling-paint",
+    "2026-06-01,reported,2A,peeling-paint",
+  ]
+
+  expect_briefing(
+    rows,
+    "--on 2026-06-01",
+    """
+      Briefing for 2026-06-01
+
+      OPEN CASES
+        None.
+
+      REPAIRS THAT DIDN'T LAST
+        None.
+
+      WATCHING
+        None.
+
+      CLOSED CASES
+        2026-04-01  leaking drain stack-a: repaired
+
+      """,
+    building: stack_a,
+  )
+}
