@@ -307,17 +307,31 @@ test "neither the order of the rows nor their repeats change the briefing" (
   random_story(edit rng).expect_order_is_irrelevant(seed)
 }
 
-// The calls about a stain, peeling paint or mold that no `fixed` row has answered.
+// The first call about each stain, peeling paint or mold that no `fixed` row has answered. A row
+// answers the one that it names, or else another of the same trouble.
 fn Story.unanswered_damage(self) -> List<Row> {
-  rows = @rows.filter(row => row.on <= @today)
-  rows.filter(called => {
-    called.deed is :call(flat, sign) and sign.clears_after is none and not rows.any(row => {
-      row.on >= called.on
-        and row.deed is :fix(fixed_flat, fixed)
-        and (fixed_flat, fixed.trouble) == (flat, sign.trouble)
-        and fixed.clears_after is none
-    })
-  })
+  var waiting = List<Row>()
+  for row in model_on(@today, @plan, @rows).rows {
+    match row.deed {
+      :call(_, sign) if sign.clears_after is none => if not waiting.any(
+        called => called.deed == row.deed
+      ) {
+        waiting.push(row)
+      }
+      :fix(flat, sign) if sign.clears_after is none => {
+        answered = waiting.find_where(called => called.deed == :call(flat, sign))
+          else waiting.find_where(called => is_call_about(called, flat, sign.trouble))
+        if answered is some(at) { _ = waiting.remove(at) }
+      }
+      else => {}
+    }
+  }
+
+  waiting
+}
+
+fn is_call_about(row: Row, flat: Str, trouble: Str) -> Bool {
+  row.deed is :call(place, sign) and place == flat and sign.trouble == trouble
 }
 
 test "ringing again about damage that nobody has fixed adds no problem, however late" (seed: u32) {
@@ -356,10 +370,34 @@ test "a call about waiting damage freshens just the problem that had it, and fai
   }
 }
 
-// Whether a call about this sign could be about damage that's still there.
+test "all the damage that was reported can be fixed, in any order, with no new problem" (
+  seed: u32,
+) {
+  set_time_limit(120s)
+  var rng = random.new(seed)
+  var story = random_story(edit rng)
+  flat = pick(edit rng, story.plan.flats())
+  for sign in [Sign.stain, :peeling_paint] { story = story.then(rng.below(9), :call(flat, sign)) }
+  problems = story.book().history.problems.size
+  var waiting = story.unanswered_damage()
+  rng.shuffle(edit waiting)
+  for row in waiting {
+    :call(place, sign) = row.deed else panic("it's a call")
+    if rng.below(2) == 0 { story = story.then(pick(edit rng, [1, 31, 400]), row.deed) }
+    story = story.then(pick(edit rng, [1, 31, 400]), :fix(place, sign))
+  }
+
+  expect story.book().history.problems.size == problems
+}
+
+// Whether a call about this sign could be about damage that's still there. It can't if that damage
+// has been fixed since the rest was reported.
 fn Story.could_be_old_damage(self, flat: Str, sign: Sign) -> Bool {
-  sign.clears_after is none and @unanswered_damage().any(row => {
-    row.deed is :call(place, seen) and place == flat and seen.trouble == sign.trouble
+  sign.clears_after is none and @unanswered_damage().any(called => {
+    is_fixed_since =
+      @rows.any(row => row.deed == :fix(flat, sign) and called.on <= row.on <= @today)
+    called.deed == :call(flat, sign)
+      or (is_call_about(called, flat, sign.trouble) and not is_fixed_since)
   })
 }
 
