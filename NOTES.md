@@ -29,11 +29,12 @@ None.
   the job was on the wrong part. No job fails before it has had that time, and while a repair is
   having it, such a call is the same problem, whatever was tried before. So one drip that outlasts
   two jobs on the wrong part opens a case by itself, and both jobs are listed as failed.
-- A stain, peeling paint or mold stays until a `fixed` row names such damage. A call about it,
-  however late, is still the same problem, and doesn't count against the repair of the pipe.
-- A first call about peeling paint while a stain is waiting, or the other way round, is no new
+- A stain, peeling paint or mold stays until a `fixed` row ends its wait. A call about it, however
+  late, is still the same problem, and doesn't count against the repair of the pipe.
+- A call about peeling paint while only a stain is waiting, or the other way round, is no new
   problem. It belongs to the apartment's latest wet problem if that's unresolved and hasn't faded,
-  and otherwise to the problem with the waiting damage.
+  and otherwise to the problem with the waiting damage. But if the one that's called about has been
+  fixed during the other's wait, it's back, and counts as if nothing were waiting.
 - A `fixed` row is a job on the apartment's latest problem of that trouble. If it ends the wait of an
   older one that the tenant has rung about since the latest began, it's a job on that one too.
 - A call about such damage up to 30 days after a repair that was put down to its problem is the same

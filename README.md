@@ -138,6 +138,9 @@ job should have cleared it.
   If all are passed over, it says `No apartment left to try`.
 - A stain, peeling paint or mold that's reported up to 30 days after a repair of its problem may
   have come through before it. So it's the same problem until it's fixed, and fails no job.
+- A stain and peeling paint that were both reported each wait for their own fix. A `fixed` row ends
+  the wait of the one that it names, or if that isn't waiting, of the other, and is then no new
+  problem. One that's back after its own fix can fail a job, even while the other waits.
 - A call about damage that's waiting for its fix belongs to the problem in which that damage was
   first reported, and freshens no other.
 - If no stain or peeling paint is waiting for a fix, a call about one more than 30 days after its problem's
@@ -157,6 +160,10 @@ A log doesn't say whether damage is new, so the program goes by dates and `fixed
 - New damage is taken for old if it's reported within those 30 days, or is painted with no call, or
   while a stain or peeling paint there is still waiting for its fix. Then it takes a drip, damp, or
   damage that's back after its fix to show that the repair failed.
+- If one job deals with both a stain and peeling paint, log a `fixed` row for each. With one row,
+  the other waits for good, so its return is taken for the old damage, and fails no job.
+- A `fixed` row for damage that isn't waiting ends the other's wait, even if the crew left that
+  alone. A later call about it, or its own fix over 30 days later, can then fail a good repair.
 
 ## What's proved, and what's only tested
 

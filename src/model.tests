@@ -139,8 +139,8 @@ fn Verdict.wake(edit self, failed: [Row], spells: [Spell], today: Int) {
   if not was_open and @held(spells, today).size < 3 { (@opened, @reopened) = (none, none) }
 }
 
-// Some damage, and the spell in which it was first reported.
-pub data Mark { flat: Text, sign: Sign, spell: Int }
+// Some damage, the spell in which it was first reported, and what has been fixed there since.
+pub data Mark { flat: Text, sign: Sign, spell: Int, fixed_since: List<Sign> = [] }
 
 pub data Model {
   plan: Plan,
@@ -202,7 +202,7 @@ fn Model.marks_like(self, flat: Str, sign: Sign) -> List<Mark> {
 }
 
 fn Model.call(edit self, flat: Str, sign: Sign, today: Int) {
-  like = @marks_like(flat, sign)
+  like = @marks_like(flat, sign).filter(mark => not mark.fixed_since.has(sign))
   is_waiting = like.any(mark => mark.sign == sign)
   var at: Int = like.first()?.spell else @spells.size
   if not is_waiting
@@ -222,7 +222,11 @@ fn Model.fix(edit self, flat: Str, sign: Sign, row: Row) {
   if @latest(flat, sign) is some(at) {
     like = @marks_like(flat, sign)
     if like.first() is some(ended) {
-      @marks.retain(mark => not like.has(mark))
+      @marks.retain(mark => mark != ended)
+      for edit mark in @marks {
+        if mark.flat == flat { mark.fixed_since.push(sign) }
+      }
+
       has_rung_since = @spells[ended.spell].last > @spells[at].first
       if ended.spell < at and has_rung_since { @spells[ended.spell].jobs.push(row) }
       return @spells[at].jobs.push(row)

@@ -104,14 +104,17 @@ fn Problem.is_being_worked_on(self, date: Date) -> Bool {
   @jobs.any(job => not job.is_follow_up and days_between(job.date, date) <= days_to_follow_up)
 }
 
+// Damage that has been reported, and not yet fixed.
+pub data Wait {
+  problem: ProblemId,                // Where it was first reported.
+  has_outlasted_twin: Bool = false,  // Its twin has been fixed since, so a call about that is news.
+}
+
 // Every problem so far, oldest first. It has to be told of events in order of date.
 pub type History {
   pub readonly problems: List<Problem>,
   newest: Map<(Text, Trouble), ProblemId> = Map(),  // By apartment and trouble.
-
-  // The damage that's waiting for a fix in each apartment, and the problem it was first reported
-  // in.
-  waits: Map<(Text, Symptom), ProblemId> = Map(),
+  waits: Map<(Text, Symptom), Wait> = Map(),        // By apartment and damage.
 }
   claim every (name, trouble), id in @newest {
     Int(id) < @problems.size and @problems[id].place() == (name, trouble)
@@ -119,11 +122,11 @@ pub type History {
   claim every position, problem in @problems {
     @newest.get(problem.place()) is some(id) and position <= Int(id)
   }
-  claim every (name, symptom), id in @waits {
+  claim every (name, symptom), wait in @waits {
     symptom.is_damage()
-      and Int(id) < @problems.size
-      and @problems[id].place() == (name, symptom.trouble)
-      and @problems[id].symptoms.has(symptom)
+      and Int(wait.problem) < @problems.size
+      and @problems[wait.problem].place() == (name, symptom.trouble)
+      and @problems[wait.problem].symptoms.has(symptom)
   }
 
 pub fn History.new() -> History { History { problems: [] } }
@@ -134,7 +137,7 @@ pub fn History.has_unfixed_damage(self, id: ProblemId) -> Bool {
 
   problem = @problems[id]
   problem.symptoms.any(symptom => {
-    symptom.is_damage() and @waits.get((problem.apartment.name, symptom)) == id
+    symptom.is_damage() and @waits.get((problem.apartment.name, symptom))?.problem == id
   })
 }
 
@@ -240,22 +243,27 @@ pub spec fn Problem.is_unresolved(self, symptom: Symptom, date: Date) -> Bool {
   is_remembered and not @should_have_ended(symptom, date)
 }
 
-// The problem in which this damage was first reported, if it's waiting for its fix.
-pub spec fn History.wait_for(self, apartment: Apartment, symptom: Symptom) -> ProblemId? {
+pub spec fn History.wait_for(self, apartment: Apartment, symptom: Symptom) -> Wait? {
   @waits.get((apartment.name, symptom))
 }
 
 pub spec fn History.awaits_fix_for(self, id: ProblemId) -> Bool {
-  any _, waiting in @waits { waiting == id }
+  any _, wait in @waits { wait.problem == id }
 }
 
-// The problem whose waiting stain could be what's now called peeling paint, or the other way round.
-pub spec fn History.cover_for(self, apartment: Apartment, symptom: Symptom) -> ProblemId? {
+// The wait of the apartment's peeling paint, for a stain, or the other way round.
+spec fn History.other_wait(self, apartment: Apartment, symptom: Symptom) -> Wait? {
   match symptom {
     :stain => @wait_for(apartment, :peeling_paint)
     :peeling_paint => @wait_for(apartment, :stain)
     else => none
   }
+}
+
+// The problem whose waiting damage this symptom could be another word for.
+pub spec fn History.cover_for(self, apartment: Apartment, symptom: Symptom) -> ProblemId? {
+  wait = try @other_wait(apartment, symptom)
+  if wait.has_outlasted_twin { none } else { wait.problem }
 }
 
 // A call about this symptom is taken to be about damage that's waiting for a fix.
@@ -280,7 +288,7 @@ pub spec fn History.takes_call(
   symptom: Symptom,
   date: Date,
 ) -> Bool {
-  if @wait_for(apartment, symptom) is some(id) { return Int(id) == position }
+  if @wait_for(apartment, symptom) is some(wait) { return Int(wait.problem) == position }
   if @cover_for(apartment, symptom) is some(id) and not @is_ongoing(apartment, symptom, date) {
     return Int(id) == position
   }
@@ -390,7 +398,8 @@ pub fn History.note_call(
     is_named = home.name == apartment.name
       and damage == symptom
       and (symptom is :stain | :peeling_paint | :mold)
-    @wait_for(home, damage) == if is_named { result } else { (old self).wait_for(home, damage) }
+    was = (old self).wait_for(home, damage)
+    @wait_for(home, damage) == if is_named and was is none { Wait { problem: result } } else { was }
   }
 
   // No call loses sight of a repair that could still fail.
@@ -411,21 +420,25 @@ pub fn History.note_call(
   id = @called_about(date, apartment, symptom) else @begin(date, apartment, symptom)
   @problems[id].last_seen = date
   _ = @problems[id].symptoms.push_unique(symptom)
-  if symptom.is_damage() { @waits[(apartment.name, symptom)] = id }
+  if symptom.is_damage() {
+    _ = @waits.get_or_insert((apartment.name, symptom), Wait { problem: id })
+  }
+
   id
 }
 
 // The problem that a call belongs to, or none if it's a new one.
 fn History.called_about(self, date: Date, apartment: Apartment, symptom: Symptom) -> ProblemId? {
-  if @waits.get((apartment.name, symptom)) is some(id) { return id }
+  if @waits.get((apartment.name, symptom)) is some(wait) { return wait.problem }
   latest = try @latest(apartment, symptom.trouble)
   is_over = @problems[latest].is_over(symptom, date)
 
   // Other words for old damage are no new problem, and mustn't revive one that came and went since.
   if (is_over or @problems[latest].has_faded(date))
       and symptom.twin() is some(twin)
-      and @waits.get((apartment.name, twin)) is some(id) {
-    return id
+      and @waits.get((apartment.name, twin)) is some(wait)
+      and not wait.has_outlasted_twin {
+    return wait.problem
   }
 
   if is_over { none } else { latest }
@@ -448,15 +461,25 @@ pub fn History.note_fix(
     every job in @problems[result].undid { not job.needs_more_time(symptom, date) }
   }
 
-  // A fix of damage ends its wait and no other, and if it was waited for, it's no new problem.
-  claim every home: Apartment, damage: Symptom {
-    is_named = home.name == apartment.name
-      and damage.trouble == symptom.trouble
-      and (symptom is :stain | :peeling_paint | :mold)
-    @wait_for(home, damage) == if is_named { none } else { (old self).wait_for(home, damage) }
-  }
+  // A fix ends the wait of the damage that it names, or else of the other, and is then no new
+  // problem. If both were waiting, the other still is, but no longer covers for this one.
+  spec named = (old self).wait_for(apartment, symptom)
+  spec other = (old self).other_wait(apartment, symptom)
+  claim @wait_for(apartment, symptom) is none
+  claim @other_wait(apartment, symptom)
+    == if named is not none and other is some(wait) {
+      Wait { ..wait, has_outlasted_twin: true }
+    } else {
+      none
+    }
 
-  claim if (old self).is_old_damage(apartment, symptom) { @problems.size == old @problems.size }
+  claim if named is not none or other is not none { @problems.size == old @problems.size }
+
+  // No wait in another apartment, or of another trouble, is touched.
+  claim every home: Apartment, damage: Symptom {
+    (home.name == apartment.name and damage.trouble == symptom.trouble and symptom.is_damage())
+      or @wait_for(home, damage) == (old self).wait_for(home, damage)
+  }
 
   // No job is lost.
   claim @problems[result].jobs.last() is some(job)
@@ -482,12 +505,13 @@ pub fn History.note_fix(
   id
 }
 
-// Returns the problem whose damage was waiting for this fix, if there is one.
+// Ends the wait of the damage that was fixed, or else of its twin, and returns that wait's problem.
 fn History.end_wait(edit self, apartment: Apartment, fixed: Symptom) -> ProblemId? {
   named = @waits.swap_remove((apartment.name, fixed))
-  twin = fixed.twin() else return named
-  other = @waits.swap_remove((apartment.name, twin))
-  named else other
+  twin = fixed.twin() else return named?.problem
+  if named is none { return @waits.swap_remove((apartment.name, twin))?.problem }
+  if edit @waits.get((apartment.name, twin)) is some(wait) { wait.has_outlasted_twin = true }
+  named?.problem
 }
 
 // Records that a shared part's repair should put an end to these problems. Whether it lasts is

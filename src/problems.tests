@@ -171,3 +171,28 @@ test "a day's own causes are one job, on all of that apartment's problems of tha
 
   expect found.map(problem => problem.jobs.size) == [1, 0, 1, 0]
 }
+
+test "a fix ends the wait that it names, or else the other" {
+  (one, other) = each(("stain", "peeling-paint"), ("peeling-paint", "stain"))
+  expect count(["0 reported 2A {one}", "5 fixed 2A {other}", "90 reported 2A {one}"]) == 2
+  both: List<Text> = ["0 reported 2A {one}", "1 reported 2A {other}", "5 fixed 2A {one}"]
+  steps = both.map(step => step[..])
+  expect count(steps + ["90 reported 2A {other}", "200 fixed 2A {other}"]) == 1
+  expect count(steps + ["90 fixed 2A {one}"]) == 1
+  expect count(steps + ["90 fixed 2A {one}", "91 reported 2A {other}"]) == 2
+}
+
+test "damage that's back after its own fix fails the jobs, though the other is still waiting" {
+  found = problems_after([
+    "0 reported 2A stain",
+    "1 reported 2A peeling-paint",
+    "5 repaired stack-a leak",
+    "9 fixed 2A stain",
+    "50 reported 2A peeling-paint",
+    "60 reported 2A stain",
+    "70 reported 2A peeling-paint",
+  ])
+
+  expect found.map(problem => (problem.last_seen, problem.undid.size))
+    == [(day(70), 0), (day(60), 2)]
+}
