@@ -49,7 +49,8 @@ pub spec fn Group.is_fair(self) -> Bool {
 // Its number of problems is the number that are shown. That's at least three if it has a case.
 spec fn Lead.shows_grounds(self) -> Bool {
   @ids.size == @exhibits.count(exhibit => exhibit.is_shown)
-    and @ids.size >= if @case is none { 1 } else { 3 }
+    and @ids.size >= (if @case is none { 1 } else { 3 })
+    and shows_latest(@exhibits)
 }
 
 pub spec fn Group.shows_grounds(self) -> Bool {
@@ -180,7 +181,20 @@ spec fn shows_latest(exhibits: [Exhibit]) -> Bool {
 // Shows the faded problems that were seen last, while there are fewer than a case needs. Only an
 // open case holds any.
 fn make_up_three(edit exhibits: List<Exhibit>) {
+  proved require every exhibit in exhibits { exhibit.is_shown == (exhibit.points > 0) }
+  claim exhibits.size == old exhibits.size and every at, was in old exhibits {
+    identical(exhibits[at].problem, was.problem) and exhibits[at].points == was.points
+  }
+
+  spec unfaded = (old exhibits).count(exhibit => exhibit.points > 0)
+  claim exhibits.count(exhibit => exhibit.points > 0) == unfaded
+  claim exhibits.count(exhibit => exhibit.is_shown) == max(unfaded, min(exhibits.size, 3))
+  claim shows_latest(exhibits)
+
   while exhibits.count(exhibit => exhibit.is_shown) < evidence.problems_for_case {
+    invariant unfaded <= exhibits.count(exhibit => exhibit.is_shown) <= max(unfaded, 3)
+    invariant shows_latest(exhibits)
+
     at = latest_hidden(exhibits) else return
     exhibits[at].is_shown = true
   }
@@ -188,11 +202,24 @@ fn make_up_three(edit exhibits: List<Exhibit>) {
 
 // On a tie, it's the later in the table.
 fn latest_hidden(exhibits: [Exhibit]) -> Size? {
-  latest = try exhibits
-    .filter(exhibit => not exhibit.is_shown)
-    .map(exhibit => exhibit.problem.last_seen)
-    .max()
-  exhibits.find_last_where(exhibit => not exhibit.is_shown and exhibit.problem.last_seen == latest)
+  claim if result is some(at) { at < exhibits.size and not exhibits[at].is_shown }
+  claim every i, exhibit in exhibits {
+    exhibit.is_shown
+      or (result is some(at)
+        and (exhibit.problem.last_seen, i) <= (exhibits[at].problem.last_seen, at))
+  }
+
+  var latest: Size? = none
+  for at, exhibit in exhibits {
+    if exhibit.is_shown { continue }
+    if latest is some(best) and exhibits[best].problem.last_seen > exhibit.problem.last_seen {
+      continue
+    }
+
+    latest = at
+  }
+
+  latest
 }
 
 // Each id has an exhibit at its position.

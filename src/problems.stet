@@ -524,10 +524,12 @@ pub fn History.note_repair(edit self, ids: Set<ProblemId>, date: Date, suspect: 
       and @problems[position].is_aside == problem.is_aside
   }
 
-  // It's put down to no problem that's aside, or is of another apartment or trouble.
+  // It's put down to no other problem, and to none that's aside.
   claim every position, problem in old @problems {
     identical(@problems[position], problem)
-      or (not problem.is_aside and any id in ids { @problems[id].place() == problem.place() })
+      or (not problem.is_aside and any id in ids {
+        Int(id) == position or @is_latest(position, @problems[id].apartment, @problems[id].trouble)
+      })
   }
 
   // However old the problem that it answers, the next call from there will find the repair.
@@ -540,13 +542,32 @@ pub fn History.note_repair(edit self, ids: Set<ProblemId>, date: Date, suspect: 
     }
   }
 
-  var cured = copy ids
-  for id in ids { cured.add(@newest[@problems[id].place()]) }
+  repair = Job { date, work: :repair(suspect) }
+  cured = @with_latest(ids)
   for id in cured {
-    if not @problems[id].is_aside {
-      @problems[id].note_repair(Job { date, work: :repair(suspect) })
+    invariant every position, problem in old @problems {
+      identical(@problems[position], problem)
+        or (not problem.is_aside and any other in cured { Int(other) == position })
     }
+
+    invariant every done in cured {
+      _rest.has(done) or @problems[done].is_aside or @problems[done].jobs.last() == repair
+    }
+
+    if not @problems[id].is_aside { @problems[id].note_repair(repair) }
   }
+}
+
+// These problems, and for each the latest of its apartment and trouble.
+fn History.with_latest(self, ids: Set<ProblemId>) -> Set<ProblemId> {
+  claim every id in ids { result.has(@newest[@problems[id].place()]) }
+  claim every found in result {
+    ids.has(found) or any id in ids { found == @newest[@problems[id].place()] }
+  }
+
+  var all = copy ids
+  for id in ids { all.add(@newest[@problems[id].place()]) }
+  all
 }
 
 // Records that this trouble had a cause in the apartment itself, which has been mended.
