@@ -1,7 +1,12 @@
 # Notes
 
 ## Open questions for the owner
-None.
+- Should a first call about peeling paint, long after a repair, fail it while an old stain is still
+  waiting there (or the other way round)? Rule 15 says so, but it may be other words for the stain,
+  which rule 16 protects. For now it's taken for the old damage. A drip, damp, or damage that's back
+  after its own fix still fails the repair.
+- REVIEWS.md's bugs 2, 3, 4, 6 and 7 go against rules below, and no ticket has asked for them yet.
+  Should the program change, or the rules?
 
 ## Rules that must always hold
 1. A part is blamed only for symptoms it could cause, in apartments it can reach.
@@ -35,9 +40,9 @@ None.
   problem. It belongs to the apartment's latest wet problem if that's unresolved and hasn't faded,
   and otherwise to the problem with the waiting damage. But if the one that's called about has been
   fixed during the other's wait, it's back, and counts as if nothing were waiting.
-- A `fixed` row is a job on the apartment's latest problem of that trouble. If it ends the wait of an
-  older one that the tenant has rung about since the latest began, it's a job on that one too.
-- A call about such damage up to 30 days after a repair that was put down to its problem is the same
+- A `fixed` row is a job on the apartment's latest problem of that trouble. If it ends the wait of
+  an older one that the tenant has rung about since the latest began, it's a job on that one too.
+- A call about damage up to 30 days after a repair that was put down to its problem is the same
   problem, whatever else was tried. It fails no job and reopens no case, and the damage then waits
   for a new `fixed` row. Otherwise, damage that's reported after its fix is a new problem. A job on
   a drip or damp alone is no repair, so a first stain after one is still part of that problem.
@@ -55,8 +60,8 @@ None.
   that was seen in the last year, has unfixed damage, or is held in a case that the repair closes.
   With each, it's put down to that apartment's latest problem of that trouble, by whose jobs the
   next new problem is judged.
-- A repair only clears a watched suspect that has at least one problem with points or unfixed damage.
-  It then puts all of that suspect's problems to rest, even those that are faded or aside.
+- A repair only clears a watched suspect that has at least one problem with points or unfixed
+  damage. It then puts all of that suspect's problems to rest, even those that are faded or aside.
 - A part's repair puts to rest a problem that's aside at the time, as a ruling out does, though it
   isn't put down to that problem. So if the own-cause job then fails, the old problem doesn't count
   against the mended part, and the part's repair isn't listed as failed.

@@ -143,9 +143,9 @@ job should have cleared it.
   problem. One that's back after its own fix can fail a job, even while the other waits.
 - A call about damage that's waiting for its fix belongs to the problem in which that damage was
   first reported, and freshens no other.
-- If no stain or peeling paint is waiting for a fix, a call about one more than 30 days after its problem's
-  latest repair is a new problem, and fails jobs as any other does. An `own-cause` row is such a
-  repair. A repaint that nobody called for is still part of the drip or damp before it.
+- If no stain or peeling paint is waiting for a fix, a call about one more than 30 days after its
+  problem's latest repair is a new problem, and fails jobs as any other does. An `own-cause` row is
+  such a repair. A repaint that nobody called for is still part of the drip or damp before it.
 - If a tenant rings again after every fault that could cause a problem was ruled out, and it has had
   no job, it's listed under WATCHING, as in
   `no suspect left for 1A: gurgling, backup (seen 2026-01-09 to 2026-07-01)`.
@@ -173,17 +173,21 @@ Proved, for every run that finishes:
   inspect is one that the part serves. "Could cause" is by the program's table, which a test
   compares with the one above. Reading who's above whom from the file is only tested.
 - **Calls.** Every call up to the briefing's day belongs to a problem, and no problem counts twice
-  against a suspect. Another call within a year of the last changes no suspect's number of problems,
-  unless a job should have ended the symptom by then. If one should have, the call is a new problem,
-  except as follows.
+  against a suspect. Another call about a problem that was seen in the last year changes no
+  suspect's number of problems, unless a job should have ended the symptom by then. If one should
+  have, the call is a new problem, except as follows.
 - **Damage.** A stain, peeling paint or mold that's reported waits for a `fixed` row. A call about
   it during that wait, however late, or up to 30 days after a repair of its problem, is no new
-  problem, fails no job and reopens no case. A fix of either a stain or peeling paint ends the wait
-  for both, so a later call or `fixed` row about the other can still fail a repair.
-- **Failed jobs.** When a call is a new problem, the old problem's jobs of the last 180 days have
-  failed, if they've had time to work. No job fails sooner, and no call makes the program forget a
-  repair that could still fail. Every `fixed` row is recorded as a job. When such a row is a new
-  problem, which jobs it then fails, and which problems a repair is recorded on, are only tested.
+  problem, fails no job and reopens no case. During the wait, the call freshens the problem in which
+  that damage was first reported, and no other. A `fixed` row ends the wait that it names, or else
+  the other of a stain and peeling paint, but never both, and is then no new problem.
+- **Failed jobs.** When a call is a new problem, the jobs of the last 180 days on the apartment's
+  previous problem of that trouble have failed, if they've had time to work. A repair that's for an
+  older problem is recorded on that one too, unless it's aside. Any call over 30 days after its
+  latest repair is a new problem, unless it's taken for damage that's waiting. No job fails before
+  its time, and no call makes the program forget a repair that could still fail. Every `fixed` row
+  is recorded as a job. Which problem it's recorded on, when it's a new problem, which jobs it then
+  fails, and which problems a repair is for, are only tested.
 - **Fading.** A problem's points fade evenly, and reach zero 365 days after it was last seen.
 - **Opening.** A suspect that has three problems and 200 points held against it has an open case.
   No new case opens on less, and no case is ever open on fewer than three problems. Reopening needs
@@ -191,6 +195,9 @@ Proved, for every run that finishes:
 - **Closing.** A case always closes when its fault is repaired or ruled out, when another fault is
   repaired that explains each of its problems at least as well, or when an `own-cause` row leaves it
   fewer than three problems. Nothing else closes it, not even fixing the symptoms.
+- **Watched suspects.** After a repair, no suspect is still watched if it had problems with points
+  or unfixed damage, and the repair explains them all at least as well. Any other watched suspect,
+  apart from the repaired fault, keeps its evidence. None gets a closed case.
 - **Own causes.** A problem that's aside is held against no part, and no part's repair is recorded
   on it. It stops being aside when a new problem of that apartment and trouble makes an own-cause
   job fail, and no other call or fix ends that. Which problems an `own-cause` row applies to is only
@@ -198,13 +205,14 @@ Proved, for every run that finishes:
 - **Wasted visits.** A `no-access` or `nothing-found` row changes no problem, no evidence and no
   case. Which apartments are passed over, and the order of the line, are only tested.
 - **The briefing.** Every open case, however old, reaches the briefing, as a likeliest suspect or as
-  a rival (`Could also be`). The number of problems that's shown is the number that still have
-  points. A rival has a problem in common with its likeliest suspect, though that may have faded.
+  a rival (`Could also be`). It's never shown with fewer than three problems. The number that's
+  shown is the number that have points, or three if that's more. A rival shows no problem that its
+  likeliest suspect doesn't.
 - **Faded problems.** No problem that was seen in the last year is dropped from a case for its age.
-  The table has each of the likeliest suspect's problems that has points, and its faded ones only
-  with `--all`. The rows add up to the same points either way. A case whose problems have all faded
-  names no apartment. It's only tested that the table also has each problem of a rival that has
-  points, and that faded problems are left out of the line, the ranking and the grouping.
+  The table has each problem that's counted, which includes all that have points, and the others
+  only with `--all`. The rows add up to the same points either way. The faded ones that make up
+  three are those last seen most recently, and on a tie the later in the table. Which problems
+  choose the visit, and the ranking, are only tested.
 
 In Opening and Closing, an open case's problems include those that have faded and aren't shown.
 
@@ -218,7 +226,8 @@ Tested against an independent model, on generated buildings and histories that h
 fault and event, and rows that share a day: each fault's reach, each problem and its jobs, the days
 on which cases open, close and reopen, and every line of the briefing apart from its spacing. That
 includes the ranking, the choice of apartment and the problems that have no suspect left. Other
-generated histories test that the order of rows and their repeats change nothing. Examples test the
-file formats, the layout, the time zone and the exit codes. A script runs 100,000 rows for 1,000
-apartments, which takes 2 to 4 seconds and 85 MB, and twice as long with 20,000 visits added.
-Indexes and arithmetic are checked at run time.
+generated histories test that the order of rows and their repeats change nothing, that every open
+case has three rows and an apartment that's named, and that a repair which doesn't last is noticed
+after any history. Examples test the file formats, the layout, the time zone and the exit codes. A
+script runs 100,000 rows for 1,000 apartments, which takes about 2 seconds and 85 MB, and three
+times as long with 20,000 visits added. Indexes and arithmetic are checked at run time.

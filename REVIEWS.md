@@ -1,5 +1,8 @@
 # Reviews
 
+Bugs 1 and 5 have since been fixed, and questions 1, 3 and 6 settled. Bugs 2, 3, 4, 6 and 7 still
+give the answers below, except that the stain at the end of bug 3 now fails the repair too.
+
 ## 2027-01-08, at f1d904b
 
 Two bugs were found, and each reopens a case that should stay closed.
