@@ -65,6 +65,10 @@ pub fn route(suspect: Suspect, exhibits: [Exhibit], attempts: Attempts, today: D
 }
 
 pub fn line_for(suspect: Suspect, exhibits: [Exhibit]) -> Line {
+  claim if could_cause_all(suspect, exhibits) {
+    every name in result.apartments { suspect.part.serves.has(name) }
+  }
+
   match suspect.fault {
     :drain_leak | :supply_leak => leak_line(suspect, exhibits)
     :drain_blockage =>

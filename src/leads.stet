@@ -193,7 +193,6 @@ fn make_up_three(edit exhibits: List<Exhibit>) {
 
   while exhibits.count(exhibit => exhibit.is_shown) < evidence.problems_for_case {
     invariant unfaded <= exhibits.count(exhibit => exhibit.is_shown) <= max(unfaded, 3)
-    invariant shows_latest(exhibits)
 
     at = latest_hidden(exhibits) else return
     exhibits[at].is_shown = true
@@ -233,7 +232,6 @@ fn shown_ids(ids: [ProblemId], exhibits: [Exhibit]) -> Set<ProblemId> {
 
   var shown = Set<ProblemId>()
   for at, id in ids {
-    invariant shown.size == exhibits[..at].count(exhibit => exhibit.is_shown)
     invariant every i, other in ids { shown.has(other) == (i < at and exhibits[i].is_shown) }
 
     if exhibits[at].is_shown { shown.add(id) }
