@@ -1,13 +1,5 @@
 # Notes
 
-## Open questions for the owner
-- Should a first call about peeling paint, long after a repair, fail it while an old stain is still
-  waiting there (or the other way round)? Rule 15 says so, but it may be other words for the stain,
-  which rule 16 protects. For now it's taken for the old damage. A drip, damp, or damage that's back
-  after its own fix still fails the repair.
-- REVIEWS.md's bugs 2, 3, 4, 6 and 7 go against rules below, and no ticket has asked for them yet.
-  Should the program change, or the rules?
-
 ## Rules that must always hold
 1. A part is blamed only for symptoms it could cause, in apartments it can reach.
 2. Several calls about one unresolved problem count as one piece of evidence.
@@ -25,7 +17,9 @@
 12. A problem that's still worth a point is never left out for its age.
 13. Leaving faded problems out changes no suspect's points.
 14. An open case is never shown with fewer than three problems.
-15. A repair that doesn't last is noticed, whatever old damage the apartment has.
+15. A repair that doesn't last is noticed when the tenant rings, whatever old damage the apartment
+    has. But a first call about peeling paint while a stain is waiting for its fix, or the reverse,
+    is taken for the old damage.
 16. A call about damage that's waiting for its fix adds no problem, and fails no job.
 
 ## Other rules
@@ -48,18 +42,21 @@
   a drip or damp alone is no repair, so a first stain after one is still part of that problem.
 - Any other call after a year with no call or job starts a new problem. The old one is worth
   nothing by then, though a case that's still open holds both.
-- A `fixed` row that nobody called for is a problem too, unless it comes within 30 days of another
-  job on the same problem. Such a follow-up can fail like any job, but doesn't start another 30
-  days. Repainting after a drip or damp is part of that problem, until it has been dealt with and
-  has had no call or job for a year.
+- A `fixed` row that ends no wait is a new problem if an earlier job should have ended its symptom
+  by then, unless it comes within 30 days of another job on the same problem. Such a follow-up can
+  fail like any job, but doesn't start another 30 days. A row that comes while its symptom still has
+  time to go is no follow-up, so it does start them.
+- Repainting after a drip or damp is part of that problem, unless the problem has been painted
+  before, or has been dealt with and has had no call or job for a year.
 - A repaint under an old call that never got a job is that call's late job, and not fresh evidence.
 - Within a day, calls come first, then fixes, then `own-cause`, `no-access` and `nothing-found`,
   then faults ruled out, then repairs. Rows of one kind go by the place's name, and then by the
   symptom's order in README.md's table, or leak first.
 - A part's repair is put down to each problem that its fault could cause and that isn't aside, if
-  that was seen in the last year, has unfixed damage, or is held in a case that the repair closes.
-  With each, it's put down to that apartment's latest problem of that trouble, by whose jobs the
-  next new problem is judged.
+  that has points, has unfixed damage, or is held in a case that the repair closes. If the fault has
+  an open case, it's enough that the problem had points on the day that the case opened, even if an
+  earlier repair had put it to rest. With each, it's put down to that apartment's latest problem of
+  that trouble, by whose jobs the next new problem is judged.
 - A repair only clears a watched suspect that has at least one problem with points or unfixed
   damage. It then puts all of that suspect's problems to rest, even those that are faded or aside.
 - A part's repair puts to rest a problem that's aside at the time, as a ruling out does, though it
@@ -82,8 +79,9 @@
   order in which the problems began, with or without `--all`.
 - If any repair of a part doesn't last, the evidence that it answered comes back, with all that
   later repairs answered, and the oldest case that they closed reopens, if it would have three
-  problems, counting the returning one. That's so for each fault that could cause the returning
-  problem, and hasn't been ruled out since.
+  problems that day, counting the returning one. It gets no second chance. That's so for each fault
+  that could cause the returning problem, and hasn't been ruled out since. A repair that had nothing
+  new to answer counts as part of the one before it, however long ago that was.
 - Trouble in another apartment, which a repair wasn't put down to, doesn't fail that repair.
 - An open case holds its problems, and stays in the briefing, after they've faded to 0 points. They
   still count for which apartments are passed over, which problems a repair is put down to, which

@@ -64,6 +64,9 @@ and 3 if its output was lost. Files have to be UTF-8.
     vent   duct:     2C 1C
     roof   west:     2A 2B
 
+A comment needs a line of its own. At the end of a floor's line, its words are read as apartments,
+with no warning, and a part can then be blamed for trouble that it can't reach.
+
 A `-` is a gap. Repeat the name of an apartment that spans columns or floors. Each part lists the
 apartments that it serves, which for a roof section are those under it. A part reaches only those,
 except that a leaking pipe can also cause wet or mold one floor below them.
@@ -145,7 +148,7 @@ job should have cleared it.
   first reported, and freshens no other.
 - If no stain or peeling paint is waiting for a fix, a call about one more than 30 days after its
   problem's latest repair is a new problem, and fails jobs as any other does. An `own-cause` row is
-  such a repair. A repaint that nobody called for is still part of the drip or damp before it.
+  such a repair.
 - If a tenant rings again after every fault that could cause a problem was ruled out, and it has had
   no job, it's listed under WATCHING, as in
   `no suspect left for 1A: gurgling, backup (seen 2026-01-09 to 2026-07-01)`.
@@ -164,6 +167,23 @@ A log doesn't say whether damage is new, so the program goes by dates and `fixed
   the other waits for good, so its return is taken for the old damage, and fails no job.
 - A `fixed` row for damage that isn't waiting ends the other's wait, even if the crew left that
   alone. A later call about it, or its own fix over 30 days later, can then fail a good repair.
+
+### Wrong answers that we know of
+
+- **An old case can reopen, though its own repair lasted.** This happens when the same fault is
+  repaired again with no new complaint in between, and that later repair fails.
+- **An apartment from outside a case can fail its repair.** If it had the same trouble in the year
+  before the case opened, its next complaint is blamed on the repair and reopens the case, even
+  though the old trouble was mended long before.
+- **A second repaint can fail a good repair.** If a ceiling was painted, turned damp within 30 days,
+  and is painted again more than 30 days after the pipe's repair, with no call about a stain, that
+  repaint is taken for a new stain.
+- **A case gets just one chance to reopen.** If `own-cause` rows have left it too few problems when
+  its repair first fails, it stays closed when more tenants ring. The repair is listed as failed,
+  and the part is watched until it has enough points for a new case.
+- **Repeated jobs on damp can hide that the first one failed.** If damp is treated again within its
+  30 days to dry, and a third time within 30 days of that, with no calls between, the three jobs are
+  taken for one problem and none is listed as failed.
 
 ## What's proved, and what's only tested
 
