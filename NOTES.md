@@ -1,26 +1,24 @@
 # Notes
 
 ## Rules that must always hold
-1. A part is blamed only for symptoms it could cause, in apartments it can reach.
-2. Several calls about one unresolved problem count as one piece of evidence.
+1. A part is blamed only for symptoms it could cause, in apartments it can reach. A problem that's
+   set aside counts against no part.
+2. Several calls about one unresolved problem count as one piece of evidence. So however often a
+   tenant rings about damage that's waiting for its fix, that adds no problem and fails no job.
 3. Fixing a symptom never closes the case about its cause. Nor does waiting.
-4. Evidence only fades with time, and is gone after a year without news.
-5. A case opens as soon as one fault explains enough problems, and is never open on fewer than
-   three.
-6. The order of the rows and files, and a log that's given twice, make no difference.
+4. Evidence only fades with time, and is worth nothing after a year without news. A problem that's
+   still worth a point is never left out for its age, so leaving out faded problems changes no
+   suspect's points.
+5. A case opens as soon as one fault explains enough problems. It's never open on fewer than three,
+   and never shown with fewer.
+6. The order of the rows and files, a log that's given twice, and moving logs into subfolders that
+   aren't hidden never change the briefing.
 7. Damage that's reported within 30 days after a repair that was put down to it never makes that
    repair fail.
-8. However often a tenant rings about damage that's still waiting for its fix, it's one problem.
-9. Moving logs into subfolders that aren't hidden never changes the briefing.
-10. A problem that's set aside counts against no part.
-11. `no-access` and `nothing-found` change only where we're sent, and never any points or case.
-12. A problem that's still worth a point is never left out for its age.
-13. Leaving faded problems out changes no suspect's points.
-14. An open case is never shown with fewer than three problems.
-15. A repair that doesn't last is noticed when the tenant rings, whatever old damage the apartment
-    has. But a first call about peeling paint while a stain is waiting for its fix, or the reverse,
-    is taken for the old damage.
-16. A call about damage that's waiting for its fix adds no problem, and fails no job.
+8. A repair that doesn't last is noticed when the tenant rings, whatever old damage the apartment
+   has. But a first call about peeling paint while a stain is waiting for its fix, or the reverse,
+   is taken for the old damage.
+9. `no-access` and `nothing-found` change only where we're sent, and never any points or case.
 
 ## Other rules
 - After a job, damp has 30 days to dry, and a drip, a smell, rusty water or bad air has 2 days to
