@@ -79,6 +79,8 @@ test "a mistake in a file is located, and no briefing is given" with scenarios {
 test "a wrong command line or a missing file exits with 2" with scenarios {
   with_example(() => {
     expect run_command("building.txt x") == refusal(2, `"x": no such file or folder`)
+    expect run_command("building.txt missing.csv --on 2026-03-03")
+      == refusal(2, `"missing.csv": no such file or folder`)
     expect run_command("building.txt").exit_code == 2
     expect run_command("building.txt logs --on soon").exit_code == 2
   })
@@ -1254,4 +1256,301 @@ test "finishing the painting, or asking for the painter, fails no job" with scen
       """,
     building: stack_a,
   )
+}
+
+test "each fault of each part gets its own case, and its own first apartment" with scenarios {
+  building = """
+    floor 3: 3A 3B T
+    floor 2: 2A 2B T
+    floor 1: 1A -  1C
+    roof west: 3A 3B
+    vent duct: T 2B 1C
+    supply riser: 3A 2A 1A
+    """
+  rows: List<Str> = [
+    "2026-01-05,reported,3B,stain",
+    "2026-01-12,fixed,3B,stain",
+    "2026-02-02,reported,3A,drip",
+    "2026-03-02,reported,3B,stain",
+    "2026-02-09,reported,1C,mold",
+    "2026-02-16,reported,2B,stale-air",
+    "2026-02-23,reported,T,condensation",
+    "2026-03-01,reported,2A,other",
+    "2026-01-19,reported,3A,rusty-water",
+    "2026-01-26,reported,2A,low-pressure",
+    "2026-02-02,reported,3A,low-pressure",
+  ]
+
+  expect_briefing(
+    rows,
+    "--on 2026-03-02",
+    """
+      Briefing for 2026-03-02
+
+      OPEN CASES
+        Suspected: blocked vent duct (3 problems, 291 points)
+          Opened 2026-02-23
+          Inspect T first: the highest affected, so nearest the blockage
+            points  where  what          seen        last job
+                95  1C     mold          2026-02-09
+                97  2B     stale-air     2026-02-16
+                99  T      condensation  2026-02-23
+
+        Suspected: leaking roof section west (3 problems, 278 points)
+          Opened 2026-03-02
+          Inspect 3B first: it has the most evidence
+            points  where  what   seen        last job
+                85  3B     stain  2026-01-05  stain fixed 2026-01-12
+                93  3A     drip   2026-02-02
+               100  3B     stain  2026-03-02
+
+        Suspected: corroded supply pipe riser (3 problems, 273 points)
+          Opened 2026-02-02
+          Inspect 2A first: the lowest affected, so first on the supply
+            points  where  what          seen        last job
+                89  3A     rusty-water   2026-01-19
+                91  2A     low-pressure  2026-01-26
+                93  3A     low-pressure  2026-02-02
+
+        Suspected: leaking supply pipe riser (3 problems, 186 points)
+          Opened 2026-02-02
+          Inspect 3A first: it has the highest water damage
+            points  where  what          seen        last job
+                46  2A     low-pressure  2026-01-26
+                93  3A     drip          2026-02-02
+                47  3A     low-pressure  2026-02-02
+
+      REPAIRS THAT DIDN'T LAST
+        2026-03-02  3B  stain, 49 days after the stain was fixed
+
+      WATCHING
+        None.
+
+      CLOSED CASES
+        None.
+
+      """,
+    building,
+  )
+}
+
+test "a rival's repair that fails on day 180 reopens both cases" with scenarios {
+  rows: List<Str> = [
+    "2026-01-05,reported,1A,drip",
+    "2026-01-06,reported,2A,drip",
+    "2026-01-07,reported,3A,drip",
+    "2026-01-10,repaired,riser,leak",
+    "2026-07-09,reported,2A,drip",
+  ]
+
+  expect_briefing(
+    rows,
+    "--on 2026-07-09 --all",
+    """
+      Briefing for 2026-07-09
+
+      OPEN CASES
+        Suspected: leaking drain stack-a (4 problems, 250 points)
+          Opened 2026-01-07, and reopened 2026-07-09 when a repair didn't last
+          Inspect 4A first: it's over 3A, which has the highest water damage
+          Could also be leaking supply pipe riser (4 problems, 250 points): try 4A
+            points  where  what  seen        last job
+                50  1A     drip  2026-01-05  riser repaired 2026-01-10
+                50  2A     drip  2026-01-06  riser repaired 2026-01-10
+                50  3A     drip  2026-01-07  riser repaired 2026-01-10
+               100  2A     drip  2026-07-09
+
+      REPAIRS THAT DIDN'T LAST
+        2026-07-09  2A  drip, 180 days after leaking supply pipe riser was repaired
+
+      WATCHING
+        None.
+
+      CLOSED CASES
+        2026-01-10  leaking drain stack-a: explained by the repair of leaking supply pipe riser, but open again
+        2026-01-10  leaking supply pipe riser: repaired, but open again
+
+      """,
+    building: "{stack_a}supply riser: 4A 3A 2A 1A\n",
+  )
+}
+
+test "jobs that nobody called for are problems, unless they follow up another" with scenarios {
+  rows: List<Str> = [
+    "2026-01-05,fixed,1A,backup",
+    "2026-01-26,fixed,1A,backup",
+    "2026-02-16,fixed,1A,backup",
+    "2026-02-20,fixed,2A,slow-drain",
+  ]
+
+  expect_briefing(
+    rows,
+    "--on 2026-02-20",
+    """
+      Briefing for 2026-02-20
+
+      OPEN CASES
+        Suspected: blocked drain stack-a (3 problems, 287 points)
+          Opened 2026-02-20
+          Inspect 1A first: the lowest affected, so nearest the blockage
+            points  where  what        seen        last job
+                88  1A     backup      2026-01-05  backup fixed 2026-01-26
+                99  1A     backup      2026-02-16  backup fixed 2026-02-16
+               100  2A     slow-drain  2026-02-20  slow-drain fixed 2026-02-20
+
+      REPAIRS THAT DIDN'T LAST
+        2026-02-16  1A  backup, 42 days after the backup was fixed
+        2026-02-16  1A  backup, 21 days after the backup was fixed
+
+      WATCHING
+        None.
+
+      CLOSED CASES
+        None.
+
+      """,
+    building: stack_a,
+  )
+}
+
+test "first peeling paint is taken for a waiting stain, but damp fails the repair" with scenarios {
+  rows: List<Str> = [
+    "2026-01-05,reported,1A,stain",
+    "2026-01-06,reported,2A,stain",
+    "2026-01-07,reported,3A,stain",
+    "2026-01-10,repaired,stack-a,leak",
+    "2026-05-01,reported,1A,peeling-paint",
+    "2026-05-04,reported,2A,damp",
+  ]
+
+  expect_briefing(
+    rows,
+    "--on 2026-05-04",
+    """
+      Briefing for 2026-05-04
+
+      OPEN CASES
+        Suspected: leaking drain stack-a (4 problems, 336 points)
+          Opened 2026-01-07, and reopened 2026-05-04 when a repair didn't last
+          Inspect 4A first: it's over 3A, which has the highest water damage
+            points  where  what                  seen                      last job
+               100  1A     stain, peeling-paint  2026-01-05 to 2026-05-01  stack-a repaired 2026-01-10
+                68  2A     stain                 2026-01-06                stack-a repaired 2026-01-10
+                68  3A     stain                 2026-01-07                stack-a repaired 2026-01-10
+               100  2A     damp                  2026-05-04
+
+      REPAIRS THAT DIDN'T LAST
+        2026-05-04  2A  damp, 114 days after leaking drain stack-a was repaired
+
+      WATCHING
+        None.
+
+      CLOSED CASES
+        None.
+
+      """,
+    building: stack_a,
+  )
+}
+
+test "a repair that's put down to an old stain is failed by a later drip" with scenarios {
+  rows: List<Str> = [
+    "2024-01-05,reported,1A,stain",
+    "2024-01-10,repaired,stack-a,leak",
+    "2024-09-01,reported,1A,drip",
+    "2024-09-02,fixed,1A,drip",
+    "2026-10-01,repaired,stack-a,leak",
+    "2026-11-10,reported,1A,drip",
+  ]
+
+  expect_briefing(
+    rows,
+    "--on 2026-11-10 --all",
+    """
+      Briefing for 2026-11-10
+
+      OPEN CASES
+        None.
+
+      REPAIRS THAT DIDN'T LAST
+        2026-11-10  1A  drip, 40 days after leaking drain stack-a was repaired
+
+      WATCHING
+        leaking drain stack-a (1 problem, 100 points) in 1A
+
+      CLOSED CASES
+        None.
+
+      """,
+    building: stack_a,
+  )
+}
+
+test "painting an old stain that was rung about is a job on the later drip too" with scenarios {
+  rows: List<Str> = [
+    "2025-01-06,reported,1A,stain",
+    "2026-02-09,reported,1A,drip",
+    "2026-03-02,reported,1A,stain",
+    "2026-03-09,fixed,1A,stain",
+    "2026-03-16,reported,2A,damp",
+  ]
+
+  expect_briefing(
+    rows,
+    "--on 2026-03-16",
+    """
+      Briefing for 2026-03-16
+
+      OPEN CASES
+        Suspected: leaking drain stack-a (3 problems, 288 points)
+          Opened 2026-03-16
+          Inspect 3A first: it's over 2A, which has the highest water damage
+            points  where  what   seen                      last job
+                97  1A     stain  2025-01-06 to 2026-03-02  stain fixed 2026-03-09
+                91  1A     drip   2026-02-09                stain fixed 2026-03-09
+               100  2A     damp   2026-03-16
+
+      REPAIRS THAT DIDN'T LAST
+        None.
+
+      WATCHING
+        None.
+
+      CLOSED CASES
+        None.
+
+      """,
+    building: stack_a,
+  )
+}
+
+test "a spreadsheet's export that's given twice counts once" with scenarios {
+  scenarios.run(main, autostart: false, files: [("building.txt", stack_a)], () => {
+    write_file(
+      "log.csv",
+      "Note;What;Place;Event;Date\r\n"
+        + "\"Sink; again\";Slow drain;2a;Reported;2026-03-02\r\n"
+        + "Lock;other;lobby;fixed;2026-03-02\r\n"
+        + ";backup;1A;reported;2026-03-03\r\n",
+    )
+
+    expect run_command("building.txt log.csv log.csv --on 2026-03-03") == CommandResult {
+      stdout: """
+        Briefing for 2026-03-03
+
+        OPEN CASES
+          None.
+
+        REPAIRS THAT DIDN'T LAST
+          None.
+
+        WATCHING
+          blocked drain stack-a (2 problems, 200 points) in 1A, 2A
+
+        CLOSED CASES
+          None.
+
+        """,
+    }
+  })
 }
