@@ -5,6 +5,7 @@ part problems_terms
 import time { Date, days_between }
 import ./building { Apartment, Suspect }
 import ./symptoms { Symptom, Trouble }
+import ./waits { Wait, Waits }
 
 // A problem with no news for this long is no longer evidence of anything.
 pub const days_to_fade = 365
@@ -106,17 +107,11 @@ fn Problem.is_being_worked_on(self, date: Date) -> Bool {
   @jobs.any(job => not job.is_follow_up and days_between(job.date, date) <= days_to_follow_up)
 }
 
-// Damage that has been reported, and not yet fixed.
-pub data Wait {
-  problem: ProblemId,                // Where it was first reported.
-  has_outlasted_twin: Bool = false,  // Its twin has been fixed since, so a call about that is news.
-}
-
 // Every problem so far, oldest first. It has to be told of events in order of date.
 pub type History {
   pub readonly problems: List<Problem>,
   newest: Map<(Text, Trouble), ProblemId> = Map(),  // By apartment and trouble.
-  waits: Map<(Text, Symptom), Wait> = Map(),        // By apartment and damage.
+  waits: Waits = Waits(),
 }
   claim every (name, trouble), id in @newest {
     Int(id) < @problems.size and @problems[id].place() == (name, trouble)
@@ -124,7 +119,7 @@ pub type History {
   claim every position, problem in @problems {
     @newest.get(problem.place()) is some(id) and position <= Int(id)
   }
-  claim every (name, symptom), wait in @waits {
+  claim every (name, symptom), wait in @waits.by_damage {
     symptom.is_damage()
       and Int(wait.problem) < @problems.size
       and @problems[wait.problem].place() == (name, symptom.trouble)
@@ -139,7 +134,7 @@ pub fn History.has_unfixed_damage(self, id: ProblemId) -> Bool {
 
   problem = @problems[id]
   problem.symptoms.any(symptom => {
-    symptom.is_damage() and @waits.get((problem.apartment.name, symptom))?.problem == id
+    symptom.is_damage() and @waits.problem_with(problem.apartment, symptom) == id
   })
 }
 
@@ -247,28 +242,23 @@ pub fn History.note_call(
   id = @called_about(date, apartment, symptom) else @begin(date, apartment, symptom)
   @problems[id].last_seen = date
   _ = @problems[id].symptoms.push_unique(symptom)
-  if symptom.is_damage() {
-    _ = @waits.get_or_insert((apartment.name, symptom), Wait { problem: id })
-  }
-
+  @waits.start(apartment, symptom, id)
   id
 }
 
 // The problem that a call belongs to, or none if it's a new one.
 fn History.called_about(self, date: Date, apartment: Apartment, symptom: Symptom) -> ProblemId? {
-  if @waits.get((apartment.name, symptom)) is some(wait) { return wait.problem }
+  if @waits.problem_with(apartment, symptom) is some(waiting) { return waiting }
   latest = try @latest(apartment, symptom.trouble)
   is_over = @problems[latest].is_over(symptom, date)
 
   // Other words for old damage are no new problem, and mustn't revive one that came and went since.
-  if (is_over or @problems[latest].has_faded(date))
-      and symptom.twin() is some(twin)
-      and @waits.get((apartment.name, twin)) is some(wait)
-      and not wait.has_outlasted_twin {
-    return wait.problem
+  if is_over { return @waits.problem_covering(apartment, symptom) }
+  if @problems[latest].has_faded(date) {
+    return @waits.problem_covering(apartment, symptom) else latest
   }
 
-  if is_over { none } else { latest }
+  latest
 }
 
 // Returns the problem that the job was on. That's a new one if workers found it without a call.
@@ -295,7 +285,7 @@ pub fn History.note_fix(
   claim @wait_for(apartment, symptom) is none
   claim @other_wait(apartment, symptom)
     == if named is not none and other is some(wait) {
-      Wait { ..wait, has_outlasted_twin: true }
+      Wait { ..wait, covers_twin: false }
     } else {
       none
     }
@@ -315,7 +305,7 @@ pub fn History.note_fix(
 
   var id = @latest(apartment, symptom.trouble) else @begin(date, apartment, symptom)
   var job = Job { date, work: :fix(symptom) }
-  if @end_wait(apartment, symptom) is some(waiting) {
+  if @waits.end(apartment, symptom) is some(waiting) {
     // An older problem has the job too, if the tenant has rung about it since the latest began.
     if waiting != id and @problems[waiting].last_seen > @problems[id].first_seen {
       @problems[waiting].jobs.push(job)
@@ -330,15 +320,6 @@ pub fn History.note_fix(
 
   @problems[id].jobs.push(job)
   id
-}
-
-// Ends the wait of the damage that was fixed, or else of its twin, and returns that wait's problem.
-fn History.end_wait(edit self, apartment: Apartment, fixed: Symptom) -> ProblemId? {
-  named = @waits.swap_remove((apartment.name, fixed))
-  twin = fixed.twin() else return named?.problem
-  if named is none { return @waits.swap_remove((apartment.name, twin))?.problem }
-  if edit @waits.get((apartment.name, twin)) is some(wait) { wait.has_outlasted_twin = true }
-  named?.problem
 }
 
 // Records that a shared part's repair should put an end to these problems. Whether it lasts is

@@ -104,11 +104,11 @@ pub spec fn Problem.is_unresolved(self, symptom: Symptom, date: Date) -> Bool {
 }
 
 pub spec fn History.wait_for(self, apartment: Apartment, symptom: Symptom) -> Wait? {
-  @waits.get((apartment.name, symptom))
+  @waits.by_damage.get((apartment.name, symptom))
 }
 
 pub spec fn History.awaits_fix_for(self, id: ProblemId) -> Bool {
-  any _, wait in @waits { wait.problem == id }
+  any _, wait in @waits.by_damage { wait.problem == id }
 }
 
 // The wait of the apartment's peeling paint, for a stain, or the other way round.
@@ -123,7 +123,7 @@ spec fn History.other_wait(self, apartment: Apartment, symptom: Symptom) -> Wait
 // The problem whose waiting damage this symptom could be another word for.
 pub spec fn History.cover_for(self, apartment: Apartment, symptom: Symptom) -> ProblemId? {
   wait = try @other_wait(apartment, symptom)
-  if wait.has_outlasted_twin { none } else { wait.problem }
+  if wait.covers_twin { wait.problem } else { none }
 }
 
 // A call about this symptom is taken to be about damage that's waiting for a fix.

@@ -24,15 +24,6 @@ pub table Symptom | word: Str       | trouble: Trouble | days_to_clear: Int? {
 // Whether it stays until somebody fixes it, so that neither time nor mending its cause ends it.
 pub fn Symptom.is_damage(self) -> Bool { @days_to_clear is none }
 
-// The other damage of the same trouble, which a caller or a crew may name in its place.
-pub fn Symptom.twin(self) -> Symptom? {
-  match self {
-    :stain => :peeling_paint
-    :peeling_paint => :stain
-    else => none
-  }
-}
-
 pub type PartKind = drain | supply | vent | roof
 
 // `runs_down` says whether the fault also wets the apartments directly below those that its part
