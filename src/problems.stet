@@ -26,7 +26,7 @@ pub type Work = fix(Symptom) | repair(Suspect) | own_cause
 fn Job.is_repair(self) -> Bool { @work is :repair(_) | :own_cause }
 
 // Whether the symptom should be gone by this date. Mending a pipe doesn't take away a stain.
-fn Job.has_cleared(self, symptom: Symptom, date: Date) -> Bool {
+fn Job.should_have_removed(self, symptom: Symptom, date: Date) -> Bool {
   claim result == @should_have_ended(symptom, date)
 
   match symptom.days_to_clear {
@@ -39,7 +39,7 @@ fn Job.has_cleared(self, symptom: Symptom, date: Date) -> Bool {
 fn Job.is_pending(self, symptom: Symptom, date: Date) -> Bool {
   claim result == @needs_more_time(symptom, date)
 
-  not symptom.is_damage() and not @has_cleared(symptom, date)
+  not symptom.is_damage() and not @should_have_removed(symptom, date)
 }
 
 pub type ProblemId = index of History.problems
@@ -61,22 +61,35 @@ pub fn Problem.has_faded(self, date: Date) -> Bool {
   days_between(@last_seen, date) >= days_to_fade
 }
 
-// A repair gets its time to work, whatever was tried before it.
-fn Problem.was_cleared(self, symptom: Symptom, date: Date) -> Bool {
-  @jobs.any(job => job.has_cleared(symptom, date))
-    and not @jobs.any(job => job.is_repair() and job.is_pending(symptom, date))
-}
-
-// Whether a call about this symptom is too late to be about this problem, if no damage is waiting.
-// Damage goes by the latest repair, if there has been one, whatever has been painted.
-fn Problem.is_over(self, symptom: Symptom, date: Date) -> Bool {
-  claim result == not @is_unresolved(symptom, date)
+// Whether a call about this symptom is about this problem, if no damage is waiting. Damage goes by
+// the latest repair, if there has been one, whatever has been painted.
+fn Problem.takes_call(self, symptom: Symptom, date: Date) -> Bool {
+  claim result == @is_unresolved(symptom, date)
 
   if symptom.is_damage() and @jobs.any(job => job.is_repair()) {
-    return not @jobs.any(job => job.is_repair() and days_between(job.date, date) <= days_to_show)
+    return @jobs.any(job => job.is_repair() and days_between(job.date, date) <= days_to_show)
   }
 
-  @was_cleared(symptom, date) or @is_quiet(date)
+  not @should_be_free_of(symptom, date) and not @is_quiet(date)
+}
+
+type FixKind = same_problem | follow_up | new_problem
+
+// What a fix of this symptom is to this problem, if no damage is waiting. Unlike a call, it belongs
+// to a quiet problem too, as its late job, unless all that was seen there has been dealt with.
+fn Problem.judge_fix(self, symptom: Symptom, date: Date) -> FixKind {
+  if @should_be_free_of(symptom, date) {
+    return if @is_being_worked_on(date) { :follow_up } else { :new_problem }
+  }
+
+  is_finished = @is_quiet(date) and @symptoms.all(seen => @should_be_free_of(seen, date))
+  if is_finished { :new_problem } else { :same_problem }
+}
+
+// A repair gets its time to work, whatever was tried before it.
+fn Problem.should_be_free_of(self, symptom: Symptom, date: Date) -> Bool {
+  @jobs.any(job => job.should_have_removed(symptom, date))
+    and not @jobs.any(job => job.is_repair() and job.is_pending(symptom, date))
 }
 
 // There's been no call or job for a year.
@@ -84,9 +97,9 @@ fn Problem.is_quiet(self, date: Date) -> Bool {
   @has_faded(date) and @jobs.all(job => days_between(job.date, date) >= days_to_fade)
 }
 
-// It's quiet, and all that anybody saw has been dealt with.
-fn Problem.is_long_over(self, date: Date) -> Bool {
-  @is_quiet(date) and @symptoms.all(symptom => @was_cleared(symptom, date))
+// Follow-ups don't count, or a job that's redone every three weeks would never be a new problem.
+fn Problem.is_being_worked_on(self, date: Date) -> Bool {
+  @jobs.any(job => not job.is_follow_up and days_between(job.date, date) <= days_to_follow_up)
 }
 
 // The jobs that didn't last, if this symptom is back.
@@ -100,11 +113,6 @@ fn Problem.undid_own_cause(self) -> Bool {
   claim result == any job in @undid { job.work is :own_cause }
 
   @undid.any(job => job.work is :own_cause)
-}
-
-// Follow-ups don't count, or a job that's redone every three weeks would never be a new problem.
-fn Problem.is_being_worked_on(self, date: Date) -> Bool {
-  @jobs.any(job => not job.is_follow_up and days_between(job.date, date) <= days_to_follow_up)
 }
 
 // Every problem so far, oldest first. It has to be told of events in order of date.
@@ -250,15 +258,12 @@ pub fn History.note_call(
 fn History.called_about(self, date: Date, apartment: Apartment, symptom: Symptom) -> ProblemId? {
   if @waits.problem_with(apartment, symptom) is some(waiting) { return waiting }
   latest = try @latest(apartment, symptom.trouble)
-  is_over = @problems[latest].is_over(symptom, date)
+  goes_on = @problems[latest].takes_call(symptom, date)
+  if goes_on and not @problems[latest].has_faded(date) { return latest }
 
   // Other words for old damage are no new problem, and mustn't revive one that came and went since.
-  if is_over { return @waits.problem_covering(apartment, symptom) }
-  if @problems[latest].has_faded(date) {
-    return @waits.problem_covering(apartment, symptom) else latest
-  }
-
-  latest
+  if @waits.problem_covering(apartment, symptom) is some(waiting) { return waiting }
+  if goes_on { latest } else { none }
 }
 
 // Returns the problem that the job was on. That's a new one if workers found it without a call.
@@ -303,22 +308,28 @@ pub fn History.note_fix(
     and job.date == date
     and job.work == :fix(symptom)
 
-  var id = @latest(apartment, symptom.trouble) else @begin(date, apartment, symptom)
-  var job = Job { date, work: :fix(symptom) }
+  job = Job { date, work: :fix(symptom) }
+  latest =
+    @latest(apartment, symptom.trouble) else return @add_fix(@begin(date, apartment, symptom), job)
   if @waits.end(apartment, symptom) is some(waiting) {
     // An older problem has the job too, if the tenant has rung about it since the latest began.
-    if waiting != id and @problems[waiting].last_seen > @problems[id].first_seen {
-      @problems[waiting].jobs.push(job)
+    if waiting != latest and @problems[waiting].last_seen > @problems[latest].first_seen {
+      _ = @add_fix(waiting, job)
     }
-  } else {
-    is_redone = @problems[id].was_cleared(symptom, date)
-    job.is_follow_up = is_redone and @problems[id].is_being_worked_on(date)
-    if (is_redone and not job.is_follow_up) or @problems[id].is_long_over(date) {
-      id = @begin(date, apartment, symptom)
-    }
+
+    return @add_fix(latest, job)
   }
 
-  @problems[id].jobs.push(job)
+  match @problems[latest].judge_fix(symptom, date) {
+    :same_problem => @add_fix(latest, job)
+    :follow_up => @add_fix(latest, Job { ..job, is_follow_up: true })
+    :new_problem => @add_fix(@begin(date, apartment, symptom), job)
+  }
+}
+
+// Returns the same problem.
+fn History.add_fix(edit self, id: ProblemId, fix: Job) -> ProblemId {
+  @problems[id].jobs.push(fix)
   id
 }
 
@@ -429,7 +440,7 @@ fn Problem.note_repair(edit self, job: Job) {
 }
 
 // A case that keeps reopening has every repair noted on all of its problems. Only the first, which
-// may have cleared the problem, and those that could still fail make any difference.
+// may have ended the problem, and those that could still fail make any difference.
 fn Problem.forget_old_repairs(edit self, date: Date) {
   first = @jobs.first()?.date else return
   @jobs.retain(job => {
