@@ -226,8 +226,8 @@ fn Casebook.set_aside(edit self, apartment: Apartment, trouble: Trouble, date: D
       == if dossier.evidence_count(@history, date) < 3 { none } else { dossier.open_case }
   }
 
-  @history.note_own_cause(date, apartment, trouble)
-  for edit dossier in @dossiers { dossier.reconsider(@history, apartment, trouble, date) }
+  id = @history.note_own_cause(date, apartment, trouble) else return
+  for edit dossier in @dossiers { dossier.reconsider(@history, id, date) }
 }
 
 // Puts the suspect's evidence to rest, and that of each rival that was about the same problems.

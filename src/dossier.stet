@@ -175,16 +175,11 @@ fn Dossier.revive_if_undone(edit self, history: History, undone: [Job], date: Da
   }
 }
 
-// Withdraws an open case, if it can't do without what was just set aside in that apartment.
-pub fn Dossier.reconsider(
-  edit self,
-  history: History,
-  apartment: Apartment,
-  trouble: Trouble,
-  date: Date,
-) {
+// Withdraws an open case, if it can't do without what was just set aside with this problem.
+pub fn Dossier.reconsider(edit self, history: History, id: ProblemId, date: Date) {
+  spec problem = history.problems[id]
   spec is_withdrawn = old @open_case is not none
-    and (old @suspect).weight(apartment, trouble) > 0
+    and (old @suspect).weight(problem.apartment, problem.trouble) > 0
     and (old self).evidence_count(history, date) < 3
   claim @open_case == if is_withdrawn { none } else { old @open_case }
 
@@ -193,10 +188,10 @@ pub fn Dossier.reconsider(
   claim if is_withdrawn and (old self).is_as_of(date) { not @has_enough(history, date) }
 
   if @open_case is not none
-      and @suspect.weight(apartment, trouble) > 0
+      and @suspect.weight(id.apartment, id.trouble) > 0
       and @has_too_few(history, date) {
     @open_case = none
-    @closures.push(Closure { date, outcome: :withdrawn(apartment.name) })
+    @closures.push(Closure { date, outcome: :withdrawn(id.apartment.name) })
   }
 }
 

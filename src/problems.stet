@@ -55,7 +55,29 @@ pub data Problem {
   is_aside: Bool = false,  // Its cause was found in the apartment, so it counts against no part.
 }
 
-fn Problem.place(self) -> (Text, Trouble) { (@apartment.name, @trouble) }
+fn Problem.new(date: Date, apartment: Apartment, symptom: Symptom) -> Problem {
+  Problem {
+    apartment,
+    trouble: symptom.trouble,
+    symptoms: [symptom],
+    first_seen: date,
+    last_seen: date,
+  }
+}
+
+// The next problem of the same apartment and trouble, which shows that recent jobs didn't last.
+fn Problem.relapse(self, date: Date, symptom: Symptom) -> Problem {
+  var next = Problem(date, @apartment, symptom)
+  next.undid = @jobs_undone_by(symptom, date)
+  next
+}
+
+// An apartment is known by its name, here as in the keys of History's maps.
+fn Problem.is_spell_of(self, apartment: Apartment, trouble: Trouble) -> Bool {
+  claim result == @is_about(apartment, trouble)
+
+  @trouble == trouble and @apartment.name == apartment.name
+}
 
 pub fn Problem.has_faded(self, date: Date) -> Bool {
   days_between(@last_seen, date) >= days_to_fade
@@ -122,15 +144,17 @@ pub type History {
   waits: Waits = Waits(),
 }
   claim every (name, trouble), id in @newest {
-    Int(id) < @problems.size and @problems[id].place() == (name, trouble)
+    Int(id) < @problems.size and @problems[id].key() == (name, trouble)
   }
   claim every position, problem in @problems {
-    @newest.get(problem.place()) is some(id) and position <= Int(id)
+    @newest.get(problem.key()) is some(id)
+      and position <= Int(id)
+      and @problems[id].apartment == problem.apartment
   }
   claim every (name, symptom), wait in @waits.by_damage {
     symptom.is_damage()
       and Int(wait.problem) < @problems.size
-      and @problems[wait.problem].place() == (name, symptom.trouble)
+      and @problems[wait.problem].key() == (name, symptom.trouble)
       and @problems[wait.problem].symptoms.has(symptom)
   }
 
@@ -379,18 +403,33 @@ pub fn History.note_repair(edit self, ids: Set<ProblemId>, date: Date, suspect: 
 
 // These problems, and for each the latest of its apartment and trouble.
 fn History.with_latest(self, ids: Set<ProblemId>) -> Set<ProblemId> {
-  claim every id in ids { result.has(@newest[@problems[id].place()]) }
+  claim every id in ids { result.has(@newest[@problems[id].key()]) }
   claim every found in result {
-    ids.has(found) or any id in ids { found == @newest[@problems[id].place()] }
+    ids.has(found) or any id in ids { found == @newest[@problems[id].key()] }
   }
 
   var all = copy ids
-  for id in ids { all.add(@newest[@problems[id].place()]) }
+  for id in ids {
+    problem = @problems[id]
+    all.add(@latest(problem.apartment, problem.trouble) else panic("there's this one at least"))
+  }
+
   all
 }
 
-// Records that this trouble had a cause in the apartment itself, which has been mended.
-pub fn History.note_own_cause(edit self, date: Date, apartment: Apartment, trouble: Trouble) {
+// Records that this trouble had a cause in the apartment itself, which has been mended. Returns
+// the latest problem that it's about, if there is one.
+pub fn History.note_own_cause(
+  edit self,
+  date: Date,
+  apartment: Apartment,
+  trouble: Trouble,
+) -> ProblemId? {
+  claim match result {
+    some(id) => @has(id, apartment, trouble)
+    none => identical(self, old self)
+  }
+
   claim @continues(old self) and @problems.size == old @problems.size
   claim identical(@waits, old @waits)
   claim every position, problem in old @problems {
@@ -400,7 +439,7 @@ pub fn History.note_own_cause(edit self, date: Date, apartment: Apartment, troub
 
   // It leaves other apartments and other troubles alone.
   claim every position, problem in old @problems {
-    if not problem.is_spell_of(apartment, trouble) { identical(@problems[position], problem) }
+    if not problem.is_about(apartment, trouble) { identical(@problems[position], problem) }
   }
 
   // The day's first such row sets them all aside, unless the latest made an own-cause job fail.
@@ -409,29 +448,31 @@ pub fn History.note_own_cause(edit self, date: Date, apartment: Apartment, troub
       every position, problem in old @problems {
         @problems[position].is_aside
           == (problem.is_aside
-            or (problem.is_spell_of(apartment, trouble)
+            or (problem.is_about(apartment, trouble)
               and not last.undid_own_cause()
               and not last.jobs.has(Job { date, work: :own_cause })))
       }
     }
   }
 
-  latest = @latest(apartment, trouble) else return
+  latest = try @latest(apartment, trouble)
   job = Job { date, work: :own_cause }
-  if @problems[latest].jobs.has(job) { return }
+  if @problems[latest].jobs.has(job) { return latest }
 
   // We don't believe it twice running.
   is_believed = not @problems[latest].undid_own_cause()
   for at, edit problem in @problems {
     invariant every position, was in old @problems {
       @problems[position].is_aside
-        == (was.is_aside or (position < at and is_believed and was.is_spell_of(apartment, trouble)))
+        == (was.is_aside or (position < at and is_believed and was.is_about(apartment, trouble)))
     }
 
     if not problem.is_spell_of(apartment, trouble) { continue }
     problem.note_repair(job)
     if is_believed { problem.is_aside = true }
   }
+
+  latest
 }
 
 fn Problem.note_repair(edit self, job: Job) {
@@ -448,12 +489,6 @@ fn Problem.forget_old_repairs(edit self, date: Date) {
   })
 }
 
-fn Problem.is_spell_of(self, apartment: Apartment, trouble: Trouble) -> Bool {
-  claim result == (@apartment == apartment and @trouble == trouble)
-
-  @trouble == trouble and @apartment == apartment
-}
-
 fn History.latest(self, apartment: Apartment, trouble: Trouble) -> ProblemId? {
   claim match result {
     some(id) => @has(id, apartment, trouble) and @is_latest(Int(id), apartment, trouble)
@@ -464,16 +499,9 @@ fn History.latest(self, apartment: Apartment, trouble: Trouble) -> ProblemId? {
 }
 
 fn History.begin(edit self, date: Date, apartment: Apartment, symptom: Symptom) -> ProblemId {
-  var problem = Problem {
-    apartment,
-    trouble: symptom.trouble,
-    symptoms: [symptom],
-    first_seen: date,
-    last_seen: date,
-  }
-
-  if @latest(apartment, symptom.trouble) is some(previous) {
-    problem.undid = @problems[previous].jobs_undone_by(symptom, date)
+  problem = match @latest(apartment, symptom.trouble) {
+    some(previous) => @problems[previous].relapse(date, symptom)
+    none => Problem(date, apartment, symptom)
   }
 
   if problem.undid_own_cause() { @bring_back(apartment, symptom.trouble) }
@@ -485,7 +513,7 @@ fn History.begin(edit self, date: Date, apartment: Apartment, symptom: Symptom) 
 
 fn History.bring_back(edit self, apartment: Apartment, trouble: Trouble) {
   claim @problems.size == old @problems.size and every position, problem in old @problems {
-    is_aside = problem.is_aside and not problem.is_spell_of(apartment, trouble)
+    is_aside = problem.is_aside and not problem.is_about(apartment, trouble)
     identical(@problems[position], Problem { ..problem, is_aside })
   }
 

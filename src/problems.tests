@@ -12,7 +12,7 @@ fn problems_after(steps: [Str]) -> List<Problem> {
         history.note_repair(Set.of([newest]), event.date, suspect)
       }
       :own_cause(apartment, symptom) =>
-        history.note_own_cause(event.date, apartment, symptom.trouble)
+        _ = history.note_own_cause(event.date, apartment, symptom.trouble)
       :no_access(_) | :nothing_found(_, _) | :ruled_out(_) => {}
     }
   }

@@ -5,6 +5,9 @@ pub spec fn Problem.is_about(self, apartment: Apartment, trouble: Trouble) -> Bo
   @apartment.name == apartment.name and @trouble == trouble
 }
 
+// What History's maps know it by.
+spec fn Problem.key(self) -> (Text, Trouble) { (@apartment.name, @trouble) }
+
 pub spec fn History.has(self, id: ProblemId, apartment: Apartment, trouble: Trouble) -> Bool {
   Int(id) < @problems.size and @problems[id].is_about(apartment, trouble)
 }
@@ -46,7 +49,7 @@ pub spec fn History.brings_back_for(self, id: ProblemId, earlier: History) -> Bo
         and earlier.problems[position].is_aside
         and not (Int(id) >= earlier.problems.size
           and @problems[id].undid_own_cause()
-          and problem.is_spell_of(@problems[id].apartment, @problems[id].trouble)))
+          and problem.is_about(@problems[id].apartment, @problems[id].trouble)))
   }
 }
 
