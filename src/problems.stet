@@ -1,6 +1,6 @@
 // Gathers calls and jobs into problems. A problem is one spell of one trouble in one apartment, and
 // is one piece of evidence however often somebody calls about it.
-part problems_terms
+part problems_terms, problems_lemmas
 
 import time { Date, days_between }
 import ./building { Apartment, Suspect }
@@ -85,7 +85,7 @@ pub fn Problem.has_faded(self, date: Date) -> Bool {
 
 // Whether a call about this symptom is about this problem, if no damage is waiting. Damage goes by
 // the latest repair, if there has been one, whatever has been painted.
-fn Problem.takes_call(self, symptom: Symptom, date: Date) -> Bool {
+fn Problem.accepts_call(self, symptom: Symptom, date: Date) -> Bool {
   claim result == @is_unresolved(symptom, date)
 
   if symptom.is_damage() and @jobs.any(job => job.is_repair()) {
@@ -126,6 +126,8 @@ fn Problem.is_being_worked_on(self, date: Date) -> Bool {
 
 // The jobs that didn't last, if this symptom is back.
 fn Problem.jobs_undone_by(self, symptom: Symptom, date: Date) -> List<Job> {
+  claim if not @is_unresolved(symptom, date) { identical(result[..], @failed_jobs(symptom, date)) }
+
   @jobs.filter(job => {
     days_between(job.date, date) <= days_to_last and not job.is_pending(symptom, date)
   })
@@ -182,94 +184,10 @@ pub fn History.note_call(
   claim @continues(old self) and @has(result, apartment, symptom.trouble)
   claim @has_news_only_of(result, old self) and @brings_back_for(result, old self)
 
-  // While nothing has been done about a problem, another call within the year adds no evidence.
-  claim every position, problem in old @problems {
-    if (old self).is_latest(position, apartment, symptom.trouble)
-        and problem.jobs.is_empty()
-        and days_between(problem.last_seen, date) < 365 {
-      @problems.size == old @problems.size
-    }
-  }
-
-  // Nor does it after a job, until that job should have worked, or while its damage is waiting for
-  // a fix. Then it's always a new problem.
-  claim every position, _ in old @problems {
-    (Int(result) == position) == (old self).takes_call(position, apartment, symptom, date)
-  }
-
-  // A new problem has had no job, so however often the tenant rings back, it stays just one.
-  claim @problems[result].last_seen == date
-  claim @problems.size == old @problems.size + Int(Int(result) >= old @problems.size)
-  claim if Int(result) >= old @problems.size {
-    @is_latest(Int(result), apartment, symptom.trouble) and @problems[result].jobs.is_empty()
-  }
-
-  // If a job should have worked, those of the last 180 days have failed, if they've had their time.
-  // Otherwise none has.
-  claim every position, problem in old @problems {
-    if (old self).is_latest(position, apartment, symptom.trouble)
-        and Int(result) >= old @problems.size {
-      @problems[result].undid
-        == if problem.should_have_ended(symptom, date) {
-          problem.jobs.filter(job => {
-            days_between(job.date, date) <= 180 and not job.needs_more_time(symptom, date)
-          })
-        } else {
-          []
-        }
-    }
-  }
-
-  // No job is said to have failed before it could have worked.
-  claim if Int(result) >= old @problems.size {
-    every job in @problems[result].undid { not job.needs_more_time(symptom, date) }
-  }
-
-  // Whatever the symptom, a call over 30 days after the latest repair shows that it didn't last,
-  // unless it's about damage that's waiting for a fix.
-  claim every position, problem in old @problems {
-    if (old self).is_latest(position, apartment, symptom.trouble)
-        and problem.was_repaired_over_30_days_before(date)
-        and not (old self).is_old_damage(apartment, symptom) {
-      Int(result) == old @problems.size and every job in problem.jobs {
-        if (job.work is :repair(_) | :own_cause) and days_between(job.date, date) <= 180 {
-          @problems[result].undid.has(job)
-        }
-      }
-    }
-  }
-
-  // Damage that's reported within 30 days after a repair, or that's still waiting for its fix, is
-  // no new problem and fails no job.
-  claim if (old self).excuses(apartment, symptom, date) {
-    @problems.size == old @problems.size
-      and every position, problem in old @problems { @problems[position].undid == problem.undid }
-  }
-
-  // Damage waits for a fix, in the problem where it's first reported. A call starts no other wait,
-  // and moves or ends none.
-  claim every home: Apartment, damage: Symptom {
-    is_named = home.name == apartment.name
-      and damage == symptom
-      and (symptom is :stain | :peeling_paint | :mold)
-    was = (old self).wait_for(home, damage)
-    @wait_for(home, damage) == if is_named and was is none { Wait { problem: result } } else { was }
-  }
-
-  // No call loses sight of a repair that could still fail.
-  claim every position, problem in old @problems {
-    if (old self).is_latest(position, apartment, symptom.trouble) {
-      every job in problem.jobs {
-        if (job.work is :repair(_) | :own_cause) and days_between(job.date, date) <= 180 {
-          if Int(result) >= old @problems.size {
-            @problems[result].undid.has(job)
-          } else {
-            @problems[position].jobs.has(job)
-          }
-        }
-      }
-    }
-  }
+  // These three are the whole rule. What follows from them is proved in `call_does_no_harm`.
+  claim @has_filed_call(result, old self, apartment, symptom, date)
+  claim @has_judged_jobs(result, old self, apartment, symptom, date)
+  claim @has_started_wait(result, old self, apartment, symptom)
 
   id = @called_about(date, apartment, symptom) else @begin(date, apartment, symptom)
   @problems[id].last_seen = date
@@ -280,9 +198,14 @@ pub fn History.note_call(
 
 // The problem that a call belongs to, or none if it's a new one.
 fn History.called_about(self, date: Date, apartment: Apartment, symptom: Symptom) -> ProblemId? {
+  claim if result is some(id) { @has(id, apartment, symptom.trouble) }
+  claim every position, _ in @problems {
+    (result is some(id) and Int(id) == position) == @takes_call(position, apartment, symptom, date)
+  }
+
   if @waits.problem_with(apartment, symptom) is some(waiting) { return waiting }
   latest = try @latest(apartment, symptom.trouble)
-  goes_on = @problems[latest].takes_call(symptom, date)
+  goes_on = @problems[latest].accepts_call(symptom, date)
   if goes_on and not @problems[latest].has_faded(date) { return latest }
 
   // Other words for old damage are no new problem, and mustn't revive one that came and went since.

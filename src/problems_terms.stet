@@ -178,3 +178,74 @@ pub spec fn History.excuses(self, apartment: Apartment, symptom: Symptom, date: 
     @is_latest(position, apartment, symptom.trouble) and problem.excuses(symptom, date)
   }
 }
+
+// The call belongs to the problem that takes it, or else is a new one, which has had no job.
+pub spec fn History.has_filed_call(
+  self,
+  id: ProblemId,
+  earlier: History,
+  apartment: Apartment,
+  symptom: Symptom,
+  date: Date,
+) -> Bool {
+  is_new = Int(id) >= earlier.problems.size
+  @has(id, apartment, symptom.trouble)
+    and @problems[id].last_seen == date
+    and @problems.size == earlier.problems.size + Int(is_new)
+    and (if is_new {
+      @is_latest(Int(id), apartment, symptom.trouble) and @problems[id].jobs.is_empty()
+    })
+    and every position, _ in earlier.problems {
+      (Int(id) == position) == earlier.takes_call(position, apartment, symptom, date)
+    }
+}
+
+// If a job should have ended the symptom, those of the last 180 days have failed, if they've had
+// their time. Otherwise none has.
+spec fn Problem.failed_jobs(self, symptom: Symptom, date: Date) -> [Job] {
+  if not @should_have_ended(symptom, date) { return [] }
+  @jobs.filter(
+    job => days_between(job.date, date) <= 180 and not job.needs_more_time(symptom, date)
+  )
+}
+
+// Only a new problem fails any jobs, and they're those of the problem before it.
+pub spec fn History.has_judged_jobs(
+  self,
+  id: ProblemId,
+  earlier: History,
+  apartment: Apartment,
+  symptom: Symptom,
+  date: Date,
+) -> Bool {
+  is_new = Int(id) >= earlier.problems.size
+  is_first = every problem in earlier.problems { not problem.is_about(apartment, symptom.trouble) }
+  Int(id) < @problems.size
+    and earlier.problems.size <= @problems.size
+    and (if is_first { @problems[id].undid.is_empty() })
+    and every position, problem in earlier.problems {
+      identical(@problems[position].jobs, problem.jobs)
+        and identical(@problems[position].undid, problem.undid)
+        and if is_new and earlier.is_latest(position, apartment, symptom.trouble) {
+          identical(@problems[id].undid[..], problem.failed_jobs(symptom, date))
+        }
+    }
+}
+
+// Damage waits for a fix, in the problem where it's first reported. A call starts no other wait,
+// and moves or ends none.
+pub spec fn History.has_started_wait(
+  self,
+  id: ProblemId,
+  earlier: History,
+  apartment: Apartment,
+  symptom: Symptom,
+) -> Bool {
+  every home: Apartment, damage: Symptom {
+    is_named = home.name == apartment.name
+      and damage == symptom
+      and (symptom is :stain | :peeling_paint | :mold)
+    was = earlier.wait_for(home, damage)
+    @wait_for(home, damage) == if is_named and was is none { Wait { problem: id } } else { was }
+  }
+}
