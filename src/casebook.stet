@@ -148,7 +148,7 @@ fn Casebook.apply(edit self, event: Event) {
     :own_cause(apartment, symptom) => @set_aside(apartment, symptom.trouble, event.date)
     :no_access(apartment) => @attempts.note_no_access(event.date, apartment)
     :nothing_found(apartment, part) => @attempts.note_nothing_found(event.date, apartment, part)
-    :ruled_out(suspect) => @dossiers[@position_of(suspect)].settle(event.date, :ruled_out)
+    :ruled_out(suspect) => @dossiers[@position_of(suspect)].rule_out(event.date)
     :repaired(suspect) => @repair(suspect, event.date)
   }
 }
@@ -267,11 +267,11 @@ fn Casebook.repair(edit self, suspect: Suspect, date: Date) {
 
     prove identical(dossier, was[position])
     if position == own or dossier.is_cleared_by(suspect, @history, date) {
-      dossier.settle(date, :repaired(suspect))
+      dossier.settle(date, suspect)
     } else if dossier.is_closed_by(suspect, @history, date) {
       // It may hold problems that have faded for the repaired fault.
       cured.extend(dossier.evidence(@history, date))
-      dossier.settle(date, :repaired(suspect))
+      dossier.settle(date, suspect)
     }
   }
 

@@ -190,8 +190,7 @@ pub fn Dossier.reconsider(edit self, history: History, id: ProblemId, date: Date
   if @open_case is not none
       and @suspect.weight(id.apartment, id.trouble) > 0
       and @has_too_few(history, date) {
-    @open_case = none
-    @closures.push(Closure { date, outcome: :withdrawn(id.apartment.name) })
+    @close(date, :withdrawn(id.apartment.name))
   }
 }
 
@@ -212,32 +211,21 @@ pub fn Dossier.was_ruled_out_during(self, problem: Problem) -> Bool {
   @last_ruled_out is some(date) and problem.first_seen <= date < problem.last_seen
 }
 
-// Puts the evidence so far to rest, and closes the case if there is one.
-pub fn Dossier.settle(edit self, date: Date, outcome: Outcome) {
-  claim @open_case is none and @clues == old @clues and identical(@suspect, old @suspect)
-  claim @answered == @clues.size
-  claim every day: Date {
-    if (old self).is_as_of(day) { @is_as_of(day) }
-  }
+// Puts the evidence so far to rest for good, and closes the case if there is one.
+pub fn Dossier.rule_out(edit self, date: Date) {
+  claim @is_at_rest_after(old self)
 
-  claim every history: History {
-    if (old self).has_grounds(history) { @has_grounds(history) }
-  }
-
-  match outcome {
-    :ruled_out => {
-      @settlements.clear()
-      @last_ruled_out = date
-    }
-    :repaired(repaired) => @note_repair(Job { date, work: :repair(repaired) })
-    :withdrawn(_) => panic("a withdrawal puts nothing to rest")
-  }
-
+  @settlements.clear()
+  @last_ruled_out = date
   @answered = @clues.size
-  if @open_case.take() is not none { @closures.push(Closure { date, outcome }) }
+  @close(date, :ruled_out)
 }
 
-fn Dossier.note_repair(edit self, repair: Job) {
+// Puts the evidence so far to rest while the repair lasts, and closes the case if there is one.
+pub fn Dossier.settle(edit self, date: Date, repaired: Suspect) {
+  claim @is_at_rest_after(old self)
+
+  repair = Job { date, work: :repair(repaired) }
   if @answered == @clues.size and not @settlements.is_empty() {
     @settlements[@settlements.size - 1].repairs.push(repair)
   } else {
@@ -247,4 +235,11 @@ fn Dossier.note_repair(edit self, repair: Job) {
       case: @open_case,
     })
   }
+
+  @answered = @clues.size
+  @close(date, :repaired(repaired))
+}
+
+fn Dossier.close(edit self, date: Date, outcome: Outcome) {
+  if @open_case.take() is not none { @closures.push(Closure { date, outcome }) }
 }

@@ -38,6 +38,17 @@ pub spec fn Dossier.has_grounds(self, history: History) -> Bool {
   if @open_case is some(case) { fresh_count(@clues, @answered, history, case.opened) >= 3 }
 }
 
+// It has the same clues as before, but none is held against the suspect, and it has no open case.
+pub spec fn Dossier.is_at_rest_after(self, earlier: Dossier) -> Bool {
+  @open_case is none
+    and @answered == @clues.size
+    and @clues == earlier.clues
+    and identical(@suspect, earlier.suspect)
+    and every day: Date {
+      if earlier.is_as_of(day) { @is_as_of(day) }
+    }
+}
+
 // The problems that are held against the suspect.
 pub spec fn Dossier.held(self, history: History, date: Date) -> [ProblemId] {
   @clues[@answered..].filter(id => history.counts(id, @open_case?.opened else date))

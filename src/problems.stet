@@ -320,7 +320,7 @@ pub fn History.note_repair(edit self, ids: Set<ProblemId>, date: Date, suspect: 
       _rest.has(done) or @problems[done].is_aside or @problems[done].jobs.last() == repair
     }
 
-    if not @problems[id].is_aside { @problems[id].note_repair(repair) }
+    if not @problems[id].is_aside { @problems[id].add_repair(repair) }
   }
 }
 
@@ -391,14 +391,14 @@ pub fn History.note_own_cause(
     }
 
     if not problem.is_spell_of(apartment, trouble) { continue }
-    problem.note_repair(job)
+    problem.add_repair(job)
     if is_believed { problem.is_aside = true }
   }
 
   latest
 }
 
-fn Problem.note_repair(edit self, job: Job) {
+fn Problem.add_repair(edit self, job: Job) {
   @forget_old_repairs(job.date)
   @jobs.push(job)
 }
