@@ -230,7 +230,7 @@ fn Casebook.set_aside(edit self, apartment: Apartment, trouble: Trouble, date: D
   for edit dossier in @dossiers { dossier.reconsider(@history, id, date) }
 }
 
-// Puts the suspect's evidence to rest, and that of each rival that was about the same problems.
+// Puts the suspect's evidence to rest, and that of each rival that the repair answers.
 fn Casebook.repair(edit self, suspect: Suspect, date: Date) {
   claim any dossier in @dossiers { dossier.suspect == suspect and dossier.open_case is none }
   claim @dossiers.size == old @dossiers.size and every i, dossier in old @dossiers {
@@ -259,22 +259,19 @@ fn Casebook.repair(edit self, suspect: Suspect, date: Date) {
     }
   }
 
-  spec was = @dossiers
   own = @position_of(suspect)
   var cured = Set.of(@dossiers[own].cured_by_repair(@history, date))
-  for position, edit dossier in @dossiers {
-    invariant own >= position or @dossiers[own].open_case is none
+  @dossiers[own].settle(date, suspect)
+  for edit rival in @dossiers {
+    if not rival.is_answered_by(suspect, @history, date) { continue }
 
-    prove identical(dossier, was[position])
-    if position == own or dossier.is_cleared_by(suspect, @history, date) {
-      dossier.settle(date, suspect)
-    } else if dossier.is_closed_by(suspect, @history, date) {
-      // It may hold problems that have faded for the repaired fault.
-      cured.extend(dossier.evidence(@history, date))
-      dossier.settle(date, suspect)
-    }
+    // A rival's case may hold problems that have faded for the repaired fault.
+    cured.extend(rival.evidence(@history, date))
+    rival.settle(date, suspect)
   }
 
+  // A dossier that's been put to rest can't be missing a case.
+  prove if not (old self).misses_a_case(date) { not @misses_a_case(date) }
   @history.note_repair(cured, date, suspect)
 }
 

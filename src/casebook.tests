@@ -251,7 +251,7 @@ test "a watched rival's faded problem only keeps it watched if it has unfixed da
   expect against_riser(steps + ["0 reported 1C stain"], 410) == 1
 }
 
-test "a late repair clears a rival of old stains, which a call would give points again" {
+test "a late repair answers a rival's old stains, which a call would give points again" {
   steps: List<Str> = ["0 reported 1A stain", "500 reported 1A stain"]
   expect against_riser(steps, 500) == 1
   expect against_riser(steps + ["400 repaired stack-a leak"], 500) == 0

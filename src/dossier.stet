@@ -57,43 +57,45 @@ pub fn Dossier.evidence(self, history: History, date: Date) -> List<ProblemId> {
 
   claim if @open_case is not none and @has_grounds(history) { result.size >= 3 }
 
-  @clues[@answered..].filter(id => @is_current(history, id, date))
+  @clues[@answered..].filter(id => @counts(history, id, date))
 }
 
-// Whether it has an open case, in which the repaired fault accounts for every problem at least as
-// well. It stops at the first problem that doesn't fit, which `evidence` can't.
-pub fn Dossier.is_closed_by(self, repaired: Suspect, history: History, date: Date) -> Bool {
-  claim result == (@open_case is not none and @is_explained_by(repaired, history, date))
-
-  @open_case is not none and @clues[@answered..].all(id => {
-    not @is_current(history, id, date) or @is_matched_by(repaired, history, id)
-  })
-}
-
-// Whether it's only watched, and the repaired fault accounts at least as well for every problem
-// that has points or unfixed damage. With no such problem, the repair has nothing to do with it.
-pub fn Dossier.is_cleared_by(self, repaired: Suspect, history: History, date: Date) -> Bool {
-  claim result == @is_watched_only_for(repaired, history, date)
+// Whether another fault's repair answers the evidence against this suspect. Some problem has to be
+// at stake, as is so in any open case, and that fault has to account for each at least as well.
+pub fn Dossier.is_answered_by(self, repaired: Suspect, history: History, date: Date) -> Bool {
+  claim result
+    == if @open_case is none {
+      @is_watched_only_for(repaired, history, date)
+    } else {
+      @is_explained_by(repaired, history, date)
+    }
 
   unanswered = @clues[@answered..]
-  @open_case is none
-    and unanswered.any(id => @is_live(history, id, date))
+  (@open_case is not none or unanswered.any(id => @is_at_stake(history, id, date)))
     and unanswered.all(
-      id => not @is_live(history, id, date) or @is_matched_by(repaired, history, id)
+      id => not @is_at_stake(history, id, date) or @is_matched_by(repaired, history, id)
     )
+}
+
+// An open case stands on the problems that it holds. A watched suspect could also be accused again
+// by a call about old damage.
+fn Dossier.is_at_stake(self, history: History, id: ProblemId, date: Date) -> Bool {
+  @counts(history, id, date) or (@open_case is none and could_count_again(history, id))
 }
 
 fn Dossier.is_matched_by(self, other: Suspect, history: History, id: ProblemId) -> Bool {
   other.weight(id.apartment, id.trouble) >= @suspect.weight(id.apartment, id.trouble)
 }
 
-// It's current, or has old damage, which a call could bring back.
-fn Dossier.is_live(self, history: History, id: ProblemId, date: Date) -> Bool {
-  @is_current(history, id, date) or (not id.is_aside and history.has_unfixed_damage(id))
+// Whether the problem is neither aside nor too old. Waiting must never close a case or leave it
+// short of problems, so while one is open, age is judged on the day that it opened.
+fn Dossier.counts(self, history: History, id: ProblemId, date: Date) -> Bool {
+  not id.is_aside and not id.has_faded(@open_case?.opened else date)
 }
 
-fn Dossier.is_current(self, history: History, id: ProblemId, date: Date) -> Bool {
-  not id.is_aside and not id.has_faded(@open_case?.opened else date)
+// However old the problem, a call about its unfixed damage would give it points.
+fn could_count_again(history: History, id: ProblemId) -> Bool {
+  not id.is_aside and history.has_unfixed_damage(id)
 }
 
 pub fn Dossier.scores(self, history: History, date: Date) -> List<Points> {
@@ -203,7 +205,7 @@ fn Dossier.has_too_few(self, history: History, date: Date) -> Bool {
 pub fn Dossier.cured_by_repair(self, history: History, date: Date) -> List<ProblemId> {
   claim every id in result { not history.problems[id].is_aside }
 
-  @clues.filter(id => @is_live(history, id, date))
+  @clues.filter(id => @counts(history, id, date) or could_count_again(history, id))
 }
 
 // Whether it was last ruled out between two of the problem's calls. A day's calls come first.
