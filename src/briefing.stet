@@ -4,7 +4,8 @@ import unicode
 import ./attempts { Attempts }
 import ./casebook { Casebook }
 import ./dossier { Case, Closure, Dossier }
-import ./inspection { Exhibit, Route }
+import ./exhibits { Exhibit }
+import ./inspection { Route }
 import ./leads { Group, Lead }
 import ./problems { Job, Problem }
 
@@ -30,7 +31,7 @@ fn Scope.shows_date(self, date: Date) -> Bool {
 }
 
 // The groups, with just the rivals that are worth naming: those that have a case of their own, or
-// explain all that the likeliest does.
+// show all that the likeliest does.
 fn Scope.groups(self, book: Casebook) -> List<Group> {
   // No open case is left out, or put among the suspects that are only watched.
   claim every dossier in book.dossiers {
@@ -44,8 +45,10 @@ fn Scope.groups(self, book: Casebook) -> List<Group> {
 
   var groups = leads.groups(book, @today)
   for edit group in groups {
-    problems = group.likeliest.ids.size
-    group.rivals.retain(rival => @shows_all or rival.case is not none or rival.ids.size == problems)
+    problems = group.likeliest.problem_count()
+    group.rivals.retain(
+      rival => @shows_all or rival.case is not none or rival.problem_count() == problems
+    )
   }
 
   groups
@@ -65,7 +68,7 @@ fn Scope.rows(self, lead: Lead) -> List<Exhibit> {
     result.sum(row => row.points) == lead.exhibits.sum(exhibit => exhibit.points)
   }
 
-  if @shows_all { lead.exhibits } else { inspection.shown(lead.exhibits) }
+  if @shows_all { lead.exhibits } else { exhibits.shown(lead.exhibits) }
 }
 
 fn open_cases(groups: [Group], attempts: Attempts, scope: Scope) -> Text {
@@ -103,7 +106,7 @@ fn directions(route: Route) -> Text {
 }
 
 fn strength(lead: Lead) -> Text {
-  "{lead.ids.size.with_noun("problem", "problems")}, {lead.points().with_noun("point", "points")}"
+  "{lead.problem_count().with_noun("problem", "problems")}, {lead.points().with_noun("point", "points")}"
 }
 
 fn evidence_table(exhibits: [Exhibit]) -> Text {
@@ -164,7 +167,7 @@ fn watched(groups: [Group], scope: Scope) -> Text {
   var text = ""
   for group in groups {
     lead = group.likeliest
-    if lead.case is not none or (lead.ids.size == 1 and not scope.shows_all) { continue }
+    if lead.case is not none or (lead.problem_count() == 1 and not scope.shows_all) { continue }
     text += watched_line(lead)
     for rival in group.rivals { text += "  or {watched_line(rival)}" }
   }

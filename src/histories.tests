@@ -559,7 +559,7 @@ test "the fading stories do reach rivals that differ in faded problems, and case
       lead = group.likeliest
       (
         lead.exhibits.count(exhibit => exhibit.points > 0),
-        lead.exhibits.size > lead.ids.size,
+        lead.exhibits.size > lead.problem_count(),
         group.rivals.any(rival => rival.exhibits.any(exhibit => {
           not lead.exhibits.any(other => other.problem == exhibit.problem)
         })),

@@ -2,24 +2,7 @@
 import time { Date }
 import ./attempts { Attempt, Attempts }
 import ./building { Apartment, Suspect }
-import ./problems { Problem }
-import ./symptoms { Points }
-
-// A problem, with what it counts against a suspect today. An open case also holds the problems that
-// have faded, which are only shown to make up three.
-pub data Exhibit { problem: read Problem, points: Points, is_shown: Bool }
-
-pub fn shown(exhibits: [Exhibit]) -> List<Exhibit> { exhibits.filter(exhibit => exhibit.is_shown) }
-
-// The problems that choose the visit. Faded ones only do if none has points.
-fn guides(exhibits: [Exhibit]) -> List<Exhibit> {
-  claim if any exhibit in exhibits { exhibit.points > 0 } {
-    every guide in result { guide.points > 0 }
-  }
-
-  unfaded = exhibits.filter(exhibit => exhibit.points > 0)
-  if unfaded.is_empty() { shown(exhibits) } else { unfaded }
-}
+import ./exhibits { Exhibit, guides }
 
 pub data Visit { apartment: Text, reason: Text }
 
