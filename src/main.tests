@@ -86,14 +86,43 @@ test "a wrong command line or a missing file exits with 2" with scenarios {
   })
 }
 
-const one_stack = "floor 4: 4A\nfloor 3: 3A\nfloor 2: 2A\nfloor 1: 1A\ndrain stack: 4A 3A 2A 1A\n"
+const four_floors = "floor 4: 4A\nfloor 3: 3A\nfloor 2: 2A\nfloor 1: 1A\n"
+const stack_a = "{four_floors}drain stack-a: 4A 3A 2A 1A\n"
+const stack_and_riser = "{stack_a}supply riser: 4A 3A 2A 1A\n"
+const stack_and_short_riser = "{stack_a}supply riser: 4A 3A 2A\n"
 
 fn log_of(rows: [Str]) -> Text { "date,event,place,what\n{rows.join("\n")}\n" }
 
-fn expect_briefing(rows: [Str], options: Str, expected: Str, building: Str = one_stack) {
+// A whole briefing, in which each section that's left out is empty.
+data Briefing {
+  on: Str,
+  open_cases: Str = "None.",
+  failed_repairs: Str = "None.",
+  watching: Str = "None.",
+  closed_cases: Str = "None.",
+}
+
+fn Briefing.printed(self) -> CommandResult {
+  var stdout = "Briefing for {@on}\n"
+  for (title, body) in [
+    ("OPEN CASES", @open_cases),
+    ("REPAIRS THAT DIDN'T LAST", @failed_repairs),
+    ("WATCHING", @watching),
+    ("CLOSED CASES", @closed_cases),
+  ] {
+    stdout += "\n{title}\n"
+    for line in body.lines() {
+      stdout += if line.is_empty() { "\n" } else { "  {line}\n" }
+    }
+  }
+
+  CommandResult { stdout }
+}
+
+fn expect_briefing(rows: [Str], expected: Briefing, building: Str = stack_a, options: Str = "") {
   scenarios.run(main, autostart: false, files: [("building.txt", building)], () => {
     write_file("log.csv", log_of(rows))
-    expect run_command("building.txt log.csv {options}") == CommandResult { stdout: expected }
+    expect run_command("building.txt log.csv --on {expected.on} {options}") == expected.printed()
   })
 }
 
@@ -103,7 +132,7 @@ const mended_stack: List<Str> = [
   "2026-02-02,reported,2A,stain",
   "2026-02-06,fixed,2A,stain",
   "2026-03-02,reported,3A,stain",
-  "2026-04-01,repaired,stack,leak",
+  "2026-04-01,repaired,stack-a,leak",
 ]
 
 test "stains that show just after a repair wait for paint, and don't fail it" with scenarios {
@@ -113,26 +142,10 @@ test "stains that show just after a repair wait for paint, and don't fail it" wi
     "2026-06-15,reported,1A,stain",
   ]
 
-  expect_briefing(
-    rows,
-    "--on 2026-06-15",
-    """
-      Briefing for 2026-06-15
-
-      OPEN CASES
-        None.
-
-      REPAIRS THAT DIDN'T LAST
-        None.
-
-      WATCHING
-        None.
-
-      CLOSED CASES
-        2026-04-01  leaking drain stack: repaired
-
-      """,
-  )
+  expect_briefing(rows, Briefing {
+    on: "2026-06-15",
+    closed_cases: "2026-04-01  leaking drain stack-a: repaired",
+  })
 }
 
 test "a stain is excused on day 30 after a repair, and not on day 31" with scenarios {
@@ -141,34 +154,24 @@ test "a stain is excused on day 30 after a repair, and not on day 31" with scena
     "2026-05-02,reported,2A,stain",
   ]
 
-  expect_briefing(
-    rows,
-    "--on 2026-05-02",
-    """
-      Briefing for 2026-05-02
-
-      OPEN CASES
-        Suspected: leaking drain stack (4 problems, 360 points)
-          Opened 2026-03-02, and reopened 2026-05-02 when a repair didn't last
-          Inspect 4A first: it's over 3A, which has the highest water damage
-            points  where  what   seen                      last job
-               100  1A     stain  2026-01-05 to 2026-05-01  stack repaired 2026-04-01
-                76  2A     stain  2026-02-02                stack repaired 2026-04-01
-                84  3A     stain  2026-03-02                stack repaired 2026-04-01
-               100  2A     stain  2026-05-02
-
-      REPAIRS THAT DIDN'T LAST
-        2026-05-02  2A  stain, 85 days after the stain was fixed
-        2026-05-02  2A  stain, 31 days after leaking drain stack was repaired
-
-      WATCHING
-        None.
-
-      CLOSED CASES
-        2026-04-01  leaking drain stack: repaired, but open again
-
+  expect_briefing(rows, Briefing {
+    on: "2026-05-02",
+    open_cases: """
+      Suspected: leaking drain stack-a (4 problems, 360 points)
+        Opened 2026-03-02, and reopened 2026-05-02 when a repair didn't last
+        Inspect 4A first: it's over 3A, which has the highest water damage
+          points  where  what   seen                      last job
+             100  1A     stain  2026-01-05 to 2026-05-01  stack-a repaired 2026-04-01
+              76  2A     stain  2026-02-02                stack-a repaired 2026-04-01
+              84  3A     stain  2026-03-02                stack-a repaired 2026-04-01
+             100  2A     stain  2026-05-02
       """,
-  )
+    failed_repairs: """
+      2026-05-02  2A  stain, 85 days after the stain was fixed
+      2026-05-02  2A  stain, 31 days after leaking drain stack-a was repaired
+      """,
+    closed_cases: "2026-04-01  leaking drain stack-a: repaired, but open again",
+  })
 }
 
 test "a stain that was excused fails the repair if it's back after its fix" with scenarios {
@@ -178,35 +181,25 @@ test "a stain that was excused fails the repair if it's back after its fix" with
     "2026-06-15,reported,1A,stain",
   ]
 
-  expect_briefing(
-    rows,
-    "--on 2026-06-15",
-    """
-      Briefing for 2026-06-15
-
-      OPEN CASES
-        Suspected: leaking drain stack (4 problems, 316 points)
-          Opened 2026-03-02, and reopened 2026-06-15 when a repair didn't last
-          Inspect 4A first: it's over 3A, which has the highest water damage
-            points  where  what   seen                      last job
-                80  1A     stain  2026-01-05 to 2026-04-02  stain fixed 2026-05-11
-                64  2A     stain  2026-02-02                stack repaired 2026-04-01
-                72  3A     stain  2026-03-02                stack repaired 2026-04-01
-               100  1A     stain  2026-06-15
-
-      REPAIRS THAT DIDN'T LAST
-        2026-06-15  1A  stain, 156 days after the stain was fixed
-        2026-06-15  1A  stain, 75 days after leaking drain stack was repaired
-        2026-06-15  1A  stain, 35 days after the stain was fixed
-
-      WATCHING
-        None.
-
-      CLOSED CASES
-        2026-04-01  leaking drain stack: repaired, but open again
-
+  expect_briefing(rows, Briefing {
+    on: "2026-06-15",
+    open_cases: """
+      Suspected: leaking drain stack-a (4 problems, 316 points)
+        Opened 2026-03-02, and reopened 2026-06-15 when a repair didn't last
+        Inspect 4A first: it's over 3A, which has the highest water damage
+          points  where  what   seen                      last job
+              80  1A     stain  2026-01-05 to 2026-04-02  stain fixed 2026-05-11
+              64  2A     stain  2026-02-02                stack-a repaired 2026-04-01
+              72  3A     stain  2026-03-02                stack-a repaired 2026-04-01
+             100  1A     stain  2026-06-15
       """,
-  )
+    failed_repairs: """
+      2026-06-15  1A  stain, 156 days after the stain was fixed
+      2026-06-15  1A  stain, 75 days after leaking drain stack-a was repaired
+      2026-06-15  1A  stain, 35 days after the stain was fixed
+      """,
+    closed_cases: "2026-04-01  leaking drain stack-a: repaired, but open again",
+  })
 }
 
 test "tenants who keep calling after their only suspect is ruled out are watched" with scenarios {
@@ -214,34 +207,20 @@ test "tenants who keep calling after their only suspect is ruled out are watched
     "2026-01-05,reported,2A,gurgling",
     "2026-01-09,reported,1A,gurgling",
     "2026-01-12,reported,3A,gurgling",
-    "2026-01-20,ruled-out,stack,blockage",
+    "2026-01-20,ruled-out,stack-a,blockage",
     "2026-07-01,reported,1A,backup",
     "2026-07-02,reported,2A,backup",
     "2026-07-03,reported,3A,backup",
   ]
 
-  expect_briefing(
-    rows,
-    "--on 2026-07-03",
-    """
-      Briefing for 2026-07-03
-
-      OPEN CASES
-        None.
-
-      REPAIRS THAT DIDN'T LAST
-        None.
-
-      WATCHING
-        no suspect left for 2A: gurgling, backup (seen 2026-01-05 to 2026-07-02)
-        no suspect left for 1A: gurgling, backup (seen 2026-01-09 to 2026-07-01)
-        no suspect left for 3A: gurgling, backup (seen 2026-01-12 to 2026-07-03)
-
-      CLOSED CASES
-        None.
-
+  expect_briefing(rows, Briefing {
+    on: "2026-07-03",
+    watching: """
+      no suspect left for 2A: gurgling, backup (seen 2026-01-05 to 2026-07-02)
+      no suspect left for 1A: gurgling, backup (seen 2026-01-09 to 2026-07-01)
+      no suspect left for 3A: gurgling, backup (seen 2026-01-12 to 2026-07-03)
       """,
-  )
+  })
 }
 
 test "a problem isn't listed if it has a suspect, a job or no call since" with scenarios {
@@ -250,7 +229,7 @@ test "a problem isn't listed if it has a suspect, a job or no call since" with s
     "2026-01-06,reported,2A,stain",
     "2026-01-07,reported,3A,drip",
     "2026-01-08,reported,4A,low-pressure",
-    "2026-01-12,ruled-out,stack,leak",
+    "2026-01-12,ruled-out,stack-a,leak",
     "2026-01-14,reported,3A,drip",
     "2026-01-14,ruled-out,riser,leak",
     "2026-01-20,reported,1A,drip",
@@ -261,59 +240,41 @@ test "a problem isn't listed if it has a suspect, a job or no call since" with s
 
   expect_briefing(
     rows,
-    "--on 2026-02-01 --all",
-    """
-      Briefing for 2026-02-01
-
-      OPEN CASES
-        None.
-
-      REPAIRS THAT DIDN'T LAST
-        None.
-
-      WATCHING
+    Briefing {
+      on: "2026-02-01",
+      watching: """
         corroded supply pipe riser (1 problem, 98 points) in 4A
         no suspect left for 1A: drip (seen 2026-01-05 to 2026-01-20)
-
-      CLOSED CASES
+        """,
+      closed_cases: """
         2026-01-14  leaking supply pipe riser: ruled out
-        2026-01-12  leaking drain stack: ruled out
-
-      """,
-    building: "{one_stack}supply riser: 4A 3A 2A 1A\n",
+        2026-01-12  leaking drain stack-a: ruled out
+        """,
+    },
+    building: stack_and_riser,
+    options: "--all",
   )
 }
 
 test "logs that are filed away in subfolders still count, unless they're hidden" with scenarios {
-  scenarios.run(main, autostart: false, files: [("building.txt", one_stack)], () => {
+  scenarios.run(main, autostart: false, files: [("building.txt", stack_a)], () => {
     write_file("logs/2025/december.csv", log_of(["2025-12-15,reported,1A,stain"]))
     write_file("logs/2026/january/05.csv", log_of(["2026-01-05,reported,2A,stain"]))
     write_file("logs/today.csv", log_of(["2026-02-02,reported,3A,stain"]))
-    write_file("logs/.trash/old.csv", log_of(["2026-01-20,ruled-out,stack,leak"]))
-    expect run_command("building.txt logs --on 2026-02-02") == CommandResult {
-      stdout: """
-        Briefing for 2026-02-02
-
-        OPEN CASES
-          Suspected: leaking drain stack (3 problems, 280 points)
+    write_file("logs/.trash/old.csv", log_of(["2026-01-20,ruled-out,stack-a,leak"]))
+    expect run_command("building.txt logs --on 2026-02-02")
+      == Briefing {
+        on: "2026-02-02",
+        open_cases: """
+          Suspected: leaking drain stack-a (3 problems, 280 points)
             Opened 2026-02-02
             Inspect 4A first: it's over 3A, which has the highest water damage
               points  where  what   seen        last job
                   87  1A     stain  2025-12-15
                   93  2A     stain  2026-01-05
                  100  3A     stain  2026-02-02
-
-        REPAIRS THAT DIDN'T LAST
-          None.
-
-        WATCHING
-          None.
-
-        CLOSED CASES
-          None.
-
-        """,
-    }
+          """,
+      }.printed()
   })
 }
 
@@ -356,29 +317,11 @@ test "a building that skips a floor's number is refused" with scenarios {
 test "a floor with no apartments may be written in, and no leak passes through it" with scenarios {
   expect_briefing(
     ["2026-02-02,reported,12A,stain"],
-    "--on 2026-02-02 --all",
-    """
-      Briefing for 2026-02-02
-
-      OPEN CASES
-        None.
-
-      REPAIRS THAT DIDN'T LAST
-        None.
-
-      WATCHING
-        None.
-
-      CLOSED CASES
-        None.
-
-      """,
+    Briefing { on: "2026-02-02" },
     building: "floor 14: 14A\nfloor 13: -\nfloor 12: 12A\ndrain branch: 14A\n",
+    options: "--all",
   )
 }
-
-const stack_a = "floor 4: 4A\nfloor 3: 3A\nfloor 2: 2A\nfloor 1: 1A\ndrain stack-a: 4A 3A 2A 1A\n"
-const stack_and_riser = "{stack_a}supply riser: 4A 3A 2A\n"
 
 test "when every apartment has been tried, a rival may still have one left" with scenarios {
   rows: List<Str> = [
@@ -394,11 +337,9 @@ test "when every apartment has been tried, a rival may still have one left" with
 
   expect_briefing(
     rows,
-    "--on 2026-03-09",
-    """
-      Briefing for 2026-03-09
-
-      OPEN CASES
+    Briefing {
+      on: "2026-03-09",
+      open_cases: """
         Suspected: leaking supply pipe riser (3 problems, 297 points)
           Opened 2026-03-02
           No apartment left to try
@@ -410,18 +351,9 @@ test "when every apartment has been tried, a rival may still have one left" with
                 98  2A     damp   2026-03-01
                100  3A     stain  2026-03-01 to 2026-03-08
                 99  1A     stain  2026-03-02
-
-      REPAIRS THAT DIDN'T LAST
-        None.
-
-      WATCHING
-        None.
-
-      CLOSED CASES
-        None.
-
-      """,
-    building: stack_and_riser,
+        """,
+    },
+    building: stack_and_short_riser,
   )
 }
 
@@ -438,40 +370,26 @@ test "a new problem, or a week, puts an apartment back in line" with scenarios {
     "2026-03-03,nothing-found,1A,stack-a",
   ]
 
-  expect_briefing(
-    rows,
-    "--on 2026-03-09",
-    """
-      Briefing for 2026-03-09
-
-      OPEN CASES
-        Suspected: blocked drain stack-a (4 problems, 378 points)
-          Opened 2026-02-20
-          Inspect 3A first: next in line
-          Tried 1A: nothing found 2026-03-03
-          Tried 2A: no access 2026-03-03
-            points  where  what      seen        last job
-                91  1A     backup    2026-02-01  backup fixed 2026-02-02
-                93  2A     backup    2026-02-10
-                96  3A     gurgling  2026-02-20
-                98  1A     backup    2026-03-01
-
-      REPAIRS THAT DIDN'T LAST
-        2026-03-01  1A  backup, 27 days after the backup was fixed
-
-      WATCHING
-        None.
-
-      CLOSED CASES
-        None.
-
+  expect_briefing(rows, Briefing {
+    on: "2026-03-09",
+    open_cases: """
+      Suspected: blocked drain stack-a (4 problems, 378 points)
+        Opened 2026-02-20
+        Inspect 3A first: next in line
+        Tried 1A: nothing found 2026-03-03
+        Tried 2A: no access 2026-03-03
+          points  where  what      seen        last job
+              91  1A     backup    2026-02-01  backup fixed 2026-02-02
+              93  2A     backup    2026-02-10
+              96  3A     gurgling  2026-02-20
+              98  1A     backup    2026-03-01
       """,
-    building: stack_a,
-  )
+    failed_repairs: "2026-03-01  1A  backup, 27 days after the backup was fixed",
+  })
 }
 
 test "nothing can be found of a part from an apartment that it doesn't serve" with scenarios {
-  scenarios.run(main, autostart: false, files: [("building.txt", stack_and_riser)], () => {
+  scenarios.run(main, autostart: false, files: [("building.txt", stack_and_short_riser)], () => {
     rows: List<Str> = ["2026-03-01,reported,1A,stain", "2026-03-02,nothing-found,1A,riser"]
     write_file("log.csv", log_of(rows))
     expect run_command("building.txt log.csv --on 2026-03-09")
@@ -489,27 +407,13 @@ test "a case is withdrawn when a cause in an apartment leaves it two problems" w
     "2026-03-09,own-cause,1A,drip",
   ]
 
-  expect_briefing(
-    rows,
-    "--on 2026-03-10",
-    """
-      Briefing for 2026-03-10
-
-      OPEN CASES
-        None.
-
-      REPAIRS THAT DIDN'T LAST
-        None.
-
-      WATCHING
-        blocked drain stack-a (2 problems, 197 points) in 1A, 3A
-
-      CLOSED CASES
-        2026-03-09  blocked drain stack-a: withdrawn, as the cause in 2A was its own
-
+  expect_briefing(rows, Briefing {
+    on: "2026-03-10",
+    watching: "blocked drain stack-a (2 problems, 197 points) in 1A, 3A",
+    closed_cases: """
+      2026-03-09  blocked drain stack-a: withdrawn, as the cause in 2A was its own
       """,
-    building: stack_a,
-  )
+  })
 }
 
 test "a case that's left with three problems stays open, whatever its points" with scenarios {
@@ -523,33 +427,18 @@ test "a case that's left with three problems stays open, whatever its points" wi
     "2026-11-02,own-cause,4A,slow-drain",
   ]
 
-  expect_briefing(
-    rows,
-    "--on 2026-11-03",
-    """
-      Briefing for 2026-11-03
-
-      OPEN CASES
-        Suspected: blocked drain stack-a (3 problems, 99 points)
-          Opened 2026-03-01
-          Inspect 1A first: the lowest affected, so nearest the blockage
-            points  where  what        seen        last job
-                33  1A     slow-drain  2026-03-01
-                33  2A     backup      2026-03-02
-                33  3A     gurgling    2026-03-03
-
-      REPAIRS THAT DIDN'T LAST
-        None.
-
-      WATCHING
-        None.
-
-      CLOSED CASES
-        None.
-
+  expect_briefing(rows, Briefing {
+    on: "2026-11-03",
+    open_cases: """
+      Suspected: blocked drain stack-a (3 problems, 99 points)
+        Opened 2026-03-01
+        Inspect 1A first: the lowest affected, so nearest the blockage
+          points  where  what        seen        last job
+              33  1A     slow-drain  2026-03-01
+              33  2A     backup      2026-03-02
+              33  3A     gurgling    2026-03-03
       """,
-    building: stack_a,
-  )
+  })
 }
 
 test "damage that shows after its own cause was mended stays aside" with scenarios {
@@ -564,24 +453,8 @@ test "damage that shows after its own cause was mended stays aside" with scenari
 
   expect_briefing(
     rows,
-    "--on 2026-04-21 --all",
-    """
-      Briefing for 2026-04-21
-
-      OPEN CASES
-        None.
-
-      REPAIRS THAT DIDN'T LAST
-        None.
-
-      WATCHING
-        leaking drain stack-a (1 problem, 79 points) in 1A
-
-      CLOSED CASES
-        None.
-
-      """,
-    building: stack_a,
+    Briefing { on: "2026-04-21", watching: "leaking drain stack-a (1 problem, 79 points) in 1A" },
+    options: "--all",
   )
 }
 
@@ -596,27 +469,12 @@ test "a failed repair doesn't reopen a case that would have two problems" with s
     "2026-04-01,reported,1A,backup",
   ]
 
-  expect_briefing(
-    rows,
-    "--on 2026-04-02",
-    """
-      Briefing for 2026-04-02
-
-      OPEN CASES
-        None.
-
-      REPAIRS THAT DIDN'T LAST
-        2026-04-01  1A  backup, 27 days after blocked drain stack-a was repaired
-
-      WATCHING
-        blocked drain stack-a (2 problems, 192 points) in 1A
-
-      CLOSED CASES
-        2026-03-05  blocked drain stack-a: repaired
-
-      """,
-    building: stack_a,
-  )
+  expect_briefing(rows, Briefing {
+    on: "2026-04-02",
+    failed_repairs: "2026-04-01  1A  backup, 27 days after blocked drain stack-a was repaired",
+    watching: "blocked drain stack-a (2 problems, 192 points) in 1A",
+    closed_cases: "2026-03-05  blocked drain stack-a: repaired",
+  })
 }
 
 test "an own cause that didn't last isn't believed the next time" with scenarios {
@@ -630,34 +488,23 @@ test "an own cause that didn't last isn't believed the next time" with scenarios
     "2026-05-04,own-cause,2A,backup",
   ]
 
-  expect_briefing(
-    rows,
-    "--on 2026-05-05",
-    """
-      Briefing for 2026-05-05
-
-      OPEN CASES
-        Suspected: blocked drain stack-a (4 problems, 348 points)
-          Opened 2026-05-01
-          Inspect 1A first: the lowest affected, so nearest the blockage
-            points  where  what        seen        last job
-                83  1A     slow-drain  2026-03-01
-                83  2A     backup      2026-03-02  own cause mended 2026-05-04
-                83  3A     gurgling    2026-03-03
-                99  2A     backup      2026-05-01  own cause mended 2026-05-04
-
-      REPAIRS THAT DIDN'T LAST
-        2026-05-01  2A  backup, 53 days after its own cause was mended
-
-      WATCHING
-        None.
-
-      CLOSED CASES
-        2026-03-09  blocked drain stack-a: withdrawn, as the cause in 2A was its own, but open again
-
+  expect_briefing(rows, Briefing {
+    on: "2026-05-05",
+    open_cases: """
+      Suspected: blocked drain stack-a (4 problems, 348 points)
+        Opened 2026-05-01
+        Inspect 1A first: the lowest affected, so nearest the blockage
+          points  where  what        seen        last job
+              83  1A     slow-drain  2026-03-01
+              83  2A     backup      2026-03-02  own cause mended 2026-05-04
+              83  3A     gurgling    2026-03-03
+              99  2A     backup      2026-05-01  own cause mended 2026-05-04
       """,
-    building: stack_a,
-  )
+    failed_repairs: "2026-05-01  2A  backup, 53 days after its own cause was mended",
+    closed_cases: """
+      2026-03-09  blocked drain stack-a: withdrawn, as the cause in 2A was its own, but open again
+      """,
+  })
 }
 
 const slow_year: List<Str> = [
@@ -669,70 +516,38 @@ const slow_year: List<Str> = [
 ]
 
 test "a problem is shown with its last point, and the next day only by --all" with scenarios {
-  expect_briefing(
-    slow_year,
-    "--on 2026-03-09",
-    """
-      Briefing for 2026-03-09
-
-      OPEN CASES
-        Suspected: blocked drain stack-a (4 problems, 157 points)
-          Opened 2025-08-04
-          Inspect 1A first: the lowest affected, so nearest the blockage
-            points  where  what        seen        last job
-                 1  1A     backup      2025-03-10  backup fixed 2025-03-11
-                24  2A     slow-drain  2025-06-02
-                41  3A     gurgling    2025-08-04
-                91  4A     slow-drain  2026-02-02
-
-      REPAIRS THAT DIDN'T LAST
-        None.
-
-      WATCHING
-        None.
-
-      CLOSED CASES
-        None.
-
+  expect_briefing(slow_year, Briefing {
+    on: "2026-03-09",
+    open_cases: """
+      Suspected: blocked drain stack-a (4 problems, 157 points)
+        Opened 2025-08-04
+        Inspect 1A first: the lowest affected, so nearest the blockage
+          points  where  what        seen        last job
+               1  1A     backup      2025-03-10  backup fixed 2025-03-11
+              24  2A     slow-drain  2025-06-02
+              41  3A     gurgling    2025-08-04
+              91  4A     slow-drain  2026-02-02
       """,
-    building: stack_a,
-  )
+  })
 
-  expect_briefing(
-    slow_year,
-    "--on 2026-03-10",
-    """
-      Briefing for 2026-03-10
-
-      OPEN CASES
-        Suspected: blocked drain stack-a (3 problems, 156 points)
-          Opened 2025-08-04
-          Inspect 2A first: the lowest affected, so nearest the blockage
-            points  where  what        seen        last job
-                24  2A     slow-drain  2025-06-02
-                41  3A     gurgling    2025-08-04
-                91  4A     slow-drain  2026-02-02
-
-      REPAIRS THAT DIDN'T LAST
-        None.
-
-      WATCHING
-        None.
-
-      CLOSED CASES
-        None.
-
+  expect_briefing(slow_year, Briefing {
+    on: "2026-03-10",
+    open_cases: """
+      Suspected: blocked drain stack-a (3 problems, 156 points)
+        Opened 2025-08-04
+        Inspect 2A first: the lowest affected, so nearest the blockage
+          points  where  what        seen        last job
+              24  2A     slow-drain  2025-06-02
+              41  3A     gurgling    2025-08-04
+              91  4A     slow-drain  2026-02-02
       """,
-    building: stack_a,
-  )
+  })
 
   expect_briefing(
     slow_year,
-    "--on 2026-03-10 --all",
-    """
-      Briefing for 2026-03-10
-
-      OPEN CASES
+    Briefing {
+      on: "2026-03-10",
+      open_cases: """
         Suspected: blocked drain stack-a (3 problems, 156 points)
           Opened 2025-08-04
           Inspect 2A first: the lowest affected, so nearest the blockage
@@ -741,23 +556,14 @@ test "a problem is shown with its last point, and the next day only by --all" wi
                 24  2A     slow-drain  2025-06-02
                 41  3A     gurgling    2025-08-04
                 91  4A     slow-drain  2026-02-02
-
-      REPAIRS THAT DIDN'T LAST
-        None.
-
-      WATCHING
-        None.
-
-      CLOSED CASES
-        None.
-
-      """,
-    building: stack_a,
+        """,
+    },
+    options: "--all",
   )
 }
 
 test "a faded stain is back in its old place after another call" with scenarios {
-  riser = "floor 4: 4A\nfloor 3: 3A\nfloor 2: 2A\nfloor 1: 1A\nsupply riser-a: 4A 3A 2A 1A\n"
+  riser = "{four_floors}supply riser-a: 4A 3A 2A 1A\n"
   rows: List<Str> = [
     "2025-01-06,reported,3A,stain",
     "2025-04-07,reported,2A,drip",
@@ -768,11 +574,9 @@ test "a faded stain is back in its old place after another call" with scenarios 
 
   expect_briefing(
     rows[..4],
-    "--on 2026-02-02",
-    """
-      Briefing for 2026-02-02
-
-      OPEN CASES
+    Briefing {
+      on: "2026-02-02",
+      open_cases: """
         Suspected: leaking supply pipe riser-a (3 problems, 86 points)
           Opened 2025-05-05
           Inspect 3A first: it's over 2A, which has the highest water damage
@@ -780,27 +584,16 @@ test "a faded stain is back in its old place after another call" with scenarios 
                 18  2A     drip  2025-04-07
                 26  1A     damp  2025-05-05
                 42  2A     mold  2025-12-01
-
-      REPAIRS THAT DIDN'T LAST
-        None.
-
-      WATCHING
-        None.
-
-      CLOSED CASES
-        None.
-
-      """,
+        """,
+    },
     building: riser,
   )
 
   expect_briefing(
     rows,
-    "--on 2026-03-02",
-    """
-      Briefing for 2026-03-02
-
-      OPEN CASES
+    Briefing {
+      on: "2026-03-02",
+      open_cases: """
         Suspected: leaking supply pipe riser-a (4 problems, 166 points)
           Opened 2025-05-05
           Inspect 4A first: it's over 3A, which has the highest water damage
@@ -809,17 +602,8 @@ test "a faded stain is back in its old place after another call" with scenarios 
                 10  2A     drip   2025-04-07
                 18  1A     damp   2025-05-05
                 38  2A     mold   2025-12-01
-
-      REPAIRS THAT DIDN'T LAST
-        None.
-
-      WATCHING
-        None.
-
-      CLOSED CASES
-        None.
-
-      """,
+        """,
+    },
     building: riser,
   )
 }
@@ -841,11 +625,9 @@ test "two cases that differ only in faded problems are one item" with scenarios 
 
   expect_briefing(
     rows,
-    "--on 2026-03-02",
-    """
-      Briefing for 2026-03-02
-
-      OPEN CASES
+    Briefing {
+      on: "2026-03-02",
+      open_cases: """
         Suspected: leaking supply pipe riser-b (3 problems, 105 points)
           Opened 2025-06-09
           Inspect 2C first: it has the highest water damage
@@ -854,17 +636,8 @@ test "two cases that differ only in faded problems are one item" with scenarios 
                 26  1B     drip  2025-06-02
                 28  2B     damp  2025-06-09
                 51  2C     drip  2025-09-01
-
-      REPAIRS THAT DIDN'T LAST
-        None.
-
-      WATCHING
-        None.
-
-      CLOSED CASES
-        None.
-
-      """,
+        """,
+    },
     building,
   )
 }
@@ -876,35 +649,20 @@ test "an apartment with only a faded problem gets no Tried line" with scenarios 
     "2026-03-12,nothing-found,3A,stack-a",
   ]
 
-  expect_briefing(
-    rows,
-    "--on 2026-03-13",
-    """
-      Briefing for 2026-03-13
-
-      OPEN CASES
-        Suspected: blocked drain stack-a (3 problems, 153 points)
-          Opened 2025-08-04
-          Inspect 4A first: next in line
-          Tried 2A: no access 2026-03-11
-          Tried 3A: nothing found 2026-03-12
-            points  where  what        seen        last job
-                23  2A     slow-drain  2025-06-02
-                40  3A     gurgling    2025-08-04
-                90  4A     slow-drain  2026-02-02
-
-      REPAIRS THAT DIDN'T LAST
-        None.
-
-      WATCHING
-        None.
-
-      CLOSED CASES
-        None.
-
+  expect_briefing(rows, Briefing {
+    on: "2026-03-13",
+    open_cases: """
+      Suspected: blocked drain stack-a (3 problems, 153 points)
+        Opened 2025-08-04
+        Inspect 4A first: next in line
+        Tried 2A: no access 2026-03-11
+        Tried 3A: nothing found 2026-03-12
+          points  where  what        seen        last job
+              23  2A     slow-drain  2025-06-02
+              40  3A     gurgling    2025-08-04
+              90  4A     slow-drain  2026-02-02
       """,
-    building: stack_a,
-  )
+  })
 }
 
 test "a faded problem that comes back still fails its repair" with scenarios {
@@ -913,34 +671,21 @@ test "a faded problem that comes back still fails its repair" with scenarios {
     "2026-04-06,reported,1A,backup",
   ]
 
-  expect_briefing(
-    rows,
-    "--on 2026-04-06",
-    """
-      Briefing for 2026-04-06
-
-      OPEN CASES
-        Suspected: blocked drain stack-a (4 problems, 232 points)
-          Opened 2025-08-04, and reopened 2026-04-06 when a repair didn't last
-          Inspect 1A first: the lowest affected, so nearest the blockage
-            points  where  what        seen        last job
-                16  2A     slow-drain  2025-06-02  stack-a repaired 2026-03-16
-                33  3A     gurgling    2025-08-04  stack-a repaired 2026-03-16
-                83  4A     slow-drain  2026-02-02  stack-a repaired 2026-03-16
-               100  1A     backup      2026-04-06
-
-      REPAIRS THAT DIDN'T LAST
-        2026-04-06  1A  backup, 21 days after blocked drain stack-a was repaired
-
-      WATCHING
-        None.
-
-      CLOSED CASES
-        2026-03-16  blocked drain stack-a: repaired, but open again
-
+  expect_briefing(rows, Briefing {
+    on: "2026-04-06",
+    open_cases: """
+      Suspected: blocked drain stack-a (4 problems, 232 points)
+        Opened 2025-08-04, and reopened 2026-04-06 when a repair didn't last
+        Inspect 1A first: the lowest affected, so nearest the blockage
+          points  where  what        seen        last job
+              16  2A     slow-drain  2025-06-02  stack-a repaired 2026-03-16
+              33  3A     gurgling    2025-08-04  stack-a repaired 2026-03-16
+              83  4A     slow-drain  2026-02-02  stack-a repaired 2026-03-16
+             100  1A     backup      2026-04-06
       """,
-    building: stack_a,
-  )
+    failed_repairs: "2026-04-06  1A  backup, 21 days after blocked drain stack-a was repaired",
+    closed_cases: "2026-03-16  blocked drain stack-a: repaired, but open again",
+  })
 }
 
 test "a case whose problems have all faded still shows three, and a visit" with scenarios {
@@ -950,33 +695,18 @@ test "a case whose problems have all faded still shows three, and a visit" with 
     "2025-01-10,reported,3A,backup",
   ]
 
-  expect_briefing(
-    rows,
-    "--on 2026-01-10",
-    """
-      Briefing for 2026-01-10
-
-      OPEN CASES
-        Suspected: blocked drain stack-a (3 problems, 0 points)
-          Opened 2025-01-10
-          Inspect 1A first: the lowest affected, so nearest the blockage
-            points  where  what    seen        last job
-                 0  1A     backup  2025-01-01
-                 0  2A     backup  2025-01-10
-                 0  3A     backup  2025-01-10
-
-      REPAIRS THAT DIDN'T LAST
-        None.
-
-      WATCHING
-        None.
-
-      CLOSED CASES
-        None.
-
+  expect_briefing(rows, Briefing {
+    on: "2026-01-10",
+    open_cases: """
+      Suspected: blocked drain stack-a (3 problems, 0 points)
+        Opened 2025-01-10
+        Inspect 1A first: the lowest affected, so nearest the blockage
+          points  where  what    seen        last job
+               0  1A     backup  2025-01-01
+               0  2A     backup  2025-01-10
+               0  3A     backup  2025-01-10
       """,
-    building: stack_a,
-  )
+  })
 }
 
 test "the problems seen last make up three, but don't choose the visit" with scenarios {
@@ -988,33 +718,18 @@ test "the problems seen last make up three, but don't choose the visit" with sce
     "2026-02-01,reported,4A,gurgling",
   ]
 
-  expect_briefing(
-    rows,
-    "--on 2026-03-01",
-    """
-      Briefing for 2026-03-01
-
-      OPEN CASES
-        Suspected: blocked drain stack-a (3 problems, 93 points)
-          Opened 2025-01-10
-          Inspect 4A first: the lowest affected, so nearest the blockage
-            points  where  what      seen        last job
-                 0  2A     backup    2025-01-01
-                 0  3A     backup    2025-01-10
-                93  4A     gurgling  2026-02-01
-
-      REPAIRS THAT DIDN'T LAST
-        None.
-
-      WATCHING
-        None.
-
-      CLOSED CASES
-        None.
-
+  expect_briefing(rows, Briefing {
+    on: "2026-03-01",
+    open_cases: """
+      Suspected: blocked drain stack-a (3 problems, 93 points)
+        Opened 2025-01-10
+        Inspect 4A first: the lowest affected, so nearest the blockage
+          points  where  what      seen        last job
+               0  2A     backup    2025-01-01
+               0  3A     backup    2025-01-10
+              93  4A     gurgling  2026-02-01
       """,
-    building: stack_a,
-  )
+  })
 }
 
 test "first stains that show months after a repair reopen its case" with scenarios {
@@ -1028,38 +743,26 @@ test "first stains that show months after a repair reopen its case" with scenari
     "2026-05-07,reported,3A,stain",
   ]
 
-  expect_briefing(
-    rows,
-    "--on 2026-05-07",
-    """
-      Briefing for 2026-05-07
-
-      OPEN CASES
-        Suspected: leaking drain stack-a (6 problems, 502 points)
-          Opened 2026-01-07, and reopened 2026-05-05 when a repair didn't last
-          Inspect 4A first: it's over 3A, which has the highest water damage
-            points  where  what   seen        last job
-                67  1A     drip   2026-01-05  stack-a repaired 2026-01-10
-                67  2A     drip   2026-01-06  stack-a repaired 2026-01-10
-                68  3A     drip   2026-01-07  stack-a repaired 2026-01-10
-               100  1A     stain  2026-05-05
-               100  2A     stain  2026-05-06
-               100  3A     stain  2026-05-07
-
-      REPAIRS THAT DIDN'T LAST
-        2026-05-07  3A  stain, 117 days after leaking drain stack-a was repaired
-        2026-05-06  2A  stain, 116 days after leaking drain stack-a was repaired
-        2026-05-05  1A  stain, 115 days after leaking drain stack-a was repaired
-
-      WATCHING
-        None.
-
-      CLOSED CASES
-        None.
-
+  expect_briefing(rows, Briefing {
+    on: "2026-05-07",
+    open_cases: """
+      Suspected: leaking drain stack-a (6 problems, 502 points)
+        Opened 2026-01-07, and reopened 2026-05-05 when a repair didn't last
+        Inspect 4A first: it's over 3A, which has the highest water damage
+          points  where  what   seen        last job
+              67  1A     drip   2026-01-05  stack-a repaired 2026-01-10
+              67  2A     drip   2026-01-06  stack-a repaired 2026-01-10
+              68  3A     drip   2026-01-07  stack-a repaired 2026-01-10
+             100  1A     stain  2026-05-05
+             100  2A     stain  2026-05-06
+             100  3A     stain  2026-05-07
       """,
-    building: stack_a,
-  )
+    failed_repairs: """
+      2026-05-07  3A  stain, 117 days after leaking drain stack-a was repaired
+      2026-05-06  2A  stain, 116 days after leaking drain stack-a was repaired
+      2026-05-05  1A  stain, 115 days after leaking drain stack-a was repaired
+      """,
+  })
 }
 
 test "a first stain fails an own-cause job on day 31, and a repaint with no call fails none"
@@ -1077,27 +780,12 @@ test "a first stain fails an own-cause job on day 31, and a repaint with no call
     "2026-03-10,fixed,2A,stain",
   ]
 
-  expect_briefing(
-    rows,
-    "--on 2026-03-10",
-    """
-      Briefing for 2026-03-10
-
-      OPEN CASES
-        None.
-
-      REPAIRS THAT DIDN'T LAST
-        2026-02-21  4A  peeling-paint, 31 days after its own cause was mended
-
-      WATCHING
-        leaking drain stack-a (2 problems, 183 points) in 4A
-
-      CLOSED CASES
-        2026-01-10  leaking drain stack-a: repaired
-
-      """,
-    building: stack_a,
-  )
+  expect_briefing(rows, Briefing {
+    on: "2026-03-10",
+    failed_repairs: "2026-02-21  4A  peeling-paint, 31 days after its own cause was mended",
+    watching: "leaking drain stack-a (2 problems, 183 points) in 4A",
+    closed_cases: "2026-01-10  leaking drain stack-a: repaired",
+  })
 }
 
 test "stains that a repair explained open no case against another pipe" with scenarios {
@@ -1110,25 +798,15 @@ test "stains that a repair explained open no case against another pipe" with sce
 
   expect_briefing(
     rows,
-    "--on 2026-01-12 --all",
-    """
-      Briefing for 2026-01-12
-
-      OPEN CASES
-        None.
-
-      REPAIRS THAT DIDN'T LAST
-        None.
-
-      WATCHING
+    Briefing {
+      on: "2026-01-12",
+      watching: """
         leaking drain stack-a (1 problem, 100 points) in 3A
           or leaking supply pipe riser (1 problem, 100 points) in 3A
-
-      CLOSED CASES
-        None.
-
-      """,
-    building: "{stack_a}supply riser: 4A 3A 2A 1A\n",
+        """,
+    },
+    building: stack_and_riser,
+    options: "--all",
   )
 }
 
@@ -1159,11 +837,9 @@ test "a watched rival rests if a repair explains it all, until that repair fails
 
   expect_briefing(
     rows,
-    "--on 2026-02-01",
-    """
-      Briefing for 2026-02-01
-
-      OPEN CASES
+    Briefing {
+      on: "2026-02-01",
+      open_cases: """
         Suspected: leaking drain stack-a (3 problems, 286 points)
           Opened 2026-02-01
           Inspect 3A first: it's over 2A, which has the highest water damage
@@ -1172,17 +848,10 @@ test "a watched rival rests if a repair explains it all, until that repair fails
                 93  1A     drip  2026-01-05  stack-a repaired 2026-01-10
                 93  2A     drip  2026-01-06  stack-a repaired 2026-01-10
                100  1A     drip  2026-02-01
-
-      REPAIRS THAT DIDN'T LAST
-        2026-02-01  1A  drip, 22 days after leaking drain stack-a was repaired
-
-      WATCHING
-        leaking supply pipe riser-b (2 problems, 140 points) in 1B, 2B
-
-      CLOSED CASES
-        None.
-
-      """,
+        """,
+      failed_repairs: "2026-02-01  1A  drip, 22 days after leaking drain stack-a was repaired",
+      watching: "leaking supply pipe riser-b (2 problems, 140 points) in 1B, 2B",
+    },
     building,
   )
 }
@@ -1198,27 +867,10 @@ test "a call about an old stain doesn't revive a later drip" with scenarios {
     "2026-11-03,reported,1A,stain",
   ]
 
-  expect_briefing(
-    rows,
-    "--on 2026-11-03",
-    """
-      Briefing for 2026-11-03
-
-      OPEN CASES
-        None.
-
-      REPAIRS THAT DIDN'T LAST
-        None.
-
-      WATCHING
-        leaking drain stack-a (2 problems, 200 points) in 2A, 3A
-
-      CLOSED CASES
-        None.
-
-      """,
-    building: stack_a,
-  )
+  expect_briefing(rows, Briefing {
+    on: "2026-11-03",
+    watching: "leaking drain stack-a (2 problems, 200 points) in 2A, 3A",
+  })
 }
 
 test "finishing the painting, or asking for the painter, fails no job" with scenarios {
@@ -1235,27 +887,10 @@ test "finishing the painting, or asking for the painter, fails no job" with scen
     "2026-06-01,reported,2A,peeling-paint",
   ]
 
-  expect_briefing(
-    rows,
-    "--on 2026-06-01",
-    """
-      Briefing for 2026-06-01
-
-      OPEN CASES
-        None.
-
-      REPAIRS THAT DIDN'T LAST
-        None.
-
-      WATCHING
-        None.
-
-      CLOSED CASES
-        2026-04-01  leaking drain stack-a: repaired
-
-      """,
-    building: stack_a,
-  )
+  expect_briefing(rows, Briefing {
+    on: "2026-06-01",
+    closed_cases: "2026-04-01  leaking drain stack-a: repaired",
+  })
 }
 
 test "each fault of each part gets its own case, and its own first apartment" with scenarios {
@@ -1283,11 +918,9 @@ test "each fault of each part gets its own case, and its own first apartment" wi
 
   expect_briefing(
     rows,
-    "--on 2026-03-02",
-    """
-      Briefing for 2026-03-02
-
-      OPEN CASES
+    Briefing {
+      on: "2026-03-02",
+      open_cases: """
         Suspected: blocked vent duct (3 problems, 291 points)
           Opened 2026-02-23
           Inspect T first: the highest affected, so nearest the blockage
@@ -1319,17 +952,9 @@ test "each fault of each part gets its own case, and its own first apartment" wi
                 46  2A     low-pressure  2026-01-26
                 93  3A     drip          2026-02-02
                 47  3A     low-pressure  2026-02-02
-
-      REPAIRS THAT DIDN'T LAST
-        2026-03-02  3B  stain, 49 days after the stain was fixed
-
-      WATCHING
-        None.
-
-      CLOSED CASES
-        None.
-
-      """,
+        """,
+      failed_repairs: "2026-03-02  3B  stain, 49 days after the stain was fixed",
+    },
     building,
   )
 }
@@ -1345,11 +970,9 @@ test "a rival's repair that fails on day 180 reopens both cases" with scenarios 
 
   expect_briefing(
     rows,
-    "--on 2026-07-09 --all",
-    """
-      Briefing for 2026-07-09
-
-      OPEN CASES
+    Briefing {
+      on: "2026-07-09",
+      open_cases: """
         Suspected: leaking drain stack-a (4 problems, 250 points)
           Opened 2026-01-07, and reopened 2026-07-09 when a repair didn't last
           Inspect 4A first: it's over 3A, which has the highest water damage
@@ -1359,19 +982,17 @@ test "a rival's repair that fails on day 180 reopens both cases" with scenarios 
                 50  2A     drip  2026-01-06  riser repaired 2026-01-10
                 50  3A     drip  2026-01-07  riser repaired 2026-01-10
                100  2A     drip  2026-07-09
-
-      REPAIRS THAT DIDN'T LAST
+        """,
+      failed_repairs: """
         2026-07-09  2A  drip, 180 days after leaking supply pipe riser was repaired
-
-      WATCHING
-        None.
-
-      CLOSED CASES
+        """,
+      closed_cases: """
         2026-01-10  leaking drain stack-a: explained by the repair of leaking supply pipe riser, but open again
         2026-01-10  leaking supply pipe riser: repaired, but open again
-
-      """,
-    building: "{stack_a}supply riser: 4A 3A 2A 1A\n",
+        """,
+    },
+    building: stack_and_riser,
+    options: "--all",
   )
 }
 
@@ -1383,34 +1004,22 @@ test "jobs that nobody called for are problems, unless they follow up another" w
     "2026-02-20,fixed,2A,slow-drain",
   ]
 
-  expect_briefing(
-    rows,
-    "--on 2026-02-20",
-    """
-      Briefing for 2026-02-20
-
-      OPEN CASES
-        Suspected: blocked drain stack-a (3 problems, 287 points)
-          Opened 2026-02-20
-          Inspect 1A first: the lowest affected, so nearest the blockage
-            points  where  what        seen        last job
-                88  1A     backup      2026-01-05  backup fixed 2026-01-26
-                99  1A     backup      2026-02-16  backup fixed 2026-02-16
-               100  2A     slow-drain  2026-02-20  slow-drain fixed 2026-02-20
-
-      REPAIRS THAT DIDN'T LAST
-        2026-02-16  1A  backup, 42 days after the backup was fixed
-        2026-02-16  1A  backup, 21 days after the backup was fixed
-
-      WATCHING
-        None.
-
-      CLOSED CASES
-        None.
-
+  expect_briefing(rows, Briefing {
+    on: "2026-02-20",
+    open_cases: """
+      Suspected: blocked drain stack-a (3 problems, 287 points)
+        Opened 2026-02-20
+        Inspect 1A first: the lowest affected, so nearest the blockage
+          points  where  what        seen        last job
+              88  1A     backup      2026-01-05  backup fixed 2026-01-26
+              99  1A     backup      2026-02-16  backup fixed 2026-02-16
+             100  2A     slow-drain  2026-02-20  slow-drain fixed 2026-02-20
       """,
-    building: stack_a,
-  )
+    failed_repairs: """
+      2026-02-16  1A  backup, 42 days after the backup was fixed
+      2026-02-16  1A  backup, 21 days after the backup was fixed
+      """,
+  })
 }
 
 test "first peeling paint is taken for a waiting stain, but damp fails the repair" with scenarios {
@@ -1423,34 +1032,20 @@ test "first peeling paint is taken for a waiting stain, but damp fails the repai
     "2026-05-04,reported,2A,damp",
   ]
 
-  expect_briefing(
-    rows,
-    "--on 2026-05-04",
-    """
-      Briefing for 2026-05-04
-
-      OPEN CASES
-        Suspected: leaking drain stack-a (4 problems, 336 points)
-          Opened 2026-01-07, and reopened 2026-05-04 when a repair didn't last
-          Inspect 4A first: it's over 3A, which has the highest water damage
-            points  where  what                  seen                      last job
-               100  1A     stain, peeling-paint  2026-01-05 to 2026-05-01  stack-a repaired 2026-01-10
-                68  2A     stain                 2026-01-06                stack-a repaired 2026-01-10
-                68  3A     stain                 2026-01-07                stack-a repaired 2026-01-10
-               100  2A     damp                  2026-05-04
-
-      REPAIRS THAT DIDN'T LAST
-        2026-05-04  2A  damp, 114 days after leaking drain stack-a was repaired
-
-      WATCHING
-        None.
-
-      CLOSED CASES
-        None.
-
+  expect_briefing(rows, Briefing {
+    on: "2026-05-04",
+    open_cases: """
+      Suspected: leaking drain stack-a (4 problems, 336 points)
+        Opened 2026-01-07, and reopened 2026-05-04 when a repair didn't last
+        Inspect 4A first: it's over 3A, which has the highest water damage
+          points  where  what                  seen                      last job
+             100  1A     stain, peeling-paint  2026-01-05 to 2026-05-01  stack-a repaired 2026-01-10
+              68  2A     stain                 2026-01-06                stack-a repaired 2026-01-10
+              68  3A     stain                 2026-01-07                stack-a repaired 2026-01-10
+             100  2A     damp                  2026-05-04
       """,
-    building: stack_a,
-  )
+    failed_repairs: "2026-05-04  2A  damp, 114 days after leaking drain stack-a was repaired",
+  })
 }
 
 test "a repair that's put down to an old stain is failed by a later drip" with scenarios {
@@ -1465,24 +1060,12 @@ test "a repair that's put down to an old stain is failed by a later drip" with s
 
   expect_briefing(
     rows,
-    "--on 2026-11-10 --all",
-    """
-      Briefing for 2026-11-10
-
-      OPEN CASES
-        None.
-
-      REPAIRS THAT DIDN'T LAST
-        2026-11-10  1A  drip, 40 days after leaking drain stack-a was repaired
-
-      WATCHING
-        leaking drain stack-a (1 problem, 100 points) in 1A
-
-      CLOSED CASES
-        None.
-
-      """,
-    building: stack_a,
+    Briefing {
+      on: "2026-11-10",
+      failed_repairs: "2026-11-10  1A  drip, 40 days after leaking drain stack-a was repaired",
+      watching: "leaking drain stack-a (1 problem, 100 points) in 1A",
+    },
+    options: "--all",
   )
 }
 
@@ -1495,33 +1078,18 @@ test "painting an old stain that was rung about is a job on the later drip too" 
     "2026-03-16,reported,2A,damp",
   ]
 
-  expect_briefing(
-    rows,
-    "--on 2026-03-16",
-    """
-      Briefing for 2026-03-16
-
-      OPEN CASES
-        Suspected: leaking drain stack-a (3 problems, 288 points)
-          Opened 2026-03-16
-          Inspect 3A first: it's over 2A, which has the highest water damage
-            points  where  what   seen                      last job
-                97  1A     stain  2025-01-06 to 2026-03-02  stain fixed 2026-03-09
-                91  1A     drip   2026-02-09                stain fixed 2026-03-09
-               100  2A     damp   2026-03-16
-
-      REPAIRS THAT DIDN'T LAST
-        None.
-
-      WATCHING
-        None.
-
-      CLOSED CASES
-        None.
-
+  expect_briefing(rows, Briefing {
+    on: "2026-03-16",
+    open_cases: """
+      Suspected: leaking drain stack-a (3 problems, 288 points)
+        Opened 2026-03-16
+        Inspect 3A first: it's over 2A, which has the highest water damage
+          points  where  what   seen                      last job
+              97  1A     stain  2025-01-06 to 2026-03-02  stain fixed 2026-03-09
+              91  1A     drip   2026-02-09                stain fixed 2026-03-09
+             100  2A     damp   2026-03-16
       """,
-    building: stack_a,
-  )
+  })
 }
 
 test "a spreadsheet's export that's given twice counts once" with scenarios {
@@ -1534,23 +1102,10 @@ test "a spreadsheet's export that's given twice counts once" with scenarios {
         + ";backup;1A;reported;2026-03-03\r\n",
     )
 
-    expect run_command("building.txt log.csv log.csv --on 2026-03-03") == CommandResult {
-      stdout: """
-        Briefing for 2026-03-03
-
-        OPEN CASES
-          None.
-
-        REPAIRS THAT DIDN'T LAST
-          None.
-
-        WATCHING
-          blocked drain stack-a (2 problems, 200 points) in 1A, 2A
-
-        CLOSED CASES
-          None.
-
-        """,
-    }
+    expect run_command("building.txt log.csv log.csv --on 2026-03-03")
+      == Briefing {
+        on: "2026-03-03",
+        watching: "blocked drain stack-a (2 problems, 200 points) in 1A, 2A",
+      }.printed()
   })
 }
