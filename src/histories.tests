@@ -11,7 +11,7 @@ import ./leads
 import ./log_file
 import ./model { Deed, Model, Row, model_on }
 import ./model_briefing { expected_briefing, has_no_suspect_left }
-import ./plan { Plan, Shared, Sign, pick, random_plan }
+import ./plan { Cause, Plan, Shared, Sign, pick, random_plan }
 import ./problems { Job, Problem }
 
 data Story { plan: Plan, rows: List<Row>, today: Int }
@@ -159,44 +159,92 @@ fn corner_story(steps: [Step], wait: Int) -> Story {
 const short_gaps = [0, 0, 0, 1, 1, 2, 3, 9, 20]
 const long_gaps = [0, 30, 31, 60, 90, 91, 150, 180, 181, 364, 365]
 
-// Most of its rows are about one fault that keeps coming back, so that cases open, close and
-// reopen.
-fn random_story(edit rng: Rng) -> Story {
-  var story = Story { plan: random_plan(edit rng), rows: [], today: 0 }
-  flats = story.plan.flats()
-  causes = story.plan.causes()
-  culprit = pick(edit rng, causes)
-  its_signs =
-    Sign.all.filter(sign => flats.any(flat => story.plan.weight(culprit, flat, sign.trouble) > 0))
-  lulls = rng.between(3, 20)
-  for _ in 0..rng.between(1, 50) {
-    story.today += pick(
-      edit rng,
-      if rng.below(lulls) == 0 { long_gaps[..] } else { short_gaps[..] },
-    )
+type RowKind = call | fix | rule_out | repair(Cause) | repair_any
+
+// What a story is drawn from. Each "one in" is the odds for a row.
+data Recipe {
+  plan: Plan,
+  signs: List<Sign>,
+  any_sign_one_in: Int? = none,
+  long_gap_one_in: Int,
+  max_rows: Int,
+  shares: List<(RowKind, Size)>,
+  last_waits: List<Int>,  // From the last row to the day in question, which may be before it.
+}
+
+fn Recipe.draw(self, edit rng: Rng) -> Story {
+  var story = Story { plan: @plan, rows: [], today: 0 }
+  flats = @plan.flats()
+  causes = @plan.causes()
+  kinds = @shares.flat_map(((kind, share)) => List.filled(share, kind))
+  for _ in 0..rng.between(1, @max_rows) {
+    story.today += random_gap(edit rng, @long_gap_one_in)
     flat = pick(edit rng, flats)
-    sign = pick(edit rng, if rng.below(6) == 0 { Sign.all[..] } else { its_signs[..] })
-    deed: Deed = match rng.below(20) {
-      0 => :rule_out(pick(edit rng, causes))
-      1 => :repair(pick(edit rng, causes))
-      2..=4 => :repair(culprit)
-      5..=9 => :fix(flat, sign)
-      else => :call(flat, sign)
+    is_stray = @any_sign_one_in is some(odds) and rng.below(odds) == 0
+    sign = pick(edit rng, if is_stray { Sign.all[..] } else { @signs[..] })
+    deed: Deed = match pick(edit rng, kinds) {
+      :call => :call(flat, sign)
+      :fix => :fix(flat, sign)
+      :rule_out => :rule_out(pick(edit rng, causes))
+      :repair(cause) => :repair(cause)
+      :repair_any => :repair(pick(edit rng, causes))
     }
 
     story.rows.push(Row { on: story.today, deed })
   }
 
-  // The day in question may be before the last rows.
-  story.today += pick(edit rng, [-9, 0, 0, 0, 1, 90, 91, 364, 365, 800])
+  story.today += pick(edit rng, @last_waits)
   story
 }
 
-const stories_per_seed = 10
+fn random_gap(edit rng: Rng, long_one_in: Int) -> Int {
+  pick(edit rng, if rng.below(long_one_in) == 0 { long_gaps[..] } else { short_gaps[..] })
+}
 
-fn random_stories(seed: u32) -> List<Story> {
-  var rng = random.new(seed), stories = List<Story>()
-  for _ in 0..stories_per_seed { stories.push(random_story(edit rng)) }
+// Most of its rows are about one fault that keeps coming back, so that cases open, close and
+// reopen.
+fn random_story(edit rng: Rng) -> Story {
+  plan = random_plan(edit rng)
+  flats = plan.flats()
+  culprit = pick(edit rng, plan.causes())
+  recipe = Recipe {
+    plan,
+    signs: Sign.all.filter(sign => flats.any(flat => plan.weight(culprit, flat, sign.trouble) > 0)),
+    any_sign_one_in: 6,
+    long_gap_one_in: rng.between(3, 20),
+    max_rows: 50,
+    shares: [(:rule_out, 1), (:repair_any, 1), (:repair(culprit), 3), (:fix, 5), (:call, 10)],
+    last_waits: [-9, 0, 0, 0, 1, 90, 91, 364, 365, 800],
+  }
+
+  recipe.draw(edit rng)
+}
+
+// Tenants ring about a few things again and again, while suspects are ruled out and little is done.
+fn fruitless_story(edit rng: Rng) -> Story {
+  plan = random_plan(edit rng)
+  cause = plan.causes()[0]
+  likely = Sign.all.filter(sign => plan.weight(cause, cause.part.serves[0], sign.trouble) > 0)
+  recipe = Recipe {
+    plan,
+    signs: [pick(edit rng, likely), pick(edit rng, likely), pick(edit rng, Sign.all)],
+    long_gap_one_in: 15,
+    max_rows: 40,
+    shares: [(:fix, 1), (:repair_any, 1), (:rule_out, 6), (:call, 12)],
+    last_waits: [-9, 0, 0, 91, 364, 365],
+  }
+
+  recipe.draw(edit rng)
+}
+
+// Draws so many stories from each seed.
+fn drawn(seeds: [u32], count: Int, draw: fn(edit Rng) -> Story) -> List<Story> {
+  var stories = List<Story>()
+  for seed in seeds {
+    var rng = random.new(seed)
+    for _ in 0..count { stories.push(draw(edit rng)) }
+  }
+
   stories
 }
 
@@ -207,7 +255,7 @@ test "a corner of a building matches the model" (steps: List<Step>, wait: Gap) {
 
 test "a fault that keeps coming back, in any building, matches the model" (seed: u32) {
   set_time_limit(120s)
-  for story in random_stories(seed) { story.expect_match() }
+  for story in drawn([seed], 10, random_story) { story.expect_match() }
 }
 
 test "a failed repair that answered nothing still brings back what a later one answered" {
@@ -228,8 +276,7 @@ test "a failed repair that answered nothing still brings back what a later one a
 }
 
 test "the random stories do reach a case that's reopened twice, and one closed by a rival" {
-  verdicts = [u32(1), 2, 3, 4, 5]
-    .flat_map(random_stories)
+  verdicts = drawn([1, 2, 3, 4, 5], 10, random_story)
     .flat_map(story => model_on(story.today, story.plan, story.rows).verdicts)
   expect verdicts.any(verdict => verdict.reopened is not none and verdict.closed_by.size >= 2)
   expect verdicts.any(verdict => {
@@ -237,38 +284,9 @@ test "the random stories do reach a case that's reopened twice, and one closed b
   })
 }
 
-// Tenants ring about a few things again and again, while suspects are ruled out and little is done.
-fn fruitless_story(edit rng: Rng) -> Story {
-  var story = Story { plan: random_plan(edit rng), rows: [], today: 0 }
-  flats = story.plan.flats()
-  causes = story.plan.causes()
-  likely = Sign.all.filter(
-    sign => story.plan.weight(causes[0], causes[0].part.serves[0], sign.trouble) > 0
-  )
-  signs = [pick(edit rng, likely), pick(edit rng, likely), pick(edit rng, Sign.all)]
-  for _ in 0..rng.between(1, 40) {
-    story.today += pick(edit rng, if rng.below(15) == 0 { long_gaps[..] } else { short_gaps[..] })
-    flat = pick(edit rng, flats)
-    sign = pick(edit rng, signs)
-    deed: Deed = match rng.below(20) {
-      0 => :fix(flat, sign)
-      1 => :repair(pick(edit rng, causes))
-      2..=7 => :rule_out(pick(edit rng, causes))
-      else => :call(flat, sign)
-    }
-
-    story.rows.push(Row { on: story.today, deed })
-  }
-
-  story.today += pick(edit rng, [-9, 0, 0, 91, 364, 365])
-  story
-}
-
 test "calls that outlast the search for their cause match the model" (seed: u32) {
   set_time_limit(120s)
-  var rng = random.new(seed)
-  for _ in 0..3 {
-    story = fruitless_story(edit rng)
+  for story in drawn([seed], 3, fruitless_story) {
     story.expect_match()
 
     // Nobody is told that there's no suspect while one is still accused of the problem.
@@ -281,9 +299,8 @@ test "calls that outlast the search for their cause match the model" (seed: u32)
 }
 
 test "the fruitless stories do reach several problems with no suspect left" {
-  var rng = random.new(1), most = 0
-  for _ in 0..50 {
-    story = fruitless_story(edit rng)
+  var most = 0
+  for story in drawn([1], 50, fruitless_story) {
     model = model_on(story.today, story.plan, story.rows)
     most = max(most, model.spells.count(spell => has_no_suspect_left(model, spell, story.today)))
   }
@@ -355,7 +372,7 @@ test "a call about waiting damage freshens just the problem that had it, and fai
 ) {
   set_time_limit(120s)
   var rng = random.new(seed)
-  story = random_story(edit rng).with_own_causes(edit rng)
+  story = own_cause_story(edit rng)
   before = story.book().history.problems
   for reported in story.unanswered_damage().first_items(4) {
     rung = story.then(pick(edit rng, [1, 31, 365, 3000]), reported.deed)
@@ -466,7 +483,7 @@ fn Story.with_own_causes(self, edit rng: Rng) -> Story {
   rarity = rng.between(2, 6)
   for row in @rows {
     if row.deed is :call(flat, sign) and rng.below(rarity) == 0 {
-      wait = pick(edit rng, if rng.below(8) == 0 { long_gaps[..] } else { short_gaps[..] })
+      wait = random_gap(edit rng, long_one_in: 8)
       story.rows.push(Row { on: row.on + wait, deed: :own_cause(flat, sign) })
     }
   }
@@ -474,24 +491,17 @@ fn Story.with_own_causes(self, edit rng: Rng) -> Story {
   story
 }
 
-fn own_cause_stories(seed: u32) -> List<Story> {
-  var rng = random.new(seed), stories = List<Story>()
-  for _ in 0..5 {
-    stories.push(random_story(edit rng).with_own_causes(edit rng))
-  }
-
-  stories
-}
+fn own_cause_story(edit rng: Rng) -> Story { random_story(edit rng).with_own_causes(edit rng) }
 
 test "causes in the apartments themselves match the model" (seed: u32) {
   set_time_limit(120s)
-  stories = own_cause_stories(seed)
+  stories = drawn([seed], 5, own_cause_story)
   for story in stories { story.expect_match() }
   stories[0].expect_order_is_irrelevant(seed)
 }
 
 test "those stories do reach withdrawn and reopened cases, and own causes that are doubted" {
-  models = [u32(1), 2, 3, 4, 5, 6, 7, 8].flat_map(own_cause_stories)
+  models = drawn([1, 2, 3, 4, 5, 6, 7, 8], 5, own_cause_story)
     .map(story => model_on(story.today, story.plan, story.rows))
   verdicts = models.flat_map(model => model.verdicts)
   expect verdicts.any(verdict => verdict.closed_by.any(row => row.deed is :own_cause(_, _)))
@@ -502,25 +512,20 @@ test "those stories do reach withdrawn and reopened cases, and own causes that a
 }
 
 // The day in question is on either side of the one on which some row's problem may fade.
-fn fading_stories(seed: u32) -> List<Story> {
-  var rng = random.new(seed), stories = List<Story>()
-  for _ in 0..3 {
-    story = random_story(edit rng).with_own_causes(edit rng)
-    today = pick(edit rng, story.rows).on + rng.between(364, 365)
-    stories.push(Story { ..story, today }.with_wasted_visits(edit rng))
-  }
-
-  stories
+fn fading_story(edit rng: Rng) -> Story {
+  story = own_cause_story(edit rng)
+  today = pick(edit rng, story.rows).on + rng.between(364, 365)
+  Story { ..story, today }.with_wasted_visits(edit rng)
 }
 
 test "cases whose problems are fading match the model" (seed: u32) {
   set_time_limit(120s)
-  for story in fading_stories(seed) { story.expect_match() }
+  for story in drawn([seed], 3, fading_story) { story.expect_match() }
 }
 
 test "every open case has three rows, and names an apartment to try or that was tried" (seed: u32) {
   set_time_limit(120s)
-  for story in fading_stories(seed) {
+  for story in drawn([seed], 3, fading_story) {
     lines = plain_lines(story.briefing(story.book(), shows_all: false))
       .split_where(line => line == "REPAIRS THAT DIDN'T LAST")[0]
     for case in lines.split_where(line => line.starts_with("Opened "))[1..] {
@@ -533,7 +538,7 @@ test "every open case has three rows, and names an apartment to try or that was 
 // It also names weaker rivals, so those lines aren't compared.
 test "--all changes a case's table only by rows at 0 points" (seed: u32) {
   set_time_limit(120s)
-  for story in fading_stories(seed) {
+  for story in drawn([seed], 3, fading_story) {
     book = story.book()
     [usual, full] = [false, true].map(shows_all => {
       plain_lines(story.briefing(book, shows_all))
@@ -553,7 +558,7 @@ test "--all changes a case's table only by rows at 0 points" (seed: u32) {
 }
 
 test "the fading stories do reach rivals that differ in faded problems, and cases with no other" {
-  groups = [u32(1), 2, 3, 4, 5, 6, 7, 8, 9, 10].flat_map(fading_stories).flat_map(story => {
+  groups = drawn([1, 2, 3, 4, 5, 6, 7, 8, 9, 10], 3, fading_story).flat_map(story => {
     book = story.book()
     leads.groups(book, day(story.today)).map(group => {
       lead = group.likeliest
