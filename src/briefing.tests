@@ -1,11 +1,9 @@
-import ./helpers { alder_house, day, story }
+import ./helpers { alder_house, day, story, three_backups, wet_column }
 
 fn briefing_on(number: Int, steps: [Str], shows_all: Bool = false) -> Text {
   book = casebook.replay(alder_house(), story(steps), day(number))
   write(book, Scope { today: day(number), shows_all })
 }
-
-const wet_column: List<Str> = ["0 reported 1A stain", "5 reported 2A drip", "9 reported 3A stain"]
 
 test "a reopened case is shown with its rival, its evidence and the repair that failed" {
   steps = wet_column + [
@@ -121,19 +119,13 @@ test "an own-cause job is shown as a last job, and as a failure" {
   expect briefing_on(23, steps).contains("2A  drip, 3 days after its own cause was mended\n")
 }
 
-const cleared_long_ago: List<Str> = [
-  "0 reported 1A backup",
-  "9 reported 2A backup",
-  "9 reported 3A backup",
-]
-
 test "a problem picks the visit while it has a point, and then only if no other has" {
   shows_all = each(false, true)
-  expect briefing_on(364, cleared_long_ago, shows_all).contains("Inspect 1A first: the lowest")
-  expect briefing_on(365, cleared_long_ago + ["365 no-access 1A "], shows_all)
+  expect briefing_on(364, three_backups, shows_all).contains("Inspect 1A first: the lowest")
+  expect briefing_on(365, three_backups + ["365 no-access 1A "], shows_all)
     .contains("Inspect 2A first: the lowest affected, so nearest the blockage\n      points")
-  expect briefing_on(374, cleared_long_ago, shows_all).contains("Inspect 1A first: the lowest")
-  expect briefing_on(374, cleared_long_ago + ["9 reported 4A backup"], shows_all)
+  expect briefing_on(374, three_backups, shows_all).contains("Inspect 1A first: the lowest")
+  expect briefing_on(374, three_backups + ["9 reported 4A backup"], shows_all)
     .contains("Inspect 2A first: the lowest")
 }
 
@@ -155,23 +147,23 @@ test "a problem that began after nothing was found still undoes that once it has
 }
 
 test "a problem has a row for 364 days, and then only on request or to make up three" {
-  four = cleared_long_ago + ["9 reported 4A backup"]
+  four = three_backups + ["9 reported 4A backup"]
   expect briefing_on(364, four).contains(" 1  1A     backup  2026-01-01\n")
   expect not briefing_on(365, four).contains("1A")
-  expect briefing_on(365, cleared_long_ago).contains(" 0  1A     backup  2026-01-01\n")
+  expect briefing_on(365, three_backups).contains(" 0  1A     backup  2026-01-01\n")
   expect briefing_on(365, four, shows_all: true)
     .contains("last job\n           0  1A     backup  2026-01-01\n")
 }
 
 test "a case stays open on the problems that it holds, however few have points" {
-  steps = cleared_long_ago + ["9 reported 4A backup", "370 own-cause 4A backup"]
+  steps = three_backups + ["9 reported 4A backup", "370 own-cause 4A backup"]
   expect briefing_on(370, steps).contains("Suspected: blocked drain stack-a (3 problems, 4 points)")
   expect briefing_on(370, steps + ["370 own-cause 1A backup"]).contains("stack-a: withdrawn")
 }
 
 test "a case that has all faded is no rival of one about other trouble" {
   stale: List<Str> = ["0 reported 2B stale-air", "0 reported 3B mold", "0 reported 4B stale-air"]
-  steps = cleared_long_ago + stale
+  steps = three_backups + stale
   text = briefing_on(each(370, 1000), steps, shows_all: each(false, true))
   expect text.contains("Suspected: blocked drain stack-a") and not text.contains("Could also be")
   expect text.contains(

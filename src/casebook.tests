@@ -1,4 +1,4 @@
-import ./helpers { alder_house, day, story }
+import ./helpers { alder_house, day, story, three_backups, wet_column }
 
 fn book_after(steps: [Str]) -> Casebook { replay(alder_house(), story(steps), day(2000)) }
 
@@ -59,9 +59,6 @@ test "events after the day in question are left out" {
   expect open_cases(steps + ["2000 reported 3A backup"]) == "stack-a blockage"
   expect open_cases(steps + ["2001 reported 3A backup"]) == ""
 }
-
-// Both stack-a and the riser could be behind these.
-const wet_column: List<Str> = ["0 reported 1A stain", "5 reported 2A drip", "9 reported 3A stain"]
 
 test "ruling out one suspect leaves its rival" {
   expect open_cases(wet_column) == "stack-a leak, riser leak"
@@ -163,12 +160,6 @@ test "a repair gets its time to work, though the ceiling was repainted before it
     == "stack-a leak, riser leak"
 }
 
-const slow_stack: List<Str> = [
-  "0 reported 1A backup",
-  "1 reported 2A backup",
-  "2 reported 3A backup",
-]
-
 test "a cause in one apartment withdraws every case that needed its problem" {
   expect open_cases(wet_column + ["20 own-cause 2A stain"]) == ""
   expect open_cases(wet_column + [each("20 own-cause 2A mold", "20 own-cause 4A stain")])
@@ -176,8 +167,8 @@ test "a cause in one apartment withdraws every case that needed its problem" {
 }
 
 test "a withdrawn case's other problems still count" {
-  book = book_after(slow_stack + ["9 own-cause 2A backup", "20 reported 4A backup"])
-  expect book.dossiers[1].open_case == dossier.Case { opened: day(20) }
+  book = book_after(three_backups + ["16 own-cause 2A backup", "27 reported 4A backup"])
+  expect book.dossiers[1].open_case == dossier.Case { opened: day(27) }
 }
 
 test "a part's repair isn't put down to a problem that's aside, even for its unfixed damage" {
@@ -192,16 +183,16 @@ test "a problem that's aside doesn't stop a repair from explaining a rival's cas
 }
 
 test "the returning problem counts toward the three that a reopened case needs" {
-  steps = slow_stack + ["5 repaired stack-a blockage", "9 own-cause 2A backup"]
-  expect book_after(steps + ["30 reported 1A backup"]).dossiers[1].open_case
-    == dossier.Case { opened: day(2), reopened: day(30) }
+  steps = three_backups + ["12 repaired stack-a blockage", "16 own-cause 2A backup"]
+  expect book_after(steps + ["37 reported 1A backup"]).dossiers[1].open_case
+    == dossier.Case { opened: day(9), reopened: day(37) }
 }
 
 test "an own-cause job that doesn't last brings its problem back, to a new case" {
-  steps = slow_stack + ["9 own-cause 2A backup", "189 {each("reported", "fixed")} 2A backup"]
+  steps = three_backups + ["16 own-cause 2A backup", "196 {each("reported", "fixed")} 2A backup"]
   book = book_after(steps.map(step => step[..]))
-  expect book.dossiers[1].open_case == dossier.Case { opened: day(189) }
-  expect book.dossiers[1].evidence(book.history, day(189)).size == 4
+  expect book.dossiers[1].open_case == dossier.Case { opened: day(196) }
+  expect book.dossiers[1].evidence(book.history, day(196)).size == 4
 }
 
 test "a problem stays aside if its job lasted, until a later own-cause job doesn't" {
@@ -270,28 +261,28 @@ const old_stain: List<Str> = [
   "241 fixed 1A drip",
 ]
 
-fn problems_after(steps: [Str]) -> List<Problem> { book_after(steps).history.problems }
+fn replayed_problems(steps: [Str]) -> List<Problem> { book_after(steps).history.problems }
 
 test "other words for an old stain don't revive a later drip, but can join one that goes on" {
-  found = problems_after(old_stain + ["1000 reported 1A peeling-paint"])
+  found = replayed_problems(old_stain + ["1000 reported 1A peeling-paint"])
   expect found.map(problem => problem.last_seen) == [day(1000), day(240)]
-  joined = problems_after(old_stain + ["999 reported 1A drip", "1000 reported 1A peeling-paint"])
+  joined = replayed_problems(old_stain + ["999 reported 1A drip", "1000 reported 1A peeling-paint"])
   expect joined.map(problem => problem.last_seen) == [day(0), day(240), day(1000)]
 }
 
 test "a repair that's put down to an old stain fails when the trouble is back" {
   since: List<Str> = each([], ["1000 reported 1A stain", "1001 fixed 1A stain"])
   found =
-    problems_after(old_stain + since + ["1010 repaired stack-a leak", "1050 reported 1A drip"])
+    replayed_problems(old_stain + since + ["1010 repaired stack-a leak", "1050 reported 1A drip"])
   expect found[2].undid.last()?.date == day(1010)
 }
 
 test "the painting of an old stain fails when the stain is back" {
-  found = problems_after(old_stain + ["1001 fixed 1A stain", "1050 reported 1A stain"])
+  found = replayed_problems(old_stain + ["1001 fixed 1A stain", "1050 reported 1A stain"])
   expect found[2].undid.map(job => job.date) == [day(1001)]
 }
 
 test "an old stain that was rung about has had a job once it's painted" {
   steps: List<Str> = ["0 reported 1A stain", "400 reported 1A drip", "900 reported 1A stain"]
-  expect problems_after(steps + ["901 fixed 1A stain"])[0].jobs.size == 1
+  expect replayed_problems(steps + ["901 fixed 1A stain"])[0].jobs.size == 1
 }

@@ -8,6 +8,20 @@ import ./symptoms { Fault }
 
 pub const alder_house_text: Str = embed "../example/building.txt"
 
+// Both stack-a and the riser could be behind these.
+pub const wet_column: List<Str> = [
+  "0 reported 1A stain",
+  "5 reported 2A drip",
+  "9 reported 3A stain",
+]
+
+// These open a case against stack-a's blockage, on day 9.
+pub const three_backups: List<Str> = [
+  "0 reported 1A backup",
+  "9 reported 2A backup",
+  "9 reported 3A backup",
+]
+
 pub fn alder_house() -> Building { building_file.parse(alder_house_text) }
 
 pub fn apartment(name: Str) -> Apartment {

@@ -1,5 +1,5 @@
 import ./building_file
-import ./helpers { alder_house, alder_house_text, day, log_text, story }
+import ./helpers { alder_house, alder_house_text, day, log_text, story, wet_column }
 import ./log_file
 
 // Names each group's parts on day 100, with the likeliest first.
@@ -20,9 +20,8 @@ fn first_stop(steps: [Str]) -> Text {
 }
 
 test "rival explanations are one group, and one more sign can change the likeliest" {
-  wet: List<Str> = ["0 reported 1A stain", "5 reported 2A drip", "9 reported 3A stain"]
-  expect ranking(wet) == ["stack-a riser branch-3"]
-  expect ranking(wet + ["9 reported 1C low-pressure"])[0] == "riser stack-a branch-3 riser"
+  expect ranking(wet_column) == ["stack-a riser branch-3"]
+  expect ranking(wet_column + ["9 reported 1C low-pressure"])[0] == "riser stack-a branch-3 riser"
 }
 
 test "separate faults are separate groups, and the fresher evidence leads" {

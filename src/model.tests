@@ -140,14 +140,14 @@ fn Verdict.wake(edit self, failed: [Row], spells: [Spell], today: Int) {
 }
 
 // Some damage, the spell in which it was first reported, and what has been fixed there since.
-pub data Mark { flat: Text, sign: Sign, spell: Int, fixed_since: List<Sign> = [] }
+pub data Damage { flat: Text, sign: Sign, spell: Int, fixed_since: List<Sign> = [] }
 
 pub data Model {
   plan: Plan,
   rows: List<Row> = [],  // Those that have taken effect, in order.
   spells: List<Spell> = [],
   verdicts: List<Verdict>,
-  marks: List<Mark> = [],  // The damage that nobody has fixed.
+  unfixed: List<Damage> = [],  // The damage that nobody has fixed.
 }
 
 // What's known at the end of a day. The rows may be in any order, with repeats.
@@ -190,20 +190,22 @@ fn Model.latest(self, flat: Str, sign: Sign) -> Size? {
   @spells.find_last_where(spell => spell.flat == flat and spell.trouble() == sign.trouble)
 }
 
-fn Model.is_marked(self, at: Int) -> Bool { @marks.any(mark => mark.spell == at) }
+fn Model.has_unfixed_damage(self, at: Int) -> Bool { @unfixed.any(damage => damage.spell == at) }
 
 // The waiting damage that a row could mean, with the very one that it names first.
-fn Model.marks_like(self, flat: Str, sign: Sign) -> List<Mark> {
-  @marks
+fn Model.unfixed_like(self, flat: Str, sign: Sign) -> List<Damage> {
+  @unfixed
     .filter(
-      mark => sign.clears_after is none and mark.flat == flat and mark.sign.trouble == sign.trouble
+      damage => sign.clears_after is none
+        and damage.flat == flat
+        and damage.sign.trouble == sign.trouble
     )
-    .sorted_by(mark => mark.sign != sign)
+    .sorted_by(damage => damage.sign != sign)
 }
 
 fn Model.call(edit self, flat: Str, sign: Sign, today: Int) {
-  like = @marks_like(flat, sign).filter(mark => not mark.fixed_since.has(sign))
-  is_waiting = like.any(mark => mark.sign == sign)
+  like = @unfixed_like(flat, sign).filter(damage => not damage.fixed_since.has(sign))
+  is_waiting = like.any(damage => damage.sign == sign)
   var at: Int = like.first()?.spell else @spells.size
   if not is_waiting
       and @latest(flat, sign) is some(latest)
@@ -215,16 +217,18 @@ fn Model.call(edit self, flat: Str, sign: Sign, today: Int) {
   if at == @spells.size { @begin(flat, sign, today) }
   @spells[at].last = today
   _ = @spells[at].signs.push_unique(sign)
-  if sign.clears_after is none and not is_waiting { @marks.push(Mark { flat, sign, spell: at }) }
+  if sign.clears_after is none and not is_waiting {
+    @unfixed.push(Damage { flat, sign, spell: at })
+  }
 }
 
 fn Model.fix(edit self, flat: Str, sign: Sign, row: Row) {
   if @latest(flat, sign) is some(at) {
-    like = @marks_like(flat, sign)
+    like = @unfixed_like(flat, sign)
     if like.first() is some(ended) {
-      @marks.retain(mark => mark != ended)
-      for edit mark in @marks {
-        if mark.flat == flat { mark.fixed_since.push(sign) }
+      @unfixed.retain(damage => damage != ended)
+      for edit damage in @unfixed {
+        if damage.flat == flat { damage.fixed_since.push(sign) }
       }
 
       has_rung_since = @spells[ended.spell].last > @spells[at].first
@@ -292,15 +296,15 @@ fn Model.own_cause(edit self, flat: Str, sign: Sign, row: Row) {
 
 fn Model.repair(edit self, cause: Cause, row: Row) {
   own = copy @verdict(cause)
-  marked = List.filled_by(@spells.size, i => Int(i)).filter(i => @is_marked(i))
-  var cured = own.caused().filter(i => own.is_live(@spells[i], row.on) or marked.has(i))
+  damaged = List.filled_by(@spells.size, i => Int(i)).filter(i => @has_unfixed_damage(i))
+  var cured = own.caused().filter(i => own.is_live(@spells[i], row.on) or damaged.has(i))
   for edit verdict in @verdicts {
     held = verdict.held(@spells, row.on)
     is_explained =
       verdict.opened is not none and held.all(i => own.weights[i] >= verdict.weights[i])
     if is_explained { cured += held }
     watched =
-      verdict.unanswered().filter(i => not @spells[i].is_aside and (held.has(i) or marked.has(i)))
+      verdict.unanswered().filter(i => not @spells[i].is_aside and (held.has(i) or damaged.has(i)))
     is_cleared = verdict.opened is none
       and not watched.is_empty()
       and watched.all(i => own.weights[i] >= verdict.weights[i])
