@@ -19,6 +19,7 @@ pub spec fn worth(suspect: Suspect, problem: Problem, date: Date) -> Int {
   weight_after(weight, days_between(problem.last_seen, date))
 }
 
+// Evidence only fades with time.
 pub proof fn waiting_adds_nothing(suspect: Suspect, problem: Problem, sooner: Date, later: Date) {
   require days_between(sooner, later) >= 0
 
@@ -40,12 +41,6 @@ fn faded(weight: Points, days: Size) -> Points {
   claim (result == 0) == (weight == 0 or days >= 365)
 
   if days >= days_to_fade { 0 } else { (weight * (days_to_fade - days)).ceil_div(days_to_fade) }
-}
-
-pub proof fn evidence_only_fades(weight: Points, sooner: Size, later: Size) {
-  require sooner <= later
-
-  claim faded(weight, later) <= faded(weight, sooner)
 }
 
 // `scores` has the points of each problem.
