@@ -42,6 +42,10 @@ test "a file from another editor is read, with its parts first" {
     == Set.of(["A"])
 }
 
+test "a comment at the end of a floor's line is read as apartments, as README.md warns" {
+  expect above("floor 2: 2A 2B  # 2A was enlarged\nfloor 1: 1A 1B 1C 1D", "1D") == "2A"
+}
+
 test "each mistake is reported with its line" {
   (line, message) = each(
     ("floor 1: B", "floor 1 is listed twice"),
