@@ -1,11 +1,15 @@
 # The Leak Upstairs
 
-A command that connects months of repair reports through a building's shared drains, supply pipes,
-vents and roof sections. When one hidden fault explains several complaints, it opens a case, and
-tells a supervisor the suspected cause, the apartment to inspect first and the repairs that didn't
+A housing team may repaint three ceilings before anyone suspects the pipe above them. This command
+connects months of repair reports through a building's shared drains, supply pipes, vents and roof
+sections, and notices when one hidden fault would explain several complaints. It gives a supervisor
+a briefing with the suspected causes, the apartment to inspect first and the repairs that didn't
 last.
 
 ## Running it
+
+The command reads a description of the building and its logs of calls and jobs. To try it on the
+example, run these from the project's folder:
 
     stet build
     tmp/main example/building.txt example/logs --on 2026-11-16
@@ -41,6 +45,11 @@ That prints:
     CLOSED CASES
       2026-09-30  blocked drain stack-a: repaired, but open again
 
+The briefing has four sections. OPEN CASES has the faults that are worth a visit, each with its
+evidence. REPAIRS THAT DIDN'T LAST has the jobs whose trouble has come back. WATCHING has the faults
+that explain several problems but don't yet make a case, and tenants who are still calling after
+every possible cause was ruled out. CLOSED CASES says how recent cases ended.
+
 Name the building's file, and then any number of logs or folders of `.csv` logs. Add each day's log
 to the folder and run it again. It saves nothing, so keep the old logs, and mend a wrong row by
 editing it. Without `--on`, the briefing is for today. `--all` shows every suspect that has any
@@ -55,6 +64,8 @@ and 3 if its output was lost. Files have to be UTF-8.
 
 ## The building
 
+The building's file lists the apartments on each floor, and then the parts that they share.
+
     # An apartment is directly above the one in the same column on the next floor down.
     floor 2: 2A 2B 2C
     floor 1: 1A -  1C
@@ -64,12 +75,12 @@ and 3 if its output was lost. Files have to be UTF-8.
     vent   duct:     2C 1C
     roof   west:     2A 2B
 
-A comment needs a line of its own. At the end of a floor's line, its words are read as apartments,
-with no warning, and a part can then be blamed for trouble that it can't reach.
-
 A `-` is a gap. Repeat the name of an apartment that spans columns or floors. Each part lists the
 apartments that it serves, which for a roof section are those under it. A part reaches only those,
 except that a leaking pipe can also cause wet or mold one floor below them.
+
+A comment needs a line of its own. At the end of a floor's line, its words are read as apartments,
+with no warning, and a part can then be blamed for trouble that it can't reach.
 
 The floors have to be numbered in a row. If the building goes from 12 straight to 14, number its
 floors 12 and 13 here, and keep the apartments' names. For a real floor that has no apartments,
@@ -79,9 +90,9 @@ write `floor 13: -`. No leak is traced through such a floor.
 
 A log is a CSV file with the columns `date`, `event`, `place` and `what`. Others are ignored.
 
-Take care with quotes in notes. A cell that begins with a stray `"` runs on to the next `"`, even if
-that's many rows later. If the two make a valid CSV cell, the rows between them are lost, with no
-warning.
+    date,event,place,what,note
+    2026-09-28,reported,1A,backup,Bathtub
+    2026-09-30,repaired,stack-a,blockage,Rodded from the cleanout
 
 | `event` | `place` | `what` | Meaning |
 |-|-|-|-|
@@ -93,9 +104,9 @@ warning.
 | `no-access` | apartment | anything, or empty | Nobody could get in. |
 | `nothing-found` | apartment | a part that serves it | The part seemed sound from there. |
 
-For unrelated work, such as a broken lock, `what` is `other`. In the table below, the symptoms on
-one line are the same trouble, and calls about them from one apartment are one *problem* until a
-job should have cleared it.
+For unrelated work, such as a broken lock, `what` is `other`. The table below has the symptoms, and
+how much each counts against the faults that could cause it. The symptoms on one line are the same
+*trouble*, in different words.
 
 | Symptoms | 100 points against | 50 points against |
 |-|-|-|
@@ -107,57 +118,50 @@ job should have cleared it.
 | `rusty-water` | supply `corrosion` | |
 | `stale-air`, `condensation` | vent `blockage` | |
 
+Take care with quotes in notes. A cell that begins with a stray `"` runs on to the next `"`, even if
+that's many rows later. If the two make a valid CSV cell, the rows between them are lost, with no
+warning.
+
 ## How it decides
 
-- A problem's points fade evenly to nothing in the year after it was last seen.
-- A case opens when one fault explains at least three problems, worth 200 points together. Suspects
-  that explain the same problems are shown as one case, with the likeliest first.
-- A problem at 0 points is left out of how its case is shown: the table, the number of problems, the
-  line of apartments, the ranking and the grouping. The case still holds it, and `--all` gives it
-  its row and nothing more.
-- But if fewer than three of an open case's problems have points, faded ones make up three: those
-  last seen most recently, and on a tie the later in the table. They have their rows, and count in
-  the number, the ranking and the grouping. They choose the visit only if none has points. That goes
-  for rivals too.
-- A case closes when its fault is repaired or ruled out, or when another fault is repaired that
-  explains all of its problems at least as well.
-- A repair also puts a watched suspect's evidence to rest, if it explains, at least as well, all of
-  that suspect's problems that have points or unfixed damage. That adds no line to CLOSED CASES, and
-  the evidence comes back, as a rival case's does, if the repair fails.
-- A job didn't last if it has had time to work and its problem is back within 180 days. If it closed
-  a case, that reopens, unless that case's fault has been ruled out or couldn't cause the problem,
-  or the case would have fewer than three problems.
-- An `own-cause` row is a repair to that apartment's problems of that trouble, and sets them
-  *aside*, so that they count against no part. A case that's left with fewer than three problems is
-  withdrawn. If the job doesn't last they count again, and the next such row sets nothing aside.
-- Each suspect has a line of apartments, and the visit is to the first that isn't passed over.
-  `no-access` passes one over for seven days. `nothing-found` does so for that part's faults, until
-  a problem that began on a later day is held against the fault. Those that were skipped are listed:
+**It gathers calls into problems.** A *problem* is one spell of one trouble in one apartment. It's
+one piece of evidence however often the tenant rings, until a job should have ended it. A stain,
+peeling paint and mold are *damage*, which is still there after its cause is mended. So damage that
+has been reported *waits* for a `fixed` row of its own.
 
-      Inspect 3A first: next in line
-      Tried 1A: no access 2026-03-02
-      Tried 2A: nothing found 2026-03-04
+**It holds each problem against its suspects.** A *suspect* is one fault of one part, such as a leak
+in stack-a, and each has its own evidence and case. A problem counts against every suspect that
+could cause it and can reach its apartment. Its points come from the table above, and fade evenly to
+nothing in the year after it was last seen.
 
-  If all are passed over, it says `No apartment left to try`.
-- A stain, peeling paint or mold that's reported up to 30 days after a repair of its problem may
-  have come through before it. So it's the same problem until it's fixed, and fails no job.
-- A stain and peeling paint that were both reported each wait for their own fix. A `fixed` row ends
-  the wait of the one that it names, or if that isn't waiting, of the other, and is then no new
-  problem. One that's back after its own fix can fail a job, even while the other waits.
-- A call about damage that's waiting for its fix belongs to the problem in which that damage was
-  first reported, and freshens no other.
-- If no stain or peeling paint is waiting for a fix, a call about one more than 30 days after its
-  problem's latest repair is a new problem, and fails jobs as any other does. An `own-cause` row is
-  such a repair.
-- If a tenant rings again after every fault that could cause a problem was ruled out, and it has had
-  no job, it's listed under WATCHING, as in
-  `no suspect left for 1A: gurgling, backup (seen 2026-01-09 to 2026-07-01)`.
+**It opens a case** when one suspect explains at least three problems, worth 200 points together.
+Suspects that explain the same problems are shown as one case, with the likeliest first and each
+*rival* on a `Could also be` line. An open case keeps its problems after they've faded, but shows
+those only to make up three.
 
-NOTES.md has the finer rules.
+**It says where to look.** That's upstairs of the highest water damage for a leaking pipe, the
+lowest affected apartment for a blocked drain or a corroded supply, the highest for a vent, and the
+worst affected for a roof. After a `no-access` or `nothing-found` row, it passes over that apartment
+for a while, lists it as tried, and names the next in line.
+
+**It closes a case only when the cause has been dealt with.** That's when its fault is repaired or
+ruled out, or when another fault is repaired that explains each of its problems at least as well. An
+`own-cause` row sets an apartment's problems of that trouble *aside*, so that they count against no
+part, and a case that's left with fewer than three is withdrawn.
+
+**It checks that jobs last.** A *job* is a `fixed` row or a *repair*, which is a `repaired` or an
+`own-cause` row. It has failed if it has had time to work and the trouble is back in that apartment
+within 180 days. The evidence that a failed repair answered then counts again, and a case that a
+part's repair closed normally reopens.
+
+NOTES.md has the finer rules, such as how long each symptom gets to go and how ties are broken.
+
+## Known limits
 
 ### What a log can't tell
 
 A log doesn't say whether damage is new, so the program goes by dates and `fixed` rows.
+
 - An old stain that's first reported more than 30 days after a repair is taken for a new one, and
   can fail a good repair. So log the damage that's there when the repair is made.
 - New damage is taken for old if it's reported within those 30 days, or is painted with no call, or
@@ -187,67 +191,61 @@ A log doesn't say whether damage is new, so the program goes by dates and `fixed
 
 ## What's proved, and what's only tested
 
-Proved, for every run that finishes:
-- **Blame.** A problem is held against a part only if the fault could cause it, and the part serves
-  that apartment or, for a pipe's water damage, one directly above. An apartment that's named to
-  inspect is one that the part serves. "Could cause" is by the program's table, which a test
-  compares with the one above. Reading who's above whom from the file is only tested.
-- **Calls.** Every call up to the briefing's day belongs to a problem, and no problem counts twice
-  against a suspect. Another call about a problem that was seen in the last year changes no
-  suspect's number of problems, unless a job should have ended the symptom by then. If one should
-  have, the call is a new problem, except as follows.
-- **Damage.** A stain, peeling paint or mold that's reported waits for a `fixed` row. A call about
-  it during that wait, however late, or up to 30 days after a repair of its problem, is no new
-  problem, fails no job and reopens no case. During the wait, the call freshens the problem in which
-  that damage was first reported, and no other. A `fixed` row ends the wait that it names, or else
-  the other of a stain and peeling paint, but never both, and is then no new problem.
-- **Failed jobs.** When a call is a new problem, the jobs of the last 180 days on the apartment's
-  previous problem of that trouble have failed, if they've had time to work. A repair that's for an
-  older problem is recorded on that one too, unless it's aside. Any call over 30 days after its
-  latest repair is a new problem, unless it's taken for damage that's waiting. No job fails before
-  its time, and no call makes the program forget a repair that could still fail. Every `fixed` row
-  is recorded as a job. Which problem it's recorded on, when it's a new problem, which jobs it then
-  fails, and which problems a repair is for, are only tested.
-- **Fading.** A problem's points fade evenly, and reach zero 365 days after it was last seen.
-- **Opening.** A suspect that has three problems and 200 points held against it has an open case.
-  No new case opens on less, and no case is ever open on fewer than three problems. Reopening needs
-  no points, and which case reopens after a failed repair is only tested.
-- **Closing.** A case always closes when its fault is repaired or ruled out, when another fault is
-  repaired that explains each of its problems at least as well, or when an `own-cause` row leaves it
-  fewer than three problems. Nothing else closes it, not even fixing the symptoms.
-- **Watched suspects.** After a repair, no suspect is still watched if it had problems with points
-  or unfixed damage, and the repair explains them all at least as well. Any other watched suspect,
-  apart from the repaired fault, keeps its evidence. None gets a closed case.
-- **Own causes.** A problem that's aside is held against no part, and no part's repair is recorded
-  on it. It stops being aside when a new problem of that apartment and trouble makes an own-cause
-  job fail, and no other call or fix ends that. Which problems an `own-cause` row applies to is only
-  tested.
-- **Wasted visits.** A `no-access` or `nothing-found` row changes no problem, no evidence and no
-  case. Which apartments are passed over, and the order of the line, are only tested.
-- **The briefing.** Every open case, however old, reaches the briefing, as a likeliest suspect or as
-  a rival (`Could also be`). It's never shown with fewer than three problems. The number that's
-  shown is the number that have points, or three if that's more. A rival shows no problem that its
-  likeliest suspect doesn't.
-- **Faded problems.** No problem that was seen in the last year is dropped from a case for its age.
-  The table has each problem that's counted, which includes all that have points, and the others
-  only with `--all`. The rows add up to the same points either way. The faded ones that make up
-  three are those last seen most recently, and on a tie the later in the table. Which problems
-  choose the visit, and the ranking, are only tested.
+The compiler proves the following for every building and log, on any run that finishes.
 
-In Opening and Closing, an open case's problems include those that have faded and aren't shown.
+- **A part is blamed only for what it could cause.** It has to serve the apartment or, for water
+  from a pipe, one directly above. An apartment that's named to inspect is one that the part serves.
+- **No call is lost or counted twice.** Every call up to the briefing's day belongs to a problem,
+  and no suspect that could cause that problem overlooks it. Ringing again about a problem that was
+  seen in the last year adds none, unless a job should have ended it by then.
+- **Old damage doesn't fail a good repair.** A call about damage that's waiting for its fix, or that
+  comes within 30 days after a repair of its problem, adds no problem, fails no job and reopens no
+  case. A `fixed` row ends at most one wait, and is then no new problem.
+- **A call shows that a job didn't last.** When it's a new problem, it fails the last 180 days' jobs
+  on the apartment's previous problem of that trouble, if they've had time to work. Any call more
+  than 30 days after that problem's latest repair is a new one, unless it's taken for damage that's
+  waiting. No job fails before its time, and every `fixed` row is recorded as a job.
+- **Evidence fades evenly,** and is worth nothing 365 days after it was last seen.
+- **Enough evidence always opens a case.** No new case opens on less than three problems and 200
+  points, and none is ever open on fewer than three problems, counting those that have faded.
+- **A case closes just as "How it decides" says.** Nothing else closes it, not even fixing all of
+  its symptoms.
+- **A repair leaves no suspect watched for trouble that it explains.** It has to explain, at least
+  as well, each of that suspect's problems that has points or unfixed damage. Other watched suspects
+  keep their evidence, apart from the one that was repaired.
+- **A problem that's aside counts against no part.** It stays aside until an `own-cause` job on that
+  apartment's trouble fails.
+- **A wasted visit changes no problem, no evidence and no case.**
+- **Every open case reaches the briefing,** as a likeliest suspect or as a rival, with at least
+  three problems. Each problem that it holds is shown while it has points, and leaving out the
+  others changes no total. A rival shows no problem that its likeliest suspect doesn't.
 
-These rules share two gaps:
-- No suspect overlooks a problem that it could cause. But it's only tested that nothing except a
-  repair or a ruling out puts that problem to rest, and that it comes back if the repair fails.
-- Reading the files, listing the suspects and writing the briefing's text are only tested. That
-  includes which failed repairs, watched suspects and closed cases are listed.
+The rest is only tested:
 
-Tested against an independent model, on generated buildings and histories that have every symptom,
-fault and event, and rows that share a day: each fault's reach, each problem and its jobs, the days
-on which cases open, close and reopen, and every line of the briefing apart from its spacing. That
-includes the ranking, the choice of apartment and the problems that have no suspect left. Other
-generated histories test that the order of rows and their repeats change nothing, that every open
-case has three rows and an apartment that's named, and that a repair which doesn't last is noticed
-after any history. Examples test the file formats, the layout, the time zone and the exit codes. A
-script runs 100,000 rows for 1,000 apartments, which takes about 2 seconds and 85 MB, and three
-times as long with 20,000 visits added. Indexes and arithmetic are checked at run time.
+- Reading the files is only tested, including who's above whom and which suspects a building has.
+  The proofs take the program's table of symptoms as given, and a test compares it with this page's.
+- It's only tested which problems a `fixed`, `repaired` or `own-cause` row applies to, when a
+  `fixed` row is a new problem, and which jobs it then fails.
+- It's only tested that evidence stays until a repair or a ruling out answers it, that it comes back
+  if the repair fails, and which case then reopens.
+- The ranking of suspects, the order in which apartments are tried and the briefing's text are only
+  tested. That includes which failed jobs, watched suspects and closed cases are listed.
+
+The tests compare the program with an independent, slow model, on generated buildings and histories,
+down to every line of the briefing apart from its spacing. Other generated histories test that the
+order of rows and their repeats change nothing, and that a repair which doesn't last is noticed.
+Examples test the file formats, the layout, the time zone, the exit codes and the known wrong
+answers. A script runs 100,000 rows for 1,000 apartments, which takes about 2 seconds and 85 MB, and
+twice as long with 20,000 visits added. Indexes and arithmetic are checked at run time.
+
+## Working on it
+
+`stet prove` proves the claims, and `stet test --scripts` runs the tests.
+
+In src/, casebook.stet plays the logs in order. problems.stet gathers them into problems, and
+dossier.stet keeps each suspect's evidence and case. Their `_terms` and `_lemmas` files are only for
+proofs. exhibits.stet, leads.stet and inspection.stet then choose what's shown, in what order and
+where to go, and briefing.stet writes it.
+
+src/rules/ has whole briefings for each kind of rule. histories.tests compares the program with the
+model, which is in plan.tests, model.tests and model_briefing.tests.
