@@ -262,7 +262,9 @@ fn Casebook.repair(edit self, suspect: Suspect, date: Date) {
   own = @position_of(suspect)
   var cured = Set.of(@dossiers[own].cured_by_repair(@history, date))
   @dossiers[own].settle(date, suspect)
-  for edit rival in @dossiers {
+  for position, edit rival in @dossiers {
+    // Each rival is judged as it stood before the repair.
+    prove position == own or identical(rival, (old @dossiers)[position])
     if not rival.is_answered_by(suspect, @history, date) { continue }
 
     // A rival's case may hold problems that have faded for the repaired fault.
